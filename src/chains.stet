@@ -1,0 +1,110 @@
+// Chains of links between numbered commits. A commit has at most one link, such as its trailer, and
+// a commit with none is a root.
+part proofs/chains
+
+pub type Chains { pub readonly links: List<Size?> = [] }
+  claim is_closed(@links)
+
+// Where a chain leads. `cycle` holds a commit on the cycle that the chain runs into.
+pub type End = root(Size) | cycle(Size)
+
+// Every link leads to one of the commits.
+pub spec fn is_closed(links: [Size?]) -> Bool {
+  every i in 0..links.size {
+    if links[i] is some(next) { next < links.size }
+  }
+}
+
+pub spec fn is_root(links: [Size?], at: Int) -> Bool { 0 <= at < links.size and links[at] is none }
+
+// The commit that's reached by following this many links, stopping early at a root.
+pub spec fn follow(links: [Size?], start: Int, count: Int) -> Int {
+  decreases count
+
+  if count <= 0 or not 0 <= start < links.size { return start }
+  next = links[start] else return start
+  follow(links, next, count - 1)
+}
+
+pub spec data Steps { count: Int }
+
+// A chain includes the commit that it starts from.
+pub spec fn passes_through(links: [Size?], start: Int, at: Int) -> Bool {
+  any steps: Steps { follow(links, start, steps.count) == at }
+}
+
+pub spec fn resolves_to(links: [Size?], start: Int, root: Int) -> Bool {
+  passes_through(links, start, root) and is_root(links, root)
+}
+
+// Adds a commit that has no link yet, and returns its number.
+pub fn Chains.add(edit self) -> Size {
+  claim result == old @links.size and @links == old @links + [none]
+
+  @links.push(none)
+  @links.size - 1
+}
+
+pub fn Chains.link(edit self, at: Size, next: Size?) {
+  require at < @links.size
+  require if next is some(commit) { commit < @links.size }
+  claim @links == (old @links).with_item_at(at, next)
+
+  @links[at] = next
+}
+
+// Returns where each commit's chain leads.
+pub fn Chains.ends(self) -> List<End> {
+  claim terminates
+  claim result.size == @links.size
+  claim every i in 0..@links.size {
+    if result[i] is :root(root) { resolves_to(@links, i, root) }
+  }
+
+  // A root is found whenever there is one, so only an endless chain is called a cycle.
+  claim every i in 0..@links.size {
+    every root in 0..@links.size {
+      if resolves_to(@links, i, root) { result[i] is :root(found) and found == root }
+    }
+  }
+
+  // Each round doubles the distance that `ahead` looks along the chains, so long chains stay cheap.
+  // After as many steps as there are commits, a chain is at its root or is going around a cycle.
+  var ahead: List<Size> = List.filled_by(@links.size, i => @links[i] else i), distance = 1
+  while distance < @links.size {
+    invariant distance >= 1 and looks_ahead(@links, ahead, distance)
+    decreases @links.size - distance
+
+    further: List<Size> = List.filled_by(ahead.size, i => ahead[ahead[i]])
+    proof doubling(@links, ahead, further, distance)
+    ahead = further
+    distance *= 2
+  }
+
+  proof far_enough(@links, ahead, distance)
+  List.filled_by(ahead.size, i => {
+    if @links[ahead[i]] is none { End.root(ahead[i]) } else { End.cycle(ahead[i]) }
+  })
+}
+
+// Returns each cycle once, as its commits in the order of their links.
+pub fn Chains.cycles(self) -> List<List<Size>> {
+  claim terminates
+
+  var cycles = List<List<Size>>(), is_listed = List.filled(@links.size, false)
+  for end in @ends() {
+    :cycle(first) = end else continue
+    var members = List<Size>(), at = first
+    while not is_listed[at] {
+      decreases is_listed.count(listed => not listed)
+
+      is_listed[at] = true
+      members.push(at)
+      at = @links[at] else panic("a commit on a cycle has a link")
+    }
+
+    if not members.is_empty() { cycles.push(members) }
+  }
+
+  cycles
+}

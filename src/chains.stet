@@ -108,3 +108,58 @@ pub fn Chains.cycles(self) -> List<List<Size>> {
 
   cycles
 }
+
+// Returns, for each commit, whether its chain passes through `at`.
+pub fn Chains.passing_through(self, at: Size) -> List<Bool> {
+  require at < @links.size
+  claim terminates
+  claim result.size == @links.size
+  claim every i in 0..@links.size { result[i] == passes_through(@links, i, at) }
+
+  // With its own link cut, `at` is the root of just those chains.
+  var cut = copy self
+  cut.link(at, none)
+  ends = cut.ends()
+  proof arrivals_are_kept(@links, cut.links, at)
+  List.filled_by(ends.size, i => ends[i] is :root(root) and root == at)
+}
+
+// Records that `at` was picked from `original`, or, if they're the same, that it's a root. Returns
+// false for an answer that would make a cycle.
+pub fn Chains.answer(edit self, at: Size, original: Size) -> Bool {
+  require at < @links.size and original < @links.size
+  claim terminates
+  claim result == (original == at or not passes_through(old @links, original, at))
+  claim @links.size == old @links.size
+  claim result or @links == old @links
+
+  // No other commit's link changes.
+  claim every i in 0..@links.size { i == at or @links[i] == (old @links)[i] }
+
+  // The chains that pass through `at` now resolve as the answer does, and the rest as they did.
+  claim if result {
+    every i in 0..@links.size {
+      every root in 0..@links.size {
+        resolves_to(@links, i, root) == resolves_after_answer(old @links, at, original, i, root)
+      }
+    }
+  }
+
+  if original != at and @passing_through(at)[original] { return false }
+  spec before = @links
+  @link(at, if original == at { none } else { original })
+  proof answer_carries(before, @links, at, original)
+  true
+}
+
+// Whether `start` should resolve to `root` after an answer, in terms of the links before it.
+pub spec fn resolves_after_answer(
+  links: [Size?],
+  at: Int,
+  original: Int,
+  start: Int,
+  root: Int,
+) -> Bool {
+  if not passes_through(links, start, at) { return resolves_to(links, start, root) }
+  if original == at { root == at } else { resolves_to(links, original, root) }
+}

@@ -43,3 +43,22 @@ test "a very long chain resolves" {
   links: List<Size?> = List.filled_by(20_000, i => Size.of(i - 1))
   expect chains_of(links).ends().all(end => end == :root(0))
 }
+
+test "an answer carries to the commits behind it, and to no others" {
+  var chains = chains_of([none, none, 1, 2, none, 4])
+  expect chains.passing_through(1) == [false, true, true, true, false, false]
+  expect chains.answer(1, 0)
+  expect chains.ends() == [:root(0), :root(0), :root(0), :root(0), :root(4), :root(4)]
+}
+
+test "an answer that would make a cycle is refused" {
+  var chains = chains_of([none, 0, 1])
+  expect not chains.answer(0, 2)
+  expect chains.links == [none, 0, 1]
+}
+
+test "calling a commit its own original breaks its cycle" {
+  var chains = chains_of([1, 0, 1])
+  expect chains.answer(0, 0)
+  expect chains.ends() == [:root(0), :root(0), :root(0)]
+}

@@ -89,3 +89,135 @@ proof fn far_enough(links: [Size?], ahead: [Size], distance: Int) {
     }
   }
 }
+
+spec fn differ_only_at(a: [Size?], b: [Size?], at: Int) -> Bool {
+  a.size == b.size and 0 <= at < a.size and every i in 0..a.size { i == at or a[i] == b[i] }
+}
+
+// Passing through a commit is being it, or being linked to a commit that passes through it.
+proof fn one_step(links: [Size?], start: Int, at: Int) {
+  require 0 <= start < links.size
+  claim passes_through(links, start, at)
+    == (start == at or (links[start] is some(next) and passes_through(links, next, at)))
+
+  reached(links, start, Steps { count: 0 })
+  if links[start] is some(next) {
+    prove every steps: Steps {
+      if follow(links, next, steps.count) == at { passes_through(links, start, at) }
+    } by {
+      reached(links, start, Steps { count: max(steps.count, 0) + 1 })
+    }
+
+    prove every steps: Steps {
+      if follow(links, start, steps.count) == at { start == at or passes_through(links, next, at) }
+    } by {
+      reached(links, next, Steps { count: steps.count - 1 })
+    }
+  }
+}
+
+// A commit's own link has no effect on which chains arrive at it.
+proof fn arrival_is_kept(a: [Size?], b: [Size?], at: Int, start: Int, count: Int) {
+  require is_closed(a), differ_only_at(a, b, at), 0 <= start < a.size
+  require follow(a, start, count) == at
+  claim passes_through(b, start, at)
+  decreases count
+
+  one_step(b, start, at)
+  if count > 0 and a[start] is some(next) { arrival_is_kept(a, b, at, next, count - 1) }
+}
+
+proof fn arrivals_are_kept(a: [Size?], b: [Size?], at: Int) {
+  require is_closed(a), is_closed(b), differ_only_at(a, b, at)
+  claim every i in 0..a.size { passes_through(a, i, at) == passes_through(b, i, at) } by {
+    prove every steps: Steps {
+      if follow(a, i, steps.count) == at { passes_through(b, i, at) }
+    } by {
+      arrival_is_kept(a, b, at, i, steps.count)
+    }
+
+    prove every steps: Steps {
+      if follow(b, i, steps.count) == at { passes_through(a, i, at) }
+    } by {
+      arrival_is_kept(b, a, at, i, steps.count)
+    }
+  }
+}
+
+// A chain that avoids the changed commit takes the same steps as before.
+proof fn avoiding_is_kept(a: [Size?], b: [Size?], at: Int, start: Int, count: Int) {
+  require is_closed(a), differ_only_at(a, b, at), 0 <= start < a.size
+  require not passes_through(a, start, at)
+  claim follow(b, start, count) == follow(a, start, count)
+  decreases count
+
+  one_step(a, start, at)
+  if count > 0 and a[start] is some(next) { avoiding_is_kept(a, b, at, next, count - 1) }
+}
+
+proof fn avoiding_keeps_root(a: [Size?], b: [Size?], at: Int, start: Int, root: Int) {
+  require is_closed(a), differ_only_at(a, b, at), 0 <= start < a.size
+  require not passes_through(a, start, at)
+  claim resolves_to(b, start, root) == resolves_to(a, start, root)
+
+  prove every steps: Steps {
+    follow(b, start, steps.count) == follow(a, start, steps.count)
+  } by {
+    avoiding_is_kept(a, b, at, start, steps.count)
+  }
+}
+
+// Every commit on a chain resolves as the chain's first commit does.
+proof fn root_is_shared(links: [Size?], start: Int, count: Int, root: Int) {
+  require is_closed(links), 0 <= start < links.size
+  claim resolves_to(links, start, root) == resolves_to(links, follow(links, start, count), root)
+  decreases count
+
+  one_step(links, start, root)
+  if count > 0 and links[start] is some(next) { root_is_shared(links, next, count - 1, root) }
+}
+
+proof fn answer_reaches(a: [Size?], b: [Size?], at: Int, original: Int, start: Int, root: Int) {
+  require is_closed(a), is_closed(b), differ_only_at(a, b, at)
+  require 0 <= start < a.size, 0 <= original < a.size
+  require if original == at {
+    b[at] is none
+  } else {
+    b[at] is some(next) and next == original and not passes_through(a, original, at)
+  }
+
+  claim resolves_to(b, start, root) == resolves_after_answer(a, at, original, start, root)
+
+  if passes_through(a, start, at) {
+    arrivals_are_kept(a, b, at)
+    prove every steps: Steps {
+      if follow(b, start, steps.count) == at {
+        resolves_to(b, start, root) == resolves_to(b, at, root)
+      }
+    } by {
+      root_is_shared(b, start, steps.count, root)
+    }
+
+    one_step(b, at, root)
+    if original != at { avoiding_keeps_root(a, b, at, original, root) }
+  } else {
+    avoiding_keeps_root(a, b, at, start, root)
+  }
+}
+
+proof fn answer_carries(a: [Size?], b: [Size?], at: Int, original: Int) {
+  require is_closed(a), is_closed(b), differ_only_at(a, b, at), 0 <= original < a.size
+  require if original == at {
+    b[at] is none
+  } else {
+    b[at] is some(next) and next == original and not passes_through(a, original, at)
+  }
+
+  claim every i in 0..a.size {
+    every root in 0..a.size {
+      resolves_to(b, i, root) == resolves_after_answer(a, at, original, i, root)
+    }
+  } by {
+    answer_reaches(a, b, at, original, i, root)
+  }
+}

@@ -37,6 +37,13 @@ pub spec fn resolves_to(links: [Size?], start: Int, root: Int) -> Bool {
   passes_through(links, start, root) and is_root(links, root)
 }
 
+pub fn Chains.of(take links: List<Size?>) -> Chains {
+  proved require is_closed(links)
+  claim result.links == old links
+
+  Chains { links }
+}
+
 // Adds a commit that has no link yet, and returns its number.
 pub fn Chains.add(edit self) -> Size {
   claim result == old @links.size and @links == old @links + [none]
@@ -68,6 +75,15 @@ pub fn Chains.ends(self) -> List<End> {
     }
   }
 
+  // A root is its own end, and a linked commit has the same root as the commit that it names.
+  claim every i in 0..@links.size {
+    if @links[i] is none { result[i] is :root(root) and root == i }
+  }
+
+  claim every i in 0..@links.size {
+    if @links[i] is some(next) and result[i] is :root(_) { result[next] == result[i] }
+  }
+
   // Each round doubles the distance that `ahead` looks along the chains, so long chains stay cheap.
   // After as many steps as there are commits, a chain is at its root or is going around a cycle.
   var ahead: List<Size> = List.filled_by(@links.size, i => @links[i] else i), distance = 1
@@ -82,6 +98,7 @@ pub fn Chains.ends(self) -> List<End> {
   }
 
   proof far_enough(@links, ahead, distance)
+  proof neighbors_agree(@links, ahead, distance)
   List.filled_by(ahead.size, i => {
     if @links[ahead[i]] is none { End.root(ahead[i]) } else { End.cycle(ahead[i]) }
   })

@@ -90,6 +90,19 @@ proof fn far_enough(links: [Size?], ahead: [Size], distance: Int) {
   }
 }
 
+proof fn neighbors_agree(links: [Size?], ahead: [Size], distance: Int) {
+  require is_closed(links), distance >= 1, looks_ahead(links, ahead, distance)
+  claim every i in 0..links.size {
+    if links[i] is none { ahead[i] == i }
+  }
+
+  claim every i in 0..links.size {
+    if links[i] is some(next) and links[ahead[i]] is none { ahead[next] == ahead[i] }
+  } by {
+    if links[i] is some(next) { follow_adds(links, next, distance - 1, 1) }
+  }
+}
+
 spec fn differ_only_at(a: [Size?], b: [Size?], at: Int) -> Bool {
   a.size == b.size and 0 <= at < a.size and every i in 0..a.size { i == at or a[i] == b[i] }
 }

@@ -1,0 +1,77 @@
+// The rewrite map, which says what each hash became when history was rewritten.
+import ./chains { Chains }
+import ./hashes { Hash }
+
+// `newest` has the last rewrite of each hash in `steps`, in the same order.
+pub type Rewrites { pub readonly steps: Map<Hash, Hash> = Map(), newest: List<Hash> = [] }
+  claim @newest.size == @steps.size
+  claim every hash in @newest { not @steps.has(hash) }
+  claim every i in 0..@steps.size { @newest[i] == look_up(@steps, @newest, @steps.value_at(i)) }
+
+pub type MapError = bad_line(Int) | endless(Hash)
+
+spec fn look_up(steps: Map<Hash, Hash>, newest: [Hash], hash: Hash) -> Hash {
+  if steps.position(hash) is some(i) and i < newest.size { newest[i] } else { hash }
+}
+
+// Fails if the rewrites go around in a cycle, since then no hash is the newest.
+pub fn Rewrites.new(take steps: Map<Hash, Hash>) -> Rewrites {
+  claim terminates
+  claim if succeeds { identical(result.steps, old steps) }
+
+  // Each rewrite is linked to the one that replaces its result.
+  chain = Chains.of(List.filled_by(steps.size, i => position_of(steps, steps.value_at(i))))
+  ends = chain.ends()
+  var newest = List<Hash>()
+  for at, end in ends {
+    invariant newest.size == at
+    invariant every i in 0..at { ends[i] is :root(last) and newest[i] == steps.value_at(last) }
+
+    match end {
+      :root(last) => newest.push(steps.value_at(last))
+      :cycle(member) => fail MapError.endless(steps.key_at(member))
+    }
+  }
+
+  Rewrites { steps, newest }
+}
+
+fn position_of(steps: Map<Hash, Hash>, hash: Hash) -> Size? { Size(try steps.position(hash)) }
+
+// Returns the newest rewrite of the hash, which is the hash itself if it was never rewritten.
+pub fn Rewrites.apply(self, hash: Hash) -> Hash {
+  claim not @steps.has(result)
+
+  if @steps.position(hash) is some(i) { @newest[i] } else { hash }
+}
+
+pub proof fn applied_until_nothing_changes(rewrites: Rewrites, hash: Hash) {
+  claim if rewrites.steps.get(hash) is some(next) {
+    rewrites.apply(hash) == rewrites.apply(next)
+  } else {
+    rewrites.apply(hash) == hash
+  }
+}
+
+// Reads lines of "OLD NEW", as git's post-rewrite hook and git-filter-repo's commit-map have them.
+pub fn parse(contents: [u8]) -> Rewrites {
+  var steps = Map<Hash, Hash>(), line_number = 0
+  for line in contents.split('\n') {
+    line_number += 1
+    words = line.words().list()
+    if words.is_empty() or words[0].starts_with("#") { continue }
+    [first, second] = words else fail MapError.bad_line(line_number)
+    if first == "old" and second == "new" { continue }
+    before = hashes.parse_full(first) else fail MapError.bad_line(line_number)
+    after = hashes.parse_full(second) else fail MapError.bad_line(line_number)
+
+    // A later line for the same hash is newer. All zeros means that the commit was dropped.
+    if after == before or after.bytes.all(digit => digit == '0') {
+      steps.swap_remove(before)
+    } else {
+      steps[before] = after
+    }
+  }
+
+  Rewrites.new(steps)
+}

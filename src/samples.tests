@@ -8,3 +8,12 @@ pub fn full(digits: Str) -> Hash { Hash(digits.pad_end(40, '0')) }
 pub fn map_of(pairs: [(Str, Str)]) -> Text {
   pairs.map(((before, after)) => "{full(before)} {full(after)}\n").join("")
 }
+
+// Returns an entry of a log, in the form that the tool writes.
+pub fn entry(digits: Str, branch: Str, subject: Str, picks: [Str] = []) -> Text {
+  source = if branch.is_empty() { "" } else { "\t{branch}" }
+  var text = "commit {full(digits)}{source}\n\n    {subject}\n"
+  if not picks.is_empty() { text.add("\n") }
+  for pick in picks { text.add("    (cherry picked from commit {full(pick)})\n") }
+  text
+}

@@ -1,0 +1,145 @@
+// The exported log, in the default format of `git log`. Corrected trailers are written in the same
+// format, so that a later run can carry on from them.
+import ./hashes { Hash }
+
+// Other trailers stay bytes, since a name in an old commit may not be UTF-8.
+pub type Trailer = pick(Hash) | other(List<u8>)
+
+// `branch` is the name that `git log --source` puts after the hash.
+pub data Commit { hash: Hash, branch: Text?, subject: Text, trailers: List<Trailer> }
+
+pub table Problem | message: Str {
+  no_commit       | "expected a line that begins with \"commit\""
+  bad_hash        | "expected a full hash, of 40 or 64 hex digits"
+  stray_line      | "expected a header, or a line of the message indented by four spaces"
+}
+
+pub data LogError { line_number: Int, problem: Problem }
+
+const indent = "    "
+const key_bytes = ascii_set_where(c => c is 'a'..='z' | 'A'..='Z' | '0'..='9' | '-')
+
+// Returns the hashes that the commit's cherry-pick trailers name, in order.
+pub fn Commit.picks(self) -> List<Hash> {
+  @trailers.filter_map(trailer => if trailer is :pick(hash) { hash } else { none })
+}
+
+type Section = headers | message | notes
+
+// A commit whose lines are still being read.
+type Entry { hash: Hash, branch: Text?, section: Section = :headers, message: List<[u8]> = [] }
+
+pub fn parse(contents: [u8]) -> List<Commit> {
+  var commits = List<Commit>(), current: Entry? = none, line_number = 0
+  for raw_line in contents.split('\n') {
+    line_number += 1
+    line = raw_line.trim_end()
+    {
+      if line.strip_prefix("commit ") is some(rest) {
+        if current is some(entry) { commits.push(entry.finish()) }
+        current = begin_entry(rest)
+      } else if edit current is some(entry) {
+        entry.add_line(line)
+      } else if not line.is_empty() {
+        fail Problem.no_commit
+      }
+    } catch problem {
+      fail LogError { line_number, problem }
+    }
+  }
+
+  if current is some(entry) { commits.push(entry.finish()) }
+  commits
+}
+
+// Reads "HASH BRANCH (DECORATIONS)", of which only the hash is required.
+fn begin_entry(line: [u8]) -> Entry {
+  words = line.words().list()
+  hash = hashes.parse_full(words.first() else fail Problem.bad_hash) else fail Problem.bad_hash
+  if words.get(1) is some(name) and not name.starts_with("(") {
+    return Entry { hash, branch: name.utf8_lossy() }
+  }
+
+  Entry { hash, branch: none }
+}
+
+fn Entry.add_line(edit self, line: [u8]) {
+  from line
+
+  if line.is_empty() {
+    if @section == :message { @message.push(line) }
+  } else if line.strip_prefix(indent) is some(text) {
+    if @section == :headers { @section = :message }
+    if @section == :message { @message.push(text) }
+  } else if line == "Notes:" or (line.starts_with("Notes (") and line.ends_with("):")) {
+    @section = :notes
+  } else if @section != :headers or not has_key(line) {
+    fail Problem.stray_line
+  }
+}
+
+fn Entry.finish(self) -> Commit {
+  paragraphs = @message.split_where(line => line.is_empty()).filter(lines => not lines.is_empty())
+  subject = @message.first_where(line => not line.is_empty() and picked_hash(line) is none)
+  var trailers = List<Trailer>()
+  for index, lines in paragraphs {
+    is_block = index > 0 and index == paragraphs.size - 1 and is_trailer_block(lines)
+    for line in lines {
+      // A cherry-pick line counts in any paragraph, since people add their remarks below it.
+      if picked_hash(line) is some(hash) {
+        trailers.push(:pick(hash))
+      } else if is_block {
+        trailers.push(:other(copy line))
+      }
+    }
+  }
+
+  Commit {
+    hash: @hash,
+    branch: @branch,
+    subject: subject.map(line => line.utf8_lossy()) else "(no subject)",
+    trailers,
+  }
+}
+
+fn picked_hash(line: [u8]) -> Hash? { hashes.parse_trailer(try line.utf8()) }
+
+// Returns true for a line such as "Acked-by: Ann".
+fn has_key(line: [u8]) -> Bool {
+  end = line.skip(0, key_bytes)
+  end > 0 and line.get(end) == ':'
+}
+
+// Much as in git, a trailer that git itself writes lets the block have lines of other kinds.
+fn is_trailer_block(lines: [[u8]]) -> Bool {
+  lines.any(line => line.starts_with("Signed-off-by: ") or picked_hash(line) is not none)
+    or (has_key(lines[0]) and lines.all(line => has_key(line) or line[0].is_space()))
+}
+
+// Returns the commit's hash, subject and trailer block, as an entry of a log.
+pub fn Commit.format(self) -> List<u8> {
+  branch = if @branch is some(name) { "\t{name}" } else { "" }
+  var out = copy "commit {@hash}{branch}\n\n{indent}{@subject}\n".bytes
+  if not @trailers.is_empty() { out.push('\n') }
+  for trailer in @trailers {
+    out.extend(indent)
+    match trailer {
+      :pick(hash) => out.extend(hashes.trailer_line(hash))
+      :other(line) => out.extend(line)
+    }
+
+    out.push('\n')
+  }
+
+  out
+}
+
+pub fn format(commits: [Commit]) -> List<u8> {
+  var out = List<u8>()
+  for commit in commits {
+    if not out.is_empty() { out.push('\n') }
+    out.append(commit.format())
+  }
+
+  out
+}

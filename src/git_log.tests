@@ -1,0 +1,89 @@
+import ./samples { entry, full }
+
+fn other(line: Str) -> Trailer { :other(copy line.bytes) }
+
+fn with_message(lines: [Str]) -> Commit {
+  parse("commit {full("a")}\n\n" + lines.map(line => "    {line}\n").join(""))[0]
+}
+
+test "reads what git log prints" {
+  log = """
+    commit {full("b")}\tstable (HEAD -> stable)
+    Author: Ann <ann@example.com>
+    Date:   Thu Jan 7 08:46:00 2027 +0000
+
+        Fix a leak
+
+        commit {full("c")} caused it.
+
+        Signed-off-by: Ann
+        (cherry picked from commit abcd)
+        [ bo: adjusted the context ]
+
+    Notes:
+        (cherry picked from commit ffff)
+
+    commit {full("a")} (tag: v1)
+    Author: Bo <bo@example.com>
+    """
+  trailers: List<Trailer> = [
+    other("Signed-off-by: Ann"),
+    :pick("abcd"),
+    other("[ bo: adjusted the context ]"),
+  ]
+  expect parse(log.replace("\n", each("\n", "\r\n"))) == [
+    Commit { hash: full("b"), branch: "stable", subject: "Fix a leak", trailers },
+    Commit { hash: full("a"), branch: none, subject: "(no subject)", trailers: [] },
+  ]
+}
+
+test "only a last paragraph of trailers is a trailer block" {
+  expect with_message(["net: fix a leak"]).trailers.is_empty()
+  expect with_message(["Fix", "", "Note: this is", "only prose"]).trailers.is_empty()
+  expect with_message(["Fix", "", "Fixes: one", "  and two"]).trailers
+    == [other("Fixes: one"), other("  and two")]
+}
+
+test "a cherry-pick line counts in any paragraph, unless it's quoted" {
+  pick = "(cherry picked from commit abcd)"
+  expect with_message(["Fix", "", pick, "", "Conflicts:", "x.c"]).trailers == [:pick("abcd")]
+  expect with_message([pick]).picks() == ["abcd"]
+  expect with_message(["Fix", "", "  {pick}"]).picks().is_empty()
+}
+
+test "a damaged log is refused at its line" {
+  expect parse("\nhello") fails LogError { line_number: 2, problem: :no_commit }
+  expect parse("commit abcd") fails LogError { line_number: 1, problem: :bad_hash }
+  expect parse(entry("a", "", "Fix") + "(cherry picked from commit abcd)") fails LogError {
+    line_number: 4,
+    problem: :stray_line,
+  }
+}
+
+test "a trailer that isn't UTF-8 is written back unchanged" {
+  log = concat([entry("a", "main", "Fix"), "\n    Acked-by: J", [0xF6], "rg\n"])
+  expect format(parse(log)) == log
+}
+
+table Line | text: Str {
+  blank    | ""
+  prose    | "Some words"
+  indented | "  more"
+  header   | "commit abcd"
+  keyed    | "Fixes: abcd"
+  signed   | "Signed-off-by: Ann"
+  picked   | "(cherry picked from commit abcd)"
+  quoted   | " (cherry picked from commit abcd)"
+}
+
+test "what's written reads back the same" (lines: List<Line>) {
+  commit = with_message(lines.map(line => line.text))
+  expect parse(format([commit, commit])) == [commit, commit]
+}
+
+test "a damaged byte never crashes the reader" (position: u16, byte: u8) {
+  var log = copy (entry("b", "stable", "Fix", ["a"]) + entry("a", "main", "Fix")).bytes
+  log[Int(position) % log.size] = byte
+  commits = parse(log) catch _ { return }
+  expect parse(format(commits)).map(commit => commit.picks()) == commits.map(c => c.picks())
+}

@@ -1,0 +1,64 @@
+import ./samples { entry, full, map_of }
+
+fn history_of(entries: [Text], pairs: [(Str, Str)] = []) -> History {
+  History.new(git_log.parse(entries.join("\n")), rewrites.parse(map_of(pairs)))
+}
+
+// Returns "b>a" for a commit b whose corrected trailer names a.
+fn History.summary(self) -> Text {
+  @corrected()
+    .map(commit => ([commit.hash] + commit.picks()).map(hash => hash.trim_chars("0")).join(">"))
+    .join(" ")
+}
+
+fn commit(digits: Str, picks: [Str] = []) -> Text { entry(digits, "", "Fix", picks) }
+
+test "a chained trailer is pointed at the root" {
+  expect history_of([commit("c", ["b"]), commit("b", ["a"]), commit("a")]).summary() == "c>a b>a a"
+}
+
+test "a rewritten hash is replaced at each step of a chain" {
+  log = [commit("c", ["1"]), commit("b", ["2"]), commit("a")]
+  expect history_of(log, [("1", "b"), ("2", "3"), ("3", "a")]).summary() == "c>a b>a a"
+}
+
+test "a commit is listed once, as its newest rewrite" {
+  log = [commit("1", ["a"]), commit("b", ["e"]), commit("2"), commit("e"), commit("e")]
+  expect history_of(log, [("1", "b"), ("2", "a")]).summary() == "b>e a e"
+}
+
+test "a cycle, and a chain that leaves the log, keep their trailers" {
+  log = [
+    commit("1", ["2"]),
+    commit("2", ["1"]),
+    commit("3", ["1"]),
+    commit("c", ["b"]),
+    commit("b", ["f"]),
+  ]
+  expect history_of(log).summary() == "1>2 2>1 3>1 c>b b>f"
+}
+
+test "an abbreviation is expanded and rewritten, unless it's ambiguous" {
+  log = [commit("b") + "\n    (cherry picked from commit 1234)", commit("a")]
+  expect history_of(log, [("12345", "a")]).summary() == "b>a a"
+  expect history_of(log, [("12345", "a"), ("12346", "a2")]).summary() == "b>1234 a"
+}
+
+test "trailers that pile up along a chain become one, but a squash keeps its other change" {
+  log = [commit("d", ["a", "b", "c"]), commit("c", ["a", "b"]), commit("b", ["a"]), commit("a")]
+  expect history_of(log).summary() == "d>a c>a b>a a"
+  squash = [commit("c", ["e", "a", "b"]), commit("b", ["e", "a"]), commit("a"), commit("e")]
+  expect history_of(squash).summary() == "c>e>a b>e>a a e"
+}
+
+test "other trailers keep their places" {
+  before = "commit {full("c")}\n\n    Fix\n\n    Acked-by: Ann\n"
+  after = "    Signed-off-by: Bo\n"
+  log = [
+    before + "    (cherry picked from commit {full("b")})\n" + after,
+    commit("b", ["a"]),
+    commit("a"),
+  ]
+  expect history_of(log).corrected()[0].format()
+    == (before + "    (cherry picked from commit {full("a")})\n" + after).bytes
+}

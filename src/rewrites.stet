@@ -14,6 +14,8 @@ spec fn look_up(steps: Map<Hash, Hash>, newest: [Hash], hash: Hash) -> Hash {
   if steps.position(hash) is some(i) and i < newest.size { newest[i] } else { hash }
 }
 
+pub fn Rewrites.empty() -> Rewrites { Rewrites {} }
+
 // Fails if the rewrites go around in a cycle, since then no hash is the newest.
 pub fn Rewrites.new(take steps: Map<Hash, Hash>) -> Rewrites {
   claim terminates

@@ -8,14 +8,24 @@ import ./rewrites { Rewrites }
 
 pub type History {
   pub readonly commits: List<Commit>,  // every hash in these is already rewritten
+  pub readonly exported: Chains,       // the links before any answer
   pub readonly chains: Chains,
   names: Names,
-  numbers: Map<Hash, Size>,  // in the order of the numbers
+  numbers: Map<Hash, Size>,    // in the order of the numbers
+  vouched: Set<Size> = Set(),  // roots outside the log that the maintainer gave or confirmed
+}
+
+// The reasons to refuse an answer.
+pub table Refusal | message: Str {
+  unknown         | "No commit in the log begins with that. For one outside it, give the full hash."
+  ambiguous       | "Several commits begin with that. Give more of the hash."
+  makes_cycle     | "That commit was itself picked from this one, so it would make a cycle."
 }
 
 pub fn History.new(log: [Commit], take map: Rewrites) -> History {
   names = Names.new(log, map)
-  var history = History { commits: [], chains: Chains.of([]), names, numbers: Map() }
+  empty = Chains.of([])
+  var history = History { commits: [], exported: empty, chains: empty, names, numbers: Map() }
   for commit in log { history.add_commit(commit) }
 
   // If there are several trailers, the last names the commit that this one was picked from.
@@ -25,6 +35,7 @@ pub fn History.new(log: [Commit], take map: Rewrites) -> History {
     history.chains.link(number, source)
   }
 
+  history.exported = history.chains
   history
 }
 
@@ -50,38 +61,68 @@ pub fn History.hash(self, number: Size) -> Hash { @numbers.key_at(number) }
 
 pub fn History.is_in_log(self, number: Size) -> Bool { number < @commits.size }
 
+// Records that commit `at` was picked from `original`, or, if that's its own hash, that it's a
+// root.
+pub fn History.answer(edit self, at: Size, original: Hash) {
+  hash = @names.current(original)
+  is_new = not @numbers.has(hash)
+  if hash != @hash(at) and @names.expansions(original).size > 1 { fail Refusal.ambiguous }
+  if is_new and not hashes.is_full(hash) { fail Refusal.unknown }
+  number = @number_for(hash)
+  if not @chains.answer(at, number) { fail Refusal.makes_cycle }
+
+  // A hash that other trailers name is left to its own question, or this would change them too.
+  if is_new or number == at { @vouched.add(number) }
+}
+
 // Returns the root, or none if the chain is a cycle or leads to a commit that nothing is known of.
 pub fn History.trusted_root(self, end: End) -> Size? {
-  if end is :root(root) and @is_in_log(root) { root } else { none }
+  if end is :root(root) and (@is_in_log(root) or @vouched.has(root)) { root } else { none }
 }
 
 // Returns every commit with its trailer naming its root. An unresolved one keeps the link it has.
 pub fn History.corrected(self) -> List<Commit> {
   ends = @chains.ends()
+  exported_ends = @exported.ends()
   List.filled_by(@commits.size, number => {
     commit = @commits[number]
-    root = @trusted_root(ends[number]) else return commit
-    if root == number { return commit }
-    Commit {
-      ..commit,
-      trailers: with_pick(commit.trailers, @hash(root), @repeats(number, root, ends)),
+    trailers = if @trusted_root(ends[number]) is some(root) {
+      if root == number {
+        commit.trailers.filter(trailer => trailer is :other(_))
+      } else {
+        with_pick(commit.trailers, @hash(root), @repeats(number, root, exported_ends))
+      }
+    } else {
+      with_pick(commit.trailers, @hash(@nearest_source(number)), Set())
     }
+
+    Commit { ..commit, trailers }
   })
 }
 
+// Returns the commit that an unresolved one names, passing over hashes that an answer replaced.
+fn History.nearest_source(self, number: Size) -> Size {
+  var source = @chains.links[number] else panic("a commit with no link is its own root")
+
+  // Only answers link the hashes outside the log, and they never make a cycle.
+  while not @is_in_log(source) and @chains.links[source] is some(next) { source = next }
+  source
+}
+
 // Returns the hashes in the commit's trailers that only repeat its chain. Any other is kept, since
-// a squashed commit names several changes.
-fn History.repeats(self, number: Size, root: Size, ends: [End]) -> Set<Hash> {
+// a squashed commit names several changes. It looks at the exported links, so that an answer about
+// another chain has no effect here.
+fn History.repeats(self, number: Size, root: Size, exported_ends: [End]) -> Set<Hash> {
   picks = @commits[number].picks()
-  var repeats = Set<Hash>(), at = number
+  var repeats = Set.of([@hash(root)]), at = number
   for hash in reverse picks {
     named = @numbers.get(hash) else continue
 
     // Each cherry-pick copies the trailers of the one before, so they spell out the chain.
-    if @chains.links[at] == named {
+    if @exported.links[at] == named {
       at = named
       repeats.add(hash)
-    } else if ends[named] == :root(root) {
+    } else if exported_ends.get(named) == End.root(root) {
       repeats.add(hash)
     }
   }

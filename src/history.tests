@@ -62,3 +62,58 @@ test "other trailers keep their places" {
   expect history_of(log).corrected()[0].format()
     == (before + "    (cherry picked from commit {full("a")})\n" + after).bytes
 }
+
+test "an answer is carried to the commits that were picked from the answered one" {
+  var history = history_of([commit("c", ["b"]), commit("b"), commit("d"), commit("a")])
+  history.answer(1, each(full("a"), "a000"))
+  expect history.summary() == "c>a b>a d a"
+}
+
+test "an answer is rewritten, and followed to its root" {
+  var history = history_of([commit("c"), commit("b", ["a"]), commit("a")], [("1", "b")])
+  history.answer(0, full("1"))
+  expect history.summary() == "c>a b>a a"
+}
+
+test "a full hash from outside the log is taken as a root" {
+  var history = history_of([commit("c", ["b"]), commit("b")])
+  history.answer(1, full("f"))
+  expect history.summary() == "c>f b>f"
+}
+
+test "an answer for a lost hash reaches every commit that names it" {
+  var history =
+    history_of([commit("d", ["f", "c"]), commit("c", ["f"]), commit("b", ["f"]), commit("a")])
+  expect history.hash(4) == full("f")
+  history.answer(4, full("a"))
+  expect history.summary() == "d>a c>a b>a a"
+}
+
+test "a lost hash can be confirmed, but not by an answer for another commit" {
+  var history = history_of([commit("c", ["b"]), commit("b", ["f"]), commit("a")])
+  history.answer(2, full("f"))
+  expect history.summary() == "c>b b>f a>f"
+  history.answer(3, full("f"))
+  expect history.summary() == "c>f b>f a>f"
+}
+
+test "an answer that leads to an unresolved commit still replaces the lost hash" {
+  var history = history_of([commit("c", ["e"]), commit("b", ["f"])])
+  history.answer(2, full("b"))
+  expect history.summary() == "c>b b>f"
+}
+
+test "a commit that's called an original loses its trailers" {
+  var history = history_of([commit("b", ["a"]), commit("a", ["e", "b"])])
+  history.answer(1, full("a"))
+  expect history.summary() == "b>a a"
+}
+
+test "a refused answer changes nothing" {
+  var history = history_of([commit("c", ["b"]), commit("b"), commit("aaaa1"), commit("aaaa2")])
+  before = history.summary()
+  expect history.answer(1, "aaaa") fails :ambiguous
+  expect history.answer(1, "9999") fails :unknown
+  expect history.answer(1, full("c")) fails :makes_cycle
+  expect history.summary() == before
+}

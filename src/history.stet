@@ -8,7 +8,9 @@ import ./rewrites { Rewrites }
 
 pub type History {
   pub readonly commits: List<Commit>,  // every hash in these is already rewritten
-  pub readonly exported: Chains,       // the links before any answer
+  pub readonly upstream: Text?,  // the branch that has the originals, if the maintainer named it
+  pub readonly stale: Map<Size, Hash> = Map(),  // what a trailer said before it was rewritten
+  pub readonly exported: Chains,  // the links before any answer
   pub readonly chains: Chains,
   names: Names,
   numbers: Map<Hash, Size>,    // in the order of the numbers
@@ -22,10 +24,18 @@ pub table Refusal | message: Str {
   makes_cycle     | "That commit was itself picked from this one, so it would make a cycle."
 }
 
-pub fn History.new(log: [Commit], take map: Rewrites) -> History {
+pub fn History.new(log: [Commit], take map: Rewrites, take upstream: Text? = none) -> History {
   names = Names.new(log, map)
   empty = Chains.of([])
-  var history = History { commits: [], exported: empty, chains: empty, names, numbers: Map() }
+  var history = History {
+    commits: [],
+    upstream,
+    exported: empty,
+    chains: empty,
+    names,
+    numbers: Map(),
+  }
+
   for commit in log { history.add_commit(commit) }
 
   // If there are several trailers, the last names the commit that this one was picked from.
@@ -43,11 +53,20 @@ pub fn History.new(log: [Commit], take map: Rewrites) -> History {
 fn History.add_commit(edit self, listed: Commit) {
   commit = @names.update(listed)
   number = @number_for(commit.hash)
-  if number == @commits.size {
-    @commits.push(commit)
-  } else if commit.hash == listed.hash {
-    @commits[number] = Commit { ..commit, branch: @commits[number].branch }
-  }
+  is_repeat = number < @commits.size
+  if not is_repeat { @commits.push(commit) }
+  if @is_upstream(commit) { @commits[number].branch = commit.branch }
+  if is_repeat and commit.hash != listed.hash { return }
+
+  @commits[number] = Commit { ..commit, branch: @commits[number].branch }
+  @stale.swap_remove(number)
+  if listed.picks().last() is some(named) and @names.is_rewritten(named) { @stale[number] = named }
+}
+
+pub fn History.is_upstream(self, commit: Commit) -> Bool {
+  @upstream is some(name)
+    and commit.branch is some(branch)
+    and (branch == name or branch == "refs/heads/{name}")
 }
 
 fn History.number_for(edit self, hash: Hash) -> Size {

@@ -30,6 +30,8 @@ pub fn Names.current(self, hash: Hash) -> Hash {
   if @expansions(hash) is [full] { @map.apply(full) } else { hash }
 }
 
+pub fn Names.is_rewritten(self, hash: Hash) -> Bool { not @current(hash).starts_with(hash) }
+
 // Returns the commit with each of its hashes replaced by the current one.
 pub fn Names.update(self, commit: Commit) -> Commit {
   var updated = Commit { ..commit, hash: @current(commit.hash) }

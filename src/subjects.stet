@@ -10,9 +10,15 @@ const separators = ascii_set_where(c => c < 128 and not c.is_letter() and not c.
 pub fn untagged(subject: Str) -> Text {
   lower = unicode.lower(subject)
   var rest = lower.trim()
-  while without_tag(rest) is some(shorter) and not shorter.is_blank() { rest = shorter.trim() }
+  while (without_tag(rest) else without_number(rest)) is some(shorter) and not shorter.is_blank() {
+    rest = shorter.trim()
+  }
+
   rest
 }
+
+// A number at the end isn't a sign of a backport, since originals have them too.
+pub fn is_tagged(subject: Str) -> Bool { without_tag(subject.lower_ascii().trim()) is not none }
 
 fn without_tag(subject: Str) -> Str? {
   if subject.starts_with("[") and subject.cut(']') is (_, some(after)) { return after }
@@ -20,6 +26,10 @@ fn without_tag(subject: Str) -> Str? {
     if subject.strip_prefix(label) is some(after) { return after }
   }
 
+  none
+}
+
+fn without_number(subject: Str) -> Str? {
   (before, number) = (try subject.strip_suffix(")")).cut_last('(')
   _ = try (try (try number).strip_prefix("#")).parse_digits(10)
   before

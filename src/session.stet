@@ -1,0 +1,88 @@
+// The walk through the questions: which is next, what to offer for it, and what an answer does.
+import ./hashes { Hash }
+import ./history { History }
+import ./questions { Question }
+import ./subjects { Subjects }
+
+const max_candidates = 7
+const min_likeness = subjects.perfect / 5
+
+pub type Session {
+  pub readonly history: History,
+  pub readonly questions: List<Question>,
+  pub readonly position: Size = 0,  // how many questions are done with
+  is_backport: List<Bool>,
+  subjects: Subjects,
+}
+
+pub data Candidate { commit: Size, likeness: Int }
+
+pub fn Session.new(take history: History) -> Session {
+  is_backport = questions.find_backports(history)
+  found = questions.find(history, is_backport)
+  subjects = Subjects.of(history.commits.map(commit => commit.subject[..]))
+  Session { history, questions: found, is_backport, subjects }
+}
+
+pub fn Session.current(self) -> Question? { @questions.get(@position) }
+
+// Returns the likely originals, the closest first. Each is a root, so none can make a cycle.
+pub fn Session.candidates(self, question: Question) -> List<Candidate> {
+  example = if question.fault is :lost(named_by) { named_by } else { question.commit }
+  links = @history.chains.links
+  resolved = @resolved_root(question)
+  var found = List<Candidate>()
+  for commit, likeness in @subjects.likeness_to(example) {
+    is_likely = links[commit] is none and commit != question.commit and likeness >= min_likeness
+    if is_likely or commit == resolved { found.push(Candidate { commit, likeness }) }
+  }
+
+  // Among equal matches, an original comes before a backport, and then the same subject does.
+  subject = @history.commits[example].subject
+  found.sort_by(
+    candidate => (
+      candidate.commit != resolved,
+      -candidate.likeness,
+      @is_backport[candidate.commit],
+      @history.commits[candidate.commit].subject != subject,
+    )
+  )
+  found.truncate(max_candidates)
+  found
+}
+
+// Returns the root that the chain and the map already give, for the faults that have one.
+pub fn Session.resolved_root(self, question: Question) -> Size? {
+  match question.fault {
+    :rewritten(_) | :chained => @history.trusted_root(@history.chains.ends()[question.commit])
+    :cycle(_) | :missing | :lost(_) => none
+  }
+}
+
+pub fn Session.skip(edit self) {
+  require @position < @questions.size
+
+  @position += 1
+}
+
+// Answers the current question, and returns how many other commits the answer carries to. If the
+// answer is refused, the question stays.
+pub fn Session.answer(edit self, original: Hash) -> Int {
+  require @position < @questions.size
+  claim if succeeds { @position > old @position } else { @position == old @position }
+
+  question = @questions[@position]
+  @history.answer(question.commit, original)
+  @position += 1
+
+  // The chains of a cycle's other commits pass through this one, so they're answered too.
+  while question.fault is :cycle(_) and @current()?.fault == question.fault { @position += 1 }
+
+  passing = @history.chains.passing_through(question.commit)
+  var carried = 0
+  for commit in 0..@history.commits.size {
+    if passing[commit] and commit != question.commit { carried += 1 }
+  }
+
+  carried
+}

@@ -1,6 +1,7 @@
-// pick-repair LOG [MAP]
+// pick-repair LOG [MAP] [--upstream BRANCH]
 //
-// Reads an exported log and a rewrite map, and prints each commit's corrected trailers.
+// Reads an exported log and a rewrite map, asks about the broken trailers, and prints each commit's
+// corrected ones.
 import cli
 import io
 import printf
@@ -8,14 +9,19 @@ import system
 import ./git_log { Commit }
 import ./history { History }
 import ./rewrites { Rewrites }
+import ./session { Session }
+import ./walk
 
 // Repairs cherry-pick trailers that are missing, chained or point at rewritten hashes.
 data Options {
-  log: cli.File,   // the output of git log
-  map: cli.File?,  // the rewrite map, with "OLD NEW" on each line
+  log: cli.File,    // the output of git log
+  map: cli.File?,   // the rewrite map, with "OLD NEW" on each line
+  upstream: Text?,  // the branch with the originals, in a log from git log --source
 }
 
-Options is cli.Cli { log as "LOG", map as "MAP" }
+Options is cli.Cli {
+  log as "LOG", map as "MAP", upstream as "-u --upstream BRANCH"
+}
 
 // The ways that a run can fail. Each one holds the message for the user.
 type Failure = bad_input(Text) | write_failed(Text)
@@ -53,11 +59,22 @@ fn print_log(log: [u8]) {
   }
 }
 
-fn run(options: Options) {
+fn read_history(options: Options) -> History {
   log = read_log(options.log)
   map = if options.map is some(file) { read_map(file) } else { Rewrites.empty() }
-  history = History.new(log, map)
-  print_log(git_log.format(history.corrected()))
+  history = History.new(log, map, options.upstream)
+  if options.upstream is some(name) and not log.any(commit => history.is_upstream(commit)) {
+    fail Failure.bad_input("no commit is marked as being on {name}; export the log with --source")
+  }
+
+  history
+}
+
+fn run(options: Options) {
+  var session = Session.new(read_history(options))
+  walk.ask_all(edit session) catch e { fail Failure.bad_input("can't read the answer: {e}") }
+  print_log(git_log.format(session.history.corrected()))
+  walk.report_unresolved(session.history)
 }
 
 fn report_error(exit_code: u8, message: Str) -> u8 {

@@ -16,7 +16,8 @@ test "prints the corrected block of every commit" with scenarios {
   log = [entry("c", "v1", "Fix", ["b"]), entry("b", "v2", "Fix", ["9"]), entry("a", "main", "Fix")]
   corrected = [entry("c", "v1", "Fix", ["a"]), entry("b", "v2", "Fix", ["a"]), log[2]]
   with_files(log, map_of([("9", "a")]), () => {
-    expect run_command("log map") == CommandResult { stdout: corrected.join("\n") }
+    expect run_command("log map", input: each("1\n", "s\n", "q\n", "")).stdout
+      == corrected.join("\n")
   })
 }
 
@@ -24,6 +25,8 @@ test "an input that can't be used is refused, with the reason" with scenarios {
   with_files([entry("a", "main", "Fix")], map_of([("1", "2"), ("2", "1")]), () => {
     expect run_command("x") == refusal("x: no such file or folder")
     expect run_command("map") == refusal("map:1: expected a line that begins with \"commit\"")
+    expect run_command("log -u trunk")
+      == refusal("no commit is marked as being on trunk; export the log with --source")
     expect run_command("log log") == refusal("log:1: expected two full hashes, the old and the new")
     expect run_command("log map")
       == refusal("map: {full("1")} is rewritten back to itself, so it has no newest rewrite")
@@ -31,7 +34,79 @@ test "an input that can't be used is refused, with the reason" with scenarios {
 }
 
 test "a subject can't send escape sequences to the terminal" with scenarios {
-  with_files([entry("a", "main", "Fix\u{1b}[2J")], "", () => {
-    expect run_command("log").stdout == entry("a", "main", "Fix\u{fffd}[2J")
+  log = [entry("b", "v1", "Fix\u{1b}[2J"), entry("a", "main", "Fix\u{1b}[2J")]
+  with_files(log, "", () => {
+    result = run_command("log -u main")
+    expect result.stdout == log.join("\n").replace("\u{1b}", "\u{fffd}")
+    expect result.stderr.contains("Fix\u{fffd}[2J") and not result.stderr.contains("\u{1b}")
+  })
+}
+
+// b has no trailer, and c was picked from it.
+fn broken_log(b_picks: [Str] = [], c_picks: [Str] = ["b"]) -> List<Text> {
+  [
+    entry("c", "v1", "Fix a leak", c_picks),
+    entry("b", "v2", "Fix a leak", b_picks),
+    entry("d", "main", "Fix a crash"),
+    entry("a", "main", "Fix a leak"),
+  ]
+}
+
+test "an answer is asked for once, and carried along the chain" with scenarios {
+  with_files(broken_log(), "", () => {
+    result = run_command("log -u main", input: "1\n")
+    expect result.stdout == broken_log(["a"], ["a"]).join("\n")
+    expect result.stderr.starts_with("""
+
+      [1/1] b00000000000 Fix a leak (v2)
+      It has no cherry-pick trailer.
+        1) 100% a00000000000 Fix a leak (main)
+        2)  47% d00000000000 Fix a crash (main)
+        s) Skip
+        q) Skip all the rest
+      Pick one, or type a hash:
+      The original is a00000000000 Fix a leak (main). This carries to 1 more commit.
+      """)
+  })
+}
+
+test "a bad answer is explained, and the question stays" with scenarios {
+  with_files(broken_log(), "", () => {
+    result = run_command("log", input: "9\no\n\nnonsense\n9999\nc000\nD000\n")
+    expect result.stdout == broken_log(["d"], ["d"]).join("\n")
+    for reason in ["4 to 64 hex digits", "No commit in the log begins", "would make a cycle"] {
+      expect result.stderr.count(reason) == 1
+    }
+  })
+}
+
+test "a skipped commit stays as it is" with scenarios {
+  with_files(broken_log(), "", () => {
+    expect run_command("log", input: "s\n").stdout == broken_log().join("\n")
+  })
+}
+
+test "a cycle is reported, and stays unresolved until one of its commits is answered"
+    with scenarios {
+  with_files(broken_log(["c"]), "", () => {
+    skipped = run_command("log", input: "s\ns\n")
+    expect skipped.stdout == broken_log(["c"]).join("\n")
+    expect skipped.stderr.starts_with(
+      "Cycle of trailers: c00000000000 -> b00000000000 -> c00000000000\n"
+    )
+    expect skipped.stderr.count("runs into a cycle") == 2
+
+    expect run_command("log", input: "s\no\n").stdout == broken_log().join("\n")
+    answered = run_command("log", input: "1\n")
+    expect answered.stdout == broken_log(["a"], ["a"]).join("\n")
+    expect not answered.stderr.contains("[2/2]") and not answered.stderr.contains("Unresolved")
+  })
+}
+
+test "a skipped hash that isn't in the log is reported" with scenarios {
+  with_files(broken_log(["f"]), "", () => {
+    result = run_command("log", input: "s\n")
+    expect result.stdout == broken_log(["f"]).join("\n")
+    expect result.stderr.count("leads to f00000000000 (not in the log)") == 2
   })
 }

@@ -36,3 +36,15 @@ pub fn choose(candidates: [Text], own_label: Str?) -> Reply {
     if line.to_int() is some(n) and 1 <= n <= candidates.size { return :candidate(n - 1) }
   }
 }
+
+// Anything but a clear yes or no is asked again. Enter, or the end of input, is no.
+pub fn confirm(question: Str) -> Bool {
+  loop {
+    line = read_line("{question} [y/N]") else return false
+    match line.lower_ascii() {
+      "y" | "yes" => return true
+      "" | "n" | "no" => return false
+      else => {}
+    }
+  }
+}

@@ -1,11 +1,12 @@
-// pick-repair LOG [MAP] [--upstream BRANCH]
+// pick-repair LOG [MAP] [--upstream BRANCH] [--out FILE]
 //
 // Reads an exported log and a rewrite map, asks about the broken trailers, and prints each commit's
-// corrected ones.
+// corrected ones. It writes those to a file if the maintainer agrees.
 import cli
 import io
 import printf
 import system
+import ./dialog
 import ./git_log { Commit }
 import ./history { History }
 import ./rewrites { Rewrites }
@@ -17,10 +18,11 @@ data Options {
   log: cli.File,    // the output of git log
   map: cli.File?,   // the rewrite map, with "OLD NEW" on each line
   upstream: Text?,  // the branch with the originals, in a log from git log --source
+  out: cli.File?,   // where to write the trailers (default: repaired.log)
 }
 
 Options is cli.Cli {
-  log as "LOG", map as "MAP", upstream as "-u --upstream BRANCH"
+  log as "LOG", map as "MAP", upstream as "-u --upstream BRANCH", out as "-o --out FILE"
 }
 
 // The ways that a run can fail. Each one holds the message for the user.
@@ -70,11 +72,39 @@ fn read_history(options: Options) -> History {
   history
 }
 
-fn run(options: Options) {
+// This is checked before the questions, so that nobody answers them all in vain.
+fn check_output(out: Path, options: Options) {
+  is_map = options.map is some(map) and io.is_same_file(out, map.path())
+  if is_map or io.is_same_file(out, options.log.path()) {
+    fail Failure.bad_input("the output would replace an input; choose another file with --out")
+  }
+}
+
+// Returns true if the trailers were written.
+fn run(options: Options) -> Bool {
+  claim before io.save(_, _) { last dialog.confirm returned true }
+  claim before io.save(_, contents) { print_log(contents) returned _ }
+  claim never uses files except [files.read, io.save]
+
+  out: Path = if options.out is some(file) { file.path() } else { "repaired.log" }
+  out_name = options.out?.text() else "repaired.log"
   var session = Session.new(read_history(options))
-  walk.ask_all(edit session) catch e { fail Failure.bad_input("can't read the answer: {e}") }
-  print_log(git_log.format(session.history.corrected()))
+  check_output(out, options)
+  walk.ask_all(edit session)
+
+  corrected = git_log.format(session.history.corrected())
+  print_log(corrected)
   walk.report_unresolved(session.history)
+  question = if io.exists(out) {
+    "Replace {out_name} with these trailers?"
+  } else {
+    "Write these trailers to {out_name}?"
+  }
+
+  if not dialog.confirm(question) { return false }
+  io.save(out, corrected) catch e { fail Failure.write_failed(e.unquoted().text()) }
+  dialog.say("Wrote {out_name}.")
+  true
 }
 
 fn report_error(exit_code: u8, message: Str) -> u8 {
@@ -83,12 +113,13 @@ fn report_error(exit_code: u8, message: Str) -> u8 {
 
 fn main() -> u8 {
   options = cli.read<Options>("pick-repair") catch e { return cli.report(e) }
-  run(options) catch failure {
-    return match failure {
-      :bad_input(message) => report_error(2, message)
-      :write_failed(message) => report_error(3, message)
+  is_written = run(options) catch e {
+    return match e {
+      Failure(:bad_input(message)) => report_error(2, message)
+      Failure(:write_failed(message)) => report_error(3, message)
+      io.Error(error) => report_error(2, error.unquoted().text())
     }
   }
 
-  0
+  if is_written { 0 } else { report_error(1, "nothing was written") }
 }

@@ -1,5 +1,5 @@
 // These tests run the real main on a simulated machine.
-import server/scenarios { CommandResult, run_command }
+import server/scenarios { CommandResult, check_all_or_nothing, read_file, run_command, write_file }
 import ./samples { entry, full, map_of }
 
 // Runs a test's commands on a machine that has the files "log" and "map".
@@ -108,5 +108,48 @@ test "a skipped hash that isn't in the log is reported" with scenarios {
     result = run_command("log", input: "s\n")
     expect result.stdout == broken_log(["f"]).join("\n")
     expect result.stderr.count("leads to f00000000000 (not in the log)") == 2
+  })
+}
+
+test "the trailers are written after a yes, and a second run has nothing to ask" with scenarios {
+  with_files(broken_log(), "", () => {
+    first = run_command("log", input: "1\nmaybe\nY\n")
+    expect first.exit_code == 0 and read_file("repaired.log") == first.stdout
+    expect run_command("repaired.log -o again", input: "yes\n") == CommandResult {
+      stdout: first.stdout,
+      stderr: "\nWrite these trailers to again? [y/N]\nWrote again.\n",
+    }
+  })
+}
+
+test "nothing is written without a yes" with scenarios {
+  with_files(broken_log(), "", () => {
+    write_file("out", "earlier work")
+    result = run_command("log -o out", input: each("1\nn\n", "1\n\n", "1\n", "y\n", ""))
+    expect result.exit_code == 1 and read_file("out") == "earlier work"
+    expect result.stderr.ends_with(
+      "Replace out with these trailers? [y/N]\npick-repair: nothing was written\n"
+    )
+  })
+}
+
+test "an input is never replaced" with scenarios {
+  with_files(broken_log(), "", () => {
+    expect run_command("log map -o {each("./log", "map")}", input: "1\ny\n")
+      == refusal("the output would replace an input; choose another file with --out")
+  })
+}
+
+test "if the file can't be written, the answers are still on standard output" with scenarios {
+  with_files(broken_log(), "", () => {
+    result = run_command("log -o absent/out", input: "1\ny\n")
+    expect result.exit_code == 3 and result.stdout == broken_log(["a"], ["a"]).join("\n")
+  })
+}
+
+test "whatever fails, the output is the old file or the new one" with scenarios {
+  with_files(broken_log(), "", () => {
+    write_file("out", "earlier work")
+    check_all_or_nothing("log -o out", input: "1\ny\n")
   })
 }

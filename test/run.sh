@@ -20,8 +20,9 @@ expect_text() {
 
 printf 'commit %040d\n\n    Fix\n' 1 > in
 cp in expected
-expect_exit 0 "$PROGRAM" in
+echo y | expect_exit 0 "$PROGRAM" in
 diff expected out
+diff expected repaired.log
 
 expect_exit 2 "$PROGRAM" missing
 expect_text err 'no such file or folder'

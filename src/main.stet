@@ -5,6 +5,7 @@
 import cli
 import io
 import printf
+import screen_io
 import system
 import ./dialog
 import ./git_log { Commit }
@@ -117,6 +118,8 @@ fn main() -> u8 {
     return match e {
       Failure(:bad_input(message)) => report_error(2, message)
       Failure(:write_failed(message)) => report_error(3, message)
+      screen_io.Interrupted(_) => report_error(130, "interrupted; nothing was written")
+      system.FsError(error) => report_error(2, "can't use the terminal: {error}")
       io.Error(error) => report_error(2, error.unquoted().text())
     }
   }

@@ -1,5 +1,9 @@
 // These tests run the real main on a simulated machine.
-import server/scenarios { CommandResult, check_all_or_nothing, read_file, run_command, write_file }
+import extra/tui
+import server/scenarios {
+  CommandResult, HostProcess, becomes_true, start_command, check_all_or_nothing, read_file,
+  run_command, write_file,
+}
 import ./samples { entry, full, map_of }
 
 // Runs a test's commands on a machine that has the files "log" and "map".
@@ -151,5 +155,65 @@ test "whatever fails, the output is the old file or the new one" with scenarios 
   with_files(broken_log(), "", () => {
     write_file("out", "earlier work")
     check_all_or_nothing("log -o out", input: "1\ny\n")
+  })
+}
+
+const down = "\u{1b}[B"
+const up = "\u{1b}[A"
+
+// Types the keys, and waits for the end of the screen to show the text.
+fn press(app: HostProcess, keys: Str, expected: Str) {
+  app.type_text(keys)
+  expect becomes_true(2s, () => {
+    var pane = tui.Pane.new(80, 24, 0)
+    _ = pane.push(app.terminal_output().bytes)
+    pane.frame(0).text().trim_end().ends_with(expected)
+  })
+}
+
+fn start_at_menu() -> HostProcess {
+  app = start_command("log", has_terminal: true)
+  press(app, "", "Skip all the rest")
+  app
+}
+
+test "on a terminal, an original is picked from a menu" with scenarios {
+  with_files(broken_log(), "", () => {
+    app = start_at_menu()
+    press(app, down + "\r", "[y/N]")
+    app.type_text("y\r")
+    expect app.wait_for_exit(1s) == 0
+    expect read_file("repaired.log") == broken_log(["d"], ["d"]).join("\n")
+  })
+}
+
+test "on a terminal, a typed hash can be recalled and mended" with scenarios {
+  with_files(broken_log(), "", () => {
+    app = start_at_menu()
+    press(app, down + down + "\r", "Hash:")
+    press(app, "a0009\r", "Skip all the rest")
+    press(app, down + down + "\r", "Hash:")
+    press(app, up, "Hash: a0009")
+    press(app, "\u{7f}\r", "[y/N]")
+    app.type_text("y\r")
+    expect app.wait_for_exit(1s) == 0
+    expect read_file("repaired.log") == broken_log(["a"], ["a"]).join("\n")
+  })
+}
+
+test "on a terminal, Esc skips, and Enter doesn't write" with scenarios {
+  with_files(broken_log(), "", () => {
+    app = start_at_menu()
+    press(app, "\u{1b}", "[y/N]")
+    app.type_text("\r")
+    expect app.wait_for_exit(1s) == 1 and read_file("repaired.log") is none
+  })
+}
+
+test "on a terminal, Ctrl-C stops without writing" with scenarios {
+  with_files(broken_log(), "", () => {
+    app = start_at_menu()
+    app.type_text("\u{3}")
+    expect app.wait_for_exit(1s) == 130 and read_file("repaired.log") is none
   })
 }

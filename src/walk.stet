@@ -1,5 +1,5 @@
 // Puts each question to the maintainer, and words what happens.
-import ./dialog { say }
+import ./dialog { Dialog, say }
 import ./hashes { Hash }
 import ./history { History }
 import ./questions { Question }
@@ -77,7 +77,7 @@ fn try_answer(edit session: Session, question: Question, original: Hash) -> Bool
 }
 
 // Returns false if the maintainer wants no more questions.
-fn ask(edit session: Session, question: Question) -> Bool {
+fn ask(edit session: Session, edit maintainer: Dialog, question: Question) -> Bool {
   say("")
   say(
     "[{session.position + 1}/{session.questions.size}] {describe(session.history, question.commit)}"
@@ -92,7 +92,7 @@ fn ask(edit session: Session, question: Question) -> Bool {
 
   labels = candidates.map(candidate => label(session.history, candidate))
   loop {
-    original = match dialog.choose(labels, own_label(question)) {
+    original = match maintainer.choose(labels, own_label(question)) {
       :candidate(index) => session.history.hash(candidates[index].commit)
       :own => session.history.hash(question.commit)
       :typed(text) => hashes.parse(text) else {
@@ -112,8 +112,9 @@ fn ask(edit session: Session, question: Question) -> Bool {
 
 pub fn ask_all(edit session: Session) {
   report_cycles(session.history)
+  var maintainer = Dialog.new()
   while session.current() is some(question) {
-    if not ask(edit session, question) { break }
+    if not ask(edit session, edit maintainer, question) { break }
   }
 
   say("")

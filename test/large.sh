@@ -1,0 +1,22 @@
+#!/bin/sh
+# Runs a chain, a cycle and a series of rewrites that are each 100,000 long. Following each commit's
+# chain separately would take minutes.
+set -eu
+
+awk -v n=100000 'BEGIN {
+  entry = "commit %s%039d\t%s\n\n    Fix leak %d\n"
+  pick = "\n    (cherry picked from commit %s%039d)\n"
+  printf entry, "a", 0, "main", 0 > "log"
+  printf entry, "b", 0, "v1", 0 > "log"
+  for (i = 1; i <= n; i++) {
+    printf entry pick, "b", i, "v1", i, "b", i - 1 > "log"
+    printf entry pick, "c", i, "v2", i, "c", i % n + 1 > "log"
+    printf "d%039d d%039d\n", i - 1, i > "map"
+  }
+  printf "d%039d a%039d\n", n, 0 > "map"
+}'
+
+# The cycle is answered with the oldest of the rewritten hashes, and the chain from the menu.
+printf 'd%039d\n1\ny\n' 0 | "$PROGRAM" log map --upstream main > out 2> err
+test "$(grep -c "(cherry picked from commit $(printf 'a%039d' 0))" repaired.log)" = 200001
+test "$(grep -c 'Pick one' err)" = 2

@@ -80,6 +80,10 @@ pub fn History.hash(self, number: Size) -> Hash { @numbers.key_at(number) }
 
 pub fn History.is_in_log(self, number: Size) -> Bool { number < @commits.size }
 
+pub fn History.is_ambiguous(self, number: Size) -> Bool {
+  @names.expansions(@hash(number)).size > 1
+}
+
 // Records that commit `at` was picked from `original`, or, if that's its own hash, that it's a
 // root.
 pub fn History.answer(edit self, at: Size, original: Hash) {

@@ -115,6 +115,23 @@ test "a skipped hash that isn't in the log is reported" with scenarios {
   })
 }
 
+test "an ambiguous abbreviation is called that, and can't be confirmed" with scenarios {
+  pick = "\n    (cherry picked from commit aaaa)\n"
+  originals = [entry("aaaa1", "main", "Docs"), entry("aaaa2", "main", "Fix")]
+  with_files(
+    [entry("c", "v1", "Fix") + pick, entry("b", "v2", "Fix") + pick] + originals,
+    "",
+    () => {
+      result = run_command("log", input: "o\n1\n")
+      expect result.stderr.contains("""
+        [1/1] aaaa (the start of several hashes)
+        It's named by the trailer of b00000000000 Fix (v2), and by 1 more.
+        """)
+      expect result.stdout.count("(cherry picked from commit {full("aaaa2")})") == 2
+    },
+  )
+}
+
 test "the trailers are written after a yes, and a second run has nothing to ask" with scenarios {
   with_files(broken_log(), "", () => {
     first = run_command("log", input: "1\nmaybe\nY\n")

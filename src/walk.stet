@@ -8,6 +8,7 @@ import ./subjects
 
 fn describe(history: History, number: Size) -> Text {
   hash = hashes.short(history.hash(number))
+  if history.is_ambiguous(number) { return "{hash} (the start of several hashes)" }
   commit = history.commits.get(number) else return "{hash} (not in the log)"
   if commit.branch is some(name) {
     "{hash} {commit.subject} ({name})"
@@ -27,7 +28,11 @@ fn explain(history: History, question: Question) -> Text {
   match question.fault {
     :cycle(_) => "Its trailer names {source_of(history, question)}, and leads back to itself."
     :missing => "It has no cherry-pick trailer."
-    :lost(named_by) => "The trailer of {describe(history, named_by)} names it."
+    :lost(named_by) => {
+      others = history.chains.links.count(link => link == question.commit) - 1
+      more = if others == 0 { "" } else { ", and by {others} more" }
+      "It's named by the trailer of {describe(history, named_by)}{more}."
+    }
     :rewritten(stale) => {
       "Its trailer names {hashes.short(stale)}, which was rewritten as {source_of(history, question)}."
     }
@@ -40,9 +45,10 @@ fn source_of(history: History, question: Question) -> Text {
   hashes.short(history.hash(source))
 }
 
-fn own_label(question: Question) -> Str? {
+fn own_label(history: History, question: Question) -> Str? {
   match question.fault {
     :cycle(_) => "This commit is the original"
+    :lost(_) if history.is_ambiguous(question.commit) => none
     :lost(_) => "The hash is right, and is the original"
     :missing | :rewritten(_) | :chained => none
   }
@@ -92,7 +98,7 @@ fn ask(edit session: Session, edit maintainer: Dialog, question: Question) -> Bo
 
   labels = candidates.map(candidate => label(session.history, candidate))
   loop {
-    original = match maintainer.choose(labels, own_label(question)) {
+    original = match maintainer.choose(labels, own_label(session.history, question)) {
       :candidate(index) => session.history.hash(candidates[index].commit)
       :own => session.history.hash(question.commit)
       :typed(text) => hashes.parse(text) else {
@@ -101,6 +107,7 @@ fn ask(edit session: Session, edit maintainer: Dialog, question: Question) -> Bo
       }
       :skip => {
         session.skip()
+        say("Skipped.")
         return true
       }
       :skip_rest => return false

@@ -88,6 +88,7 @@ pub fn Chains.ends(self) -> List<End> {
   // After as many steps as there are commits, a chain is at its root or is going around a cycle.
   var ahead: List<Size> = List.filled_by(@links.size, i => @links[i] else i), distance = 1
   while distance < @links.size {
+    // `ahead` has the commit that's `distance` links along each chain.
     invariant distance >= 1 and looks_ahead(@links, ahead, distance)
     decreases @links.size - distance
 
@@ -98,7 +99,6 @@ pub fn Chains.ends(self) -> List<End> {
   }
 
   proof far_enough(@links, ahead, distance)
-  proof neighbors_agree(@links, ahead, distance)
   List.filled_by(ahead.size, i => {
     if @links[ahead[i]] is none { End.root(ahead[i]) } else { End.cycle(ahead[i]) }
   })

@@ -73,9 +73,7 @@ proof fn root_is_near(links: [Size?], start: Int, count: Int, distance: Int) {
 
 proof fn far_enough(links: [Size?], ahead: [Size], distance: Int) {
   require is_closed(links), distance >= links.size, looks_ahead(links, ahead, distance)
-  claim every i in 0..links.size { passes_through(links, i, ahead[i]) } by {
-    reached(links, i, Steps { count: distance })
-  }
+  claim every i in 0..links.size { passes_through(links, i, ahead[i]) }
 
   claim every i in 0..links.size {
     every root in 0..links.size {
@@ -87,19 +85,6 @@ proof fn far_enough(links: [Size?], ahead: [Size], distance: Int) {
     } by {
       root_is_near(links, i, steps.count, distance)
     }
-  }
-}
-
-proof fn neighbors_agree(links: [Size?], ahead: [Size], distance: Int) {
-  require is_closed(links), distance >= 1, looks_ahead(links, ahead, distance)
-  claim every i in 0..links.size {
-    if links[i] is none { ahead[i] == i }
-  }
-
-  claim every i in 0..links.size {
-    if links[i] is some(next) and links[ahead[i]] is none { ahead[next] == ahead[i] }
-  } by {
-    if links[i] is some(next) { follow_adds(links, next, distance - 1, 1) }
   }
 }
 
@@ -214,6 +199,7 @@ proof fn answer_reaches(a: [Size?], b: [Size?], at: Int, original: Int, start: I
     one_step(b, at, root)
     if original != at { avoiding_keeps_root(a, b, at, original, root) }
   } else {
+    // A chain that never meets the answered commit isn't affected.
     avoiding_keeps_root(a, b, at, start, root)
   }
 }

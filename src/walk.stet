@@ -34,7 +34,8 @@ fn explain(history: History, question: Question) -> Text {
       "It's named by the trailer of {describe(history, named_by)}{more}."
     }
     :rewritten(stale) => {
-      "Its trailer names {hashes.short(stale)}, which was rewritten as {source_of(history, question)}."
+      newest = source_of(history, question)
+      "Its trailer names {hashes.short(stale)}, which was rewritten as {newest}."
     }
     :chained => "Its trailer names {source_of(history, question)}, which is itself a backport."
   }

@@ -4,7 +4,7 @@ import server/scenarios {
   CommandResult, HostProcess, becomes_true, start_command, check_all_or_nothing, read_file,
   run_command, write_file,
 }
-import ./samples { entry, full, map_of }
+import ./samples { entry, exported, full, map_of, pick_line, written }
 
 // Runs a test's commands on a machine that has the files "log" and "map".
 fn with_files(entries: [Text], map: Str, scene: fn()) {
@@ -173,6 +173,106 @@ test "whatever fails, the output is the old file or the new one" with scenarios 
     write_file("out", "earlier work")
     check_all_or_nothing("log -o out", input: "1\ny\n")
   })
+}
+
+// Expects a run to print these entries, and to write just what it printed.
+fn expect_repair(log: [Text], args: Str, input: Str, expected: [Text]) {
+  with_files(log, "", () => {
+    result = run_command(args, input: input)
+    expect result.stdout == expected.join("\n")
+    expect result.exit_code == 0 and read_file("repaired.log") == result.stdout
+  })
+}
+
+const leak = "parser: fix a leak"
+const reviewed = "Reviewed-by: Bo <bo@example.com>"
+const signed = "Signed-off-by: Ann <ann@example.com>"
+
+test "a backport that had a conflict keeps its trailers" with scenarios {
+  pick = pick_line("a")
+  log = [
+    exported("a", "main", [leak, "", reviewed, signed]),
+    exported("b", "stable-1", [
+      leak,
+      "",
+      "Free the buffer.",
+      "",
+      reviewed,
+      signed,
+      pick,
+      "",
+      "# Conflicts:",
+      "#       a.c",
+    ]),
+  ]
+  expect_repair(log, "log --upstream main", "y\n", [
+    written("a", "main", leak, [reviewed, signed]),
+    written("b", "stable-1", leak, [reviewed, signed, pick]),
+  ])
+}
+
+test "an added trailer goes at the end of the block before the conflicts" with scenarios {
+  log = [
+    exported("a", "main", [leak, "", reviewed, signed]),
+    exported("b", "stable-1", [
+      leak,
+      "",
+      reviewed,
+      signed,
+      "",
+      "# Conflicts:",
+      "#       a.c",
+      "#       b.c",
+    ]),
+  ]
+  expect_repair(log, "log --upstream main", "1\ny\n", [
+    written("a", "main", leak, [reviewed, signed]),
+    written("b", "stable-1", leak, [reviewed, signed, pick_line("a")]),
+  ])
+}
+
+test "the older list of conflicts isn't printed, alone or with the newer" with scenarios {
+  (from_a, from_b) = (pick_line("a"), pick_line("b"))
+  log = [
+    exported("a", "main", [leak, "", reviewed, signed]),
+    exported("b", "stable-2", [leak, "", signed, from_a, "", "Conflicts:", "        a.c"]),
+    exported("c", "stable-1", [
+      leak,
+      "",
+      signed,
+      from_a,
+      from_b,
+      reviewed,
+      "",
+      "Conflicts:",
+      "",
+      "        a.c",
+      "",
+      "# Conflicts:",
+      "#       b.c",
+    ]),
+  ]
+  expect_repair(log, "log --upstream main", "s\ny\n", [
+    written("a", "main", leak, [reviewed, signed]),
+    written("b", "stable-2", leak, [signed, from_a]),
+    written("c", "stable-1", leak, [signed, from_a, reviewed]),
+  ])
+}
+
+test "a subject may begin with #, and conflicts may come anywhere after it" with scenarios {
+  (subject, pick) = ("#12 fix a leak", pick_line("a"))
+  log = [
+    exported("a", "main", [subject]),
+    exported("b", "stable-3", [subject, "", "Conflicts:", "        a.c"]),
+    exported("c", "stable-2", [subject, "", "Change-Id: I12ab", "# Conflicts:", "#       a.c"]),
+    exported("d", "stable-1", [subject, "", "Conflicts:", "        a.c", "", signed, pick]),
+  ]
+  expect_repair(log, "log --upstream main", "1\n1\ny\n", [
+    written("a", "main", subject, []),
+    written("b", "stable-3", subject, [pick]),
+    written("c", "stable-2", subject, ["Change-Id: I12ab", pick]),
+    written("d", "stable-1", subject, [signed, pick]),
+  ])
 }
 
 const down = "\u{1b}[B"

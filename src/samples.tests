@@ -17,3 +17,18 @@ pub fn entry(digits: Str, branch: Str, subject: Str, picks: [Str] = []) -> Text 
   for pick in picks { text.add("    (cherry picked from commit {full(pick)})\n") }
   text
 }
+
+pub fn pick_line(digits: Str) -> Text { "(cherry picked from commit {full(digits)})" }
+
+// Returns an entry as git prints it, with these lines as its message.
+pub fn exported(digits: Str, branch: Str, message: [Str]) -> Text {
+  source = if branch.is_empty() { "" } else { "\t{branch}" }
+  headers = "Author: Ann <ann@example.com>\nDate:   Thu Jan 7 09:20:42 2027 +0000\n"
+  "commit {full(digits)}{source}\n{headers}\n" + message.map(line => "    {line}\n").join("")
+}
+
+// Returns an entry as the tool writes it, with these lines as its trailer block.
+pub fn written(digits: Str, branch: Str, subject: Str, block: [Str]) -> Text {
+  gap = if block.is_empty() { "" } else { "\n" }
+  entry(digits, branch, subject) + gap + block.map(line => "    {line}\n").join("")
+}

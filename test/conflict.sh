@@ -1,0 +1,33 @@
+#!/bin/sh
+# Resolves a real conflict, and expects the backport to keep the trailers that git gives it.
+set -eu
+command -v git > /dev/null || { echo "git isn't installed" > "$SKIP_FILE"; exit 0; }
+
+export GIT_CONFIG_GLOBAL=/dev/null GIT_CONFIG_NOSYSTEM=1
+git init -q repo
+cd repo
+git checkout -q -b main
+git config user.name Ann
+git config user.email ann@example.com
+
+echo base > a.c
+git add a.c
+git commit -q -m "Start the project"
+git branch stable
+echo fixed > a.c
+git commit -q -a -s -m "parser: fix a leak" -m "Reviewed-by: Bo <bo@example.com>"
+
+git checkout -q stable
+echo other > a.c
+git commit -q -a -m "Release 1.0.1"
+git cherry-pick -x main > /dev/null 2>&1 && { echo "expected a conflict"; exit 1; }
+echo resolved > a.c
+git commit -q -a --no-edit
+
+for branch in stable main; do git log -1 --source "$branch"; done > ../history.log
+for branch in stable main; do git log -1 --format='%s%n%(trailers)' "$branch"; done | grep . > ../expected
+cd ..
+grep -q '# Conflicts:' history.log
+
+echo y | "$PROGRAM" history.log > out 2> err
+sed -n 's/^    //p' out | diff expected -

@@ -74,6 +74,54 @@ table Line | text: Str {
   signed   | "Signed-off-by: Ann"
   picked   | "(cherry picked from commit abcd)"
   quoted   | " (cherry picked from commit abcd)"
+  comment  | "#12 is related"
+  heading  | "Conflicts:"
+  remark   | "Conflicts: none"
+}
+
+// What git may leave at the end of a message, in any number and order.
+table Leftover | text: Str {
+  blank        | ""
+  bare_comment | "#"
+  commented    | "# Conflicts:\n#\ta.c"
+  old_sign_off | "# Signed-off-by: Bo"
+  no_files     | "Conflicts:"
+  listed       | "Conflicts:\n\ta.c"
+  spaced       | "Conflicts:\n\n        a.c\n\n        b.c"
+  annotated    | "Conflicts:\n\ta.c\n# by hand\n\tb.c"
+}
+
+fn with_leftovers(message: [Str], leftovers: [Leftover]) -> Commit {
+  with_message(message + leftovers.flat_map(leftover => leftover.text.split('\n').list()))
+}
+
+// Returns the lines as the trailers that they'd be in a block.
+fn as_trailers(lines: [Line]) -> List<Trailer> {
+  lines.map(line => if line == :picked { Trailer.pick("abcd") } else { other(line.text) })
+}
+
+test "a block is read whole and in order, whatever git left after it" (
+  body: List<Line>,
+  start: List<Line>,
+  leftovers: List<Leftover>,
+) {
+  // Git's own trailers make a block of any paragraph. Without them, each line needs a key.
+  mixed = start.filter(line => line != :blank) + [each(Line.signed, Line.picked)]
+  keyed = start.filter(line => line is :keyed | :remark) + [Line.keyed]
+  block = each(mixed, mixed + [Line.prose], keyed) + List.filled(each(0, 2), Line.indented)
+  lines = [Line.comment] + body + [Line.blank] + block
+  commit = with_leftovers(lines.map(line => line.text), leftovers)
+  expect commit.subject == Line.comment.text
+  expect commit.trailers == as_trailers(body.filter(line => line == :picked) + block)
+}
+
+test "any message reads the same with or without what git left after it" (
+  first: Line,
+  rest: List<Line>,
+  leftovers: List<Leftover>,
+) {
+  message = [if first == :blank { "Fix" } else { first.text }] + rest.map(line => line.text)
+  expect with_leftovers(message, leftovers) == with_message(message)
 }
 
 test "what's written reads back the same" (lines: List<Line>) {

@@ -13,10 +13,14 @@
 5. I'm never asked the same question twice.
 6. A trailer line that's written reads back as the same hash.
 7. Nothing is written until I say yes.
+8. Every line of a commit's trailer block that isn't a cherry-pick line comes out unchanged and in order.
+9. A commit's corrected block is the same with or without a list of conflicts at the end of its message.
 
 ## Other rules
 - Only git's own line, `(cherry picked from commit HASH)`, is a cherry-pick trailer. It counts in any paragraph, unless it's indented.
-- If a commit has several, the last is followed. Earlier ones that only repeat its chain or lead to the same root are dropped. Others, as in a squash, are kept, and are rewritten but not followed.
+- The trailer block is the message's last paragraph, unless that's the subject's. It needs a sign-off or a cherry-pick line, or else only `Key: value` lines and their indented continuations. So a message that ends in prose has none.
+- Lines that begin with `#`, and a line that's just `Conflicts:` with any indented lines under it, are left out first if they end the message, in any order and with any blank lines. If other text follows, they're ordinary lines. The message's first line is never left out.
+- If a commit has several cherry-pick trailers, the last is followed. Earlier ones that only repeat its chain or lead to the same root are dropped. Others, as in a squash, are kept, and are rewritten but not followed.
 - A trailer that's added goes at the end of the block, and other trailers stay as they are.
 - A hash that trailers name but the log lacks, or an ambiguous abbreviation, is one question, however many commits name it.
 - A skipped commit with no trailer is the root of its chains. Commits that lead to a cycle or to a skipped unknown hash keep their trailers, and are listed as unresolved.

@@ -79,8 +79,9 @@ fn Entry.add_line(edit self, line: [u8]) {
 }
 
 fn Entry.finish(self) -> Commit {
-  paragraphs = @message.split_where(line => line.is_empty()).filter(lines => not lines.is_empty())
-  subject = @message.first_where(line => not line.is_empty() and picked_hash(line) is none)
+  message = @message[..leftovers_start(@message)]
+  paragraphs = message.split_where(line => line.is_empty()).filter(lines => not lines.is_empty())
+  subject = message.first_where(line => not line.is_empty() and picked_hash(line) is none)
   var trailers = List<Trailer>()
   for index, lines in paragraphs {
     is_block = index > 0 and index == paragraphs.size - 1 and is_trailer_block(lines)
@@ -100,6 +101,23 @@ fn Entry.finish(self) -> Commit {
     subject: subject.map(line => line.utf8_lossy()) else "(no subject)",
     trailers,
   }
+}
+
+// Returns where the comments and lists of conflicts at the end of the message begin. The first line
+// is the subject, so it's never one of them.
+fn leftovers_start(message: [[u8]]) -> Size {
+  var start: Size = 0, is_in_list = false
+  for index, line in message {
+    is_file_name = is_in_list and line.first() is some(' ' | '\t')
+    if index > 0 and line == "Conflicts:" {
+      is_in_list = true
+    } else if index == 0 or not (line.is_empty() or line.starts_with("#") or is_file_name) {
+      start = index + 1
+      is_in_list = false
+    }
+  }
+
+  start
 }
 
 fn picked_hash(line: [u8]) -> Hash? { hashes.parse_trailer(try line.utf8()) }

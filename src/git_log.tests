@@ -51,6 +51,20 @@ test "a cherry-pick line counts in any paragraph, unless it's quoted" {
   expect with_message(["Fix", "", "  {pick}"]).picks().is_empty()
 }
 
+test "a list of conflicts is ordinary text if other text follows it" {
+  signed = "Signed-off-by: Ann"
+  list = each("Conflicts:", "# Conflicts:")
+  expect with_message(["Fix", "", signed, "", list, "\ta.c", "", "Both kept."]).trailers.is_empty()
+  expect with_message(["Fix", "", list, "\ta.c", signed, "  and Bo"]).trailers
+    == [other(list), other("\ta.c"), other(signed), other("  and Bo")]
+}
+
+test "a list of conflicts is only the subject if it's the first line" {
+  list = each("Conflicts:", "# Conflicts:")
+  expect with_message([list]).subject == list
+  expect with_message(["(cherry picked from commit abcd)", "", list]).subject == "(no subject)"
+}
+
 test "a damaged log is refused at its line" {
   expect parse("\nhello") fails LogError { line_number: 2, problem: :no_commit }
   expect parse("commit abcd") fails LogError { line_number: 1, problem: :bad_hash }

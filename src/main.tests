@@ -275,6 +275,43 @@ test "a subject may begin with #, and conflicts may come anywhere after it" with
   ])
 }
 
+test "with no upstream branch, the backport is asked about, and not the original" with scenarios {
+  log = [
+    exported("a", "main", [leak, "", reviewed, signed]),
+    exported("9", "main", ["Start"]),
+    exported("b", "stable-1", [leak, "", reviewed, signed]),
+    exported("9", "stable-1", ["Start"]),
+  ]
+  expect_repair(log, "log", "1\ny\n", [
+    written("a", "main", leak, [reviewed, signed]),
+    entry("9", "main", "Start"),
+    written("b", "stable-1", leak, [reviewed, signed, pick_line("a")]),
+  ])
+}
+
+test "a backport's tag counts for more than the order of the branches" with scenarios {
+  crash = "lexer: fix a crash"
+  log = [
+    exported("9", "main", ["Start"]),
+    exported("b", "stable-2", ["[2.x] {leak}"]),
+    exported("d", "stable-2", [crash]),
+    exported("c", "stable-1", [leak]),
+    exported("e", "stable-1", [crash]),
+  ]
+  expect_repair(log, "log", "1\n1\ny\n", [
+    entry("9", "main", "Start"),
+    entry("b", "stable-2", "[2.x] {leak}", ["c"]),
+    entry("d", "stable-2", crash),
+    entry("c", "stable-1", leak),
+    entry("e", "stable-1", crash, ["d"]),
+  ])
+}
+
+test "with no branch names, the commit that's listed last is the original" with scenarios {
+  log = [exported("b", "", [leak]), exported("a", "", [leak])]
+  expect_repair(log, "log", "1\ny\n", [entry("b", "", leak, ["a"]), entry("a", "", leak)])
+}
+
 const down = "\u{1b}[B"
 const up = "\u{1b}[A"
 

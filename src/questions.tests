@@ -61,3 +61,73 @@ test "with no upstream branch, a repeated subject marks a backport" {
   expect asked(log, upstream: none) == "9 missing, c missing"
   expect asked([entry("b", "", "Fix"), entry("a", "", "Fix (#12)")], upstream: none) == "b missing"
 }
+
+test "a branch appears where it's first listed, even with a commit that was listed before" {
+  log = [
+    entry("9", "main", "Start"),
+    entry("9", "v2", "Start"),
+    entry("b", "v1", "Fix"),
+    entry("a", "v2", "Fix"),
+    entry("c", "v1", "Fix"),
+  ]
+  expect asked(log, upstream: none) == "c missing, b missing"
+}
+
+table Branch | label: Str {
+  unnamed    | ""
+  main       | "main"
+  v1         | "v1"
+  v2         | "v2"
+}
+
+type Id = a | b | c | d | e
+data Change { is_docs: Bool, is_tagged: Bool, has_trailer: Bool }
+data Listing { id: Id, branch: Branch }
+
+fn Change.listed(self, digits: Str, branch: Branch) -> Text {
+  subject = (if @is_tagged { "[1.2] " } else { "" }) + if @is_docs { "Docs" } else { "Fix" }
+  picks: List<Str> = if @has_trailer { ["f"] } else { [] }
+  entry(digits, branch.label, subject, picks)
+}
+
+// The branches are interleaved, and a commit may be listed under several.
+test "with no upstream branch, all but the original of each subject are asked about" (
+  changes: [Change; 5],
+  log: List<Listing>,
+) {
+  // Each commit with no trailer, as it's first listed.
+  var plain = List<Listing>()
+  for listing in log {
+    is_first = not plain.any(earlier => earlier.id == listing.id)
+    if is_first and not changes[Int(listing.id)].has_trailer { plain.push(listing) }
+  }
+
+  // The rule's three steps each narrow the choice.
+  var originals = List<Id>()
+  for is_docs in [false, true] {
+    sharing = plain.filter(listing => changes[Int(listing.id)].is_docs == is_docs)
+    untagged = sharing.filter(listing => not changes[Int(listing.id)].is_tagged)
+    pool = if untagged.is_empty() { sharing } else { untagged }
+    earliest = log.first_where(listing => pool.any(it => it.branch == listing.branch)) else continue
+    last = pool.last_where(listing => listing.branch == earliest.branch) else panic("it's in pool")
+    originals.push(last.id)
+  }
+
+  entries = log.map(listing => changes[Int(listing.id)].listed(listing.id.name, listing.branch))
+  questions = asked(entries, upstream: none)
+  for id in Id.all {
+    is_backport = plain.any(listing => listing.id == id) and not originals.has(id)
+    expect questions.contains("{id.name} missing") == is_backport
+  }
+}
+
+test "if main is exported first, its commit is never taken for a backport" (
+  others: [(Change, Branch); 4],
+) {
+  var log: List<Text> = [entry("a", "main", "Fix")]
+  for i, (change, branch) in others {
+    if branch != :main { log.push(change.listed("{i + 1}", branch)) }
+  }
+
+  expect not asked(log, upstream: none).contains("a missing")
+}

@@ -1,9 +1,7 @@
 # Notes
 
 ## Open questions about the spec
-- **How is a missing trailer told from an original?** Both have no trailer. With `--upstream BRANCH`, every commit without one on another branch is asked about. Without it, only one that repeats another's subject is, so a backport that was reworded goes unnoticed.
-- **What is "writing them out"?** Here it's saving the printed blocks to one file, which is itself a log that the tool can read. No repository is touched.
-- **Are chained and rewritten trailers questions?** The spec both asks about every problem commit and says how these two kinds resolve. They're asked last, with the resolved root as the first choice, and they resolve to it if they're skipped.
+None.
 
 ## Rules that must always hold
 1. A commit resolves to the end of its chain: a commit with no trailer of its own.
@@ -17,6 +15,9 @@
 9. A commit's corrected block is the same with or without a list of conflicts at the end of its message.
 
 ## Other rules
+- With `--upstream BRANCH`, every commit with no trailer on another branch is asked about. Without it, only one that repeats another's subject is, by the rule in README.md, so a backport that was reworded goes unnoticed.
+- Writing the trailers out means saving the printed blocks to one file, which is itself a log that the tool can read. No repository is touched.
+- Chained and rewritten trailers are asked about last, with the resolved root as the first choice, and they resolve to it if they're skipped.
 - Only git's own line, `(cherry picked from commit HASH)`, is a cherry-pick trailer. It counts in any paragraph, unless it's indented.
 - The trailer block is the message's last paragraph, unless that's the subject's. It needs a sign-off or a cherry-pick line, or else only `Key: value` lines and their indented continuations. So a message that ends in prose has none.
 - Lines that begin with `#`, and a line that's just `Conflicts:` with any indented lines under it, are left out first if they end the message, in any order and with any blank lines. If other text follows, they're ordinary lines. The message's first line is never left out.

@@ -21,8 +21,16 @@ To export your own log:
 |-|-|
 | `LOG` | What `git log` prints by default, with full hashes. |
 | `MAP` | Optional. Two full hashes on each line, `OLD NEW`, as in git-filter-repo's `commit-map`. |
-| `-u`, `--upstream BRANCH` | The branch that has the originals. Any other commit with no trailer is asked about. This needs a log made with `--source`. Without it, a commit with no trailer is only asked about if it repeats another's subject. |
+| `-u`, `--upstream BRANCH` | The branch that has the originals. Any other commit with no trailer is asked about. This needs a log made with `--source`. Without it, a commit with no trailer is only asked about if it repeats another's subject, as below. |
 | `-o`, `--out FILE` | Where to write. The default is `repaired.log`. |
+
+Without `--upstream`, among the commits that have no cherry-pick trailer and share a subject, the original is:
+
+1. one without a backport's tag, such as `[1.2]` or `BACKPORT:`;
+2. among those, one on the branch that first appears earliest in the log;
+3. among those, the one listed last.
+
+If all have a tag, steps 2 and 3 choose among them all. A commit that's listed under several branches counts under the first, and commits with no branch name count as one branch. You're asked about the others. This is a guess, and it's wrong where the originals' branch isn't exported first.
 
 The output has each commit's hash, subject and trailers, in the log's format. Give it to a later run as the log, to carry on with what you skipped.
 

@@ -13,8 +13,9 @@ pub type History {
   pub readonly exported: Chains,  // the links before any answer
   pub readonly chains: Chains,
   names: Names,
-  numbers: Map<Hash, Size>,    // in the order of the numbers
-  vouched: Set<Size> = Set(),  // roots outside the log that the maintainer gave or confirmed
+  branches: Set<Text?> = Set(),  // in the order that they first appear in the log
+  numbers: Map<Hash, Size>,      // in the order of the numbers
+  vouched: Set<Size> = Set(),    // roots outside the log that the maintainer gave or confirmed
 }
 
 // The reasons to refuse an answer.
@@ -51,6 +52,7 @@ pub fn History.new(log: [Commit], take map: Rewrites, take upstream: Text? = non
 
 // A commit may be listed once for each branch, or both before and after a rewrite.
 fn History.add_commit(edit self, listed: Commit) {
+  @branches.add(listed.branch)
   commit = @names.update(listed)
   number = @number_for(commit.hash)
   is_repeat = number < @commits.size
@@ -67,6 +69,12 @@ pub fn History.is_upstream(self, commit: Commit) -> Bool {
   @upstream is some(name)
     and commit.branch is some(branch)
     and (branch == name or branch == "refs/heads/{name}")
+}
+
+// Returns how many branches appear in the log before the commit's. Having no name counts as a
+// branch.
+pub fn History.branch_position(self, number: Size) -> Size {
+  @branches.position(@commits[number].branch) else panic("every commit's branch was listed")
 }
 
 fn History.number_for(edit self, hash: Hash) -> Size {

@@ -49,10 +49,10 @@ test "a subject can't send escape sequences to the terminal" with scenarios {
 // b has no trailer, and c was picked from it.
 fn broken_log(b_picks: [Str] = [], c_picks: [Str] = ["b"]) -> List<Text> {
   [
-    entry("c", "v1", "Fix a leak", c_picks),
-    entry("b", "v2", "Fix a leak", b_picks),
     entry("d", "main", "Fix a crash"),
     entry("a", "main", "Fix a leak"),
+    entry("c", "v1", "Fix a leak", c_picks),
+    entry("b", "v2", "Fix a leak", b_picks),
   ]
 }
 

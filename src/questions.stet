@@ -19,19 +19,22 @@ pub fn find_backports(history: History) -> List<Bool> {
     return history.commits.map(commit => not history.is_upstream(commit))
   }
 
-  // Among commits that share a subject, the original is the oldest that has no backport's tag.
+  // Among commits that share a subject, the original is the one with the lowest rank.
   titles = history.commits.map(commit => subjects.untagged(commit.subject))
   var originals = Map<Text, Size>()
-  for number, commit in reverse history.commits {
+  for number in 0..history.commits.size {
     if history.exported.links[number] is not none { continue }
     edit original = originals.get_or_insert(titles[number], number)
-    if subjects.is_tagged(history.commits[original].subject)
-        and not subjects.is_tagged(commit.subject) {
-      original = number
-    }
+    if number != original and rank(history, number) < rank(history, original) { original = number }
   }
 
   List.filled_by(titles.size, number => originals.get(titles[number]) != number)
+}
+
+// An original is likeliest to have no backport's tag, then to be on the branch that was exported
+// first, and then to be listed last, since a branch has its newest commit first.
+fn rank(history: History, number: Size) -> (Bool, Size, Int) {
+  (subjects.is_tagged(history.commits[number].subject), history.branch_position(number), -number)
 }
 
 // Returns the questions in the order to ask them: first those that only the maintainer can answer,

@@ -312,6 +312,16 @@ test "with no branch names, the commit that's listed last is the original" with 
   expect_repair(log, "log", "1\ny\n", [entry("b", "", leak, ["a"]), entry("a", "", leak)])
 }
 
+test "a block reads back after its commit is called an original" with scenarios {
+  block: List<Str> =
+    each([signed, "# by hand"], [signed, "Conflicts:", "\ta.c"], [reviewed, "[ bo: adjusted ]"])
+  with_files([exported("a", "main", [leak, ""] + block + [pick_line("a")])], "", () => {
+    first = run_command("log", input: "o\ny\n")
+    expect first.stdout.ends_with(leak + "\n\n" + block.map(line => "    {line}\n").join(""))
+    expect run_command("repaired.log -o again").stdout == first.stdout
+  })
+}
+
 const down = "\u{1b}[B"
 const up = "\u{1b}[A"
 

@@ -143,6 +143,12 @@ test "what's written reads back the same" (lines: List<Line>) {
   expect parse(format([commit, commit])) == [commit, commit]
 }
 
+test "any block reads back the same, whatever a correction left of it" (lines: List<Line>) {
+  trailers = as_trailers(lines.filter(line => line != :blank))
+  commit = Commit { hash: full("a"), branch: "main", subject: "Fix", trailers }
+  expect parse(format([commit, commit])) == [commit, commit]
+}
+
 test "a damaged byte never crashes the reader" (position: u16, byte: u8) {
   var log = copy (entry("b", "stable", "Fix", ["a"]) + entry("a", "main", "Fix")).bytes
   log[Int(position) % log.size] = byte

@@ -13,6 +13,7 @@ None.
 7. Nothing is written until I say yes.
 8. Every line of a commit's trailer block that isn't a cherry-pick line comes out unchanged and in order.
 9. A commit's corrected block is the same with or without a list of conflicts at the end of its message.
+10. A written file, given back as the log, reads as the same trailers.
 
 ## Other rules
 - With `--upstream BRANCH`, every commit with no trailer on another branch is asked about. Without it, only one that repeats another's subject is, by the rule in README.md, so a backport that was reworded goes unnoticed.

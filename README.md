@@ -32,7 +32,7 @@ Without `--upstream`, among the commits that have no cherry-pick trailer and sha
 
 If all have a tag, steps 2 and 3 choose among them all. A commit that's listed under several branches counts under the first, and commits with no branch name count as one branch. You're asked about the others. This is a guess, and it's wrong where the originals' branch isn't exported first.
 
-The output has each commit's hash, subject and trailers, in the log's format. Give it to a later run as the log, to carry on with what you skipped.
+The output has each commit's hash, subject and trailers, in the log's format. Give it to a later run as the log, to carry on with what you skipped. If you call a commit an original, its block may not look like one without the cherry-pick line. Such an entry gets the header `Trailers: verbatim`, so that a later run keeps all of the block.
 
 It exits with 0 if the file was written, 1 if you didn't agree to that, 2 for an input that it can't use, 3 if writing failed, and 130 after Ctrl-C.
 

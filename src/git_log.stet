@@ -19,6 +19,9 @@ pub data LogError { line_number: Int, problem: Problem }
 const indent = "    "
 const key_bytes = ascii_set_where(c => c is 'a'..='z' | 'A'..='Z' | '0'..='9' | '-')
 
+// This header says that an entry's last paragraph is its trailer block, whatever it looks like.
+const verbatim_header = "Trailers: verbatim"
+
 // Returns the hashes that the commit's cherry-pick trailers name, in order.
 pub fn Commit.picks(self) -> List<Hash> {
   @trailers.filter_map(trailer => if trailer is :pick(hash) { hash } else { none })
@@ -27,7 +30,13 @@ pub fn Commit.picks(self) -> List<Hash> {
 type Section = headers | message | notes
 
 // A commit whose lines are still being read.
-type Entry { hash: Hash, branch: Text?, section: Section = :headers, message: List<[u8]> = [] }
+type Entry {
+  hash: Hash,
+  branch: Text?,
+  section: Section = :headers,
+  is_verbatim: Bool = false,
+  message: List<[u8]> = [],
+}
 
 pub fn parse(contents: [u8]) -> List<Commit> {
   var commits = List<Commit>(), current: Entry? = none, line_number = 0
@@ -75,16 +84,20 @@ fn Entry.add_line(edit self, line: [u8]) {
     @section = :notes
   } else if @section != :headers or not has_key(line) {
     fail Problem.stray_line
+  } else if line == verbatim_header {
+    @is_verbatim = true
   }
 }
 
 fn Entry.finish(self) -> Commit {
-  message = @message[..leftovers_start(@message)]
+  end = if @is_verbatim { @message.size } else { leftovers_start(@message) }
+  message = @message[..end]
   paragraphs = message.split_where(line => line.is_empty()).filter(lines => not lines.is_empty())
   subject = message.first_where(line => not line.is_empty() and picked_hash(line) is none)
   var trailers = List<Trailer>()
   for index, lines in paragraphs {
-    is_block = index > 0 and index == paragraphs.size - 1 and is_trailer_block(lines)
+    is_last = index > 0 and index == paragraphs.size - 1
+    is_block = is_last and (@is_verbatim or is_trailer_block(lines))
     for line in lines {
       // A cherry-pick line counts in any paragraph, since people add their remarks below it.
       if picked_hash(line) is some(hash) {
@@ -134,18 +147,36 @@ fn is_trailer_block(lines: [[u8]]) -> Bool {
     or (has_key(lines[0]) and lines.all(line => has_key(line) or line[0].is_space()))
 }
 
+fn Trailer.line(self) -> List<u8> {
+  match self {
+    :pick(hash) => hashes.trailer_line(hash).into_bytes()
+    :other(line) => line
+  }
+}
+
+// Returns true if these lines would be read as a whole trailer block. One that has lost its
+// cherry-pick line may look like prose, or end in what looks like a comment.
+fn reads_as_block(subject: Str, block: [List<u8>]) -> Bool {
+  var message: List<[u8]> = [subject.bytes]
+  for line in block { message.push(line) }
+  is_trailer_block(message[1..]) and leftovers_start(message) == message.size
+}
+
 // Returns the commit's hash, subject and trailer block, as an entry of a log.
 pub fn Commit.format(self) -> List<u8> {
   branch = if @branch is some(name) { "\t{name}" } else { "" }
-  var out = copy "commit {@hash}{branch}\n\n{indent}{@subject}\n".bytes
-  if not @trailers.is_empty() { out.push('\n') }
-  for trailer in @trailers {
-    out.extend(indent)
-    match trailer {
-      :pick(hash) => out.extend(hashes.trailer_line(hash))
-      :other(line) => out.extend(line)
-    }
+  block = @trailers.map(trailer => trailer.line())
+  header = if block.is_empty() or reads_as_block(@subject, block) {
+    ""
+  } else {
+    "{verbatim_header}\n"
+  }
 
+  var out = copy "commit {@hash}{branch}\n{header}\n{indent}{@subject}\n".bytes
+  if not block.is_empty() { out.push('\n') }
+  for line in block {
+    out.extend(indent)
+    out.extend(line)
     out.push('\n')
   }
 

@@ -149,6 +149,14 @@ test "any block reads back the same, whatever a correction left of it" (lines: L
   expect parse(format([commit, commit])) == [commit, commit]
 }
 
+test "only a block that wouldn't be recognized is marked as verbatim" (lines: List<Line>) {
+  expect not with_message(lines.map(line => line.text)).format().contains("Trailers:")
+
+  remark = Commit { hash: full("a"), branch: none, subject: "Fix", trailers: [other("[ bo ]")] }
+  expect remark.format()
+    == "commit {full("a")}\nTrailers: verbatim\n\n    Fix\n\n    [ bo ]\n".bytes
+}
+
 test "a damaged byte never crashes the reader" (position: u16, byte: u8) {
   var log = copy (entry("b", "stable", "Fix", ["a"]) + entry("a", "main", "Fix")).bytes
   log[Int(position) % log.size] = byte

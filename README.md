@@ -32,7 +32,7 @@ Without `--upstream`, among the commits that have no cherry-pick trailer and sha
 
 If all have a tag, steps 2 and 3 choose among them all. A commit that's listed under several branches counts under the first, and commits with no branch name count as one branch. You're asked about the others. This is a guess, and it's wrong where the originals' branch isn't exported first.
 
-The output has each commit's hash, subject and trailers, in the log's format. Give it to a later run as the log, to carry on with what you skipped. If you call a commit an original, its block may not look like one without the cherry-pick line. Such an entry gets the header `Trailers: verbatim`, so that a later run keeps all of the block.
+The output has each commit's hash, subject and trailers, in the log's format. Lines that begin with `#` and `Conflicts:` lists at the end of a message are left out, and don't hide the trailers above them. Give the output to a later run as the log, to carry on with what you skipped. If you call a commit an original, its block may not look like one without the cherry-pick line. Such an entry gets the header `Trailers: verbatim`, so that a later run keeps all of the block.
 
 It exits with 0 if the file was written, 1 if you didn't agree to that, 2 for an input that it can't use, 3 if writing failed, and 130 after Ctrl-C.
 
@@ -48,6 +48,8 @@ It exits with 0 if the file was written, 1 if you didn't agree to that, 2 for an
 
 The first two proofs are about commits as numbers with links. Making those links from the log, and turning the roots back into trailer blocks, are tested against a model and on a real repository. The model also checks that each fault is asked about, and none twice.
 
-Also only tested: reading the log and the map, that a whole written file reads back, refusing a cycle of rewrites, listing a cycle's commits, abbreviations, the ranking, and reading your answers.
+Generated messages test that a trailer block is read whole and in order, that a list of conflicts at the end changes nothing, and that any block that's written reads back. One script resolves a real conflict, and compares the trailers with git's own. The guess at the original without `--upstream` is tested against a model of its rule.
+
+Also only tested: reading the rest of the log, reading the map, refusing a cycle of rewrites, listing a cycle's commits, abbreviations, the ranking, and reading your answers.
 
 A log of 1.1 million commits with a million rewrites took 7 seconds and 1.5 GB, and a quarter of a second more for each question.

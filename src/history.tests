@@ -103,6 +103,13 @@ test "an answer that leads to an unresolved commit still replaces the lost hash"
   expect history.summary() == "c>b b>f"
 }
 
+test "an unresolved commit passes over every lost hash that an answer replaced" {
+  var history = history_of([commit("c", ["d"]), commit("b", ["e"]), commit("a", ["f"])])
+  history.answer(3, full("e"))
+  history.answer(4, full("f"))
+  expect history.summary() == "c>f b>f a>f"
+}
+
 test "a commit that's called an original loses its trailers" {
   var history = history_of([commit("b", ["a"]), commit("a", ["e", "b"])])
   history.answer(1, full("a"))

@@ -1,10 +1,12 @@
+import arrays
 import ./git_log
+import ./model { Draft, Line, Mention, Model, Name, in_log }
 import ./rewrites
 import ./samples { entry, full, map_of }
 
-fn session_of(entries: [Text], pairs: [(Str, Str)] = []) -> Session {
+fn session_of(entries: [Text], pairs: [(Str, Str)] = [], upstream: Text? = "main") -> Session {
   log = git_log.parse(entries.join("\n"))
-  Session.new(History.new(log, rewrites.parse(map_of(pairs)), "main"))
+  Session.new(History.new(log, rewrites.parse(map_of(pairs)), upstream))
 }
 
 fn Session.offered(self) -> List<Text> {
@@ -34,108 +36,78 @@ test "the root that a chain already has comes first, whatever its subject" {
   expect session_of(log, [("9", "a")]).offered() == ["a", "b"]
 }
 
-// The model has five commits in the log. Its map rewrites "e1" to "a" by way of "e2", and "f" is
-// lost.
-table Name | digits: Str {
-  a        | "a"
-  b        | "b"
-  c        | "c"
-  d        | "d"
-  e        | "e"
-  stale    | "e1"
-  lost     | "f"
-}
+type Reply = typed(Mention) | candidate(u8) | own | skip
+type Replies = List<Reply> where it.size <= 12
 
-const in_log: [Name; 5] = [:a, :b, :c, :d, :e]
-
-type Model { links: Map<Name, Name> = Map(), is_lost_confirmed: Bool = false }
-
-fn newest(name: Name) -> Name {
-  if name == :stale { :a } else { name }
-}
-
-fn Model.chain(self, start: Name) -> List<Name> {
-  var path: List<Name> = [start], at = start
-  while @links.get(at) is some(next) and not path.has(next) {
-    path.push(next)
-    at = next
-  }
-
-  path
-}
-
-// Returns the commit that the trailer should name.
-fn Model.trailer(self, commit: Name) -> Name? {
-  source = try @links.get(commit)
-  path = @chain(commit)
-  end = path[path.size - 1]
-  if not @links.has(end) and (end != :lost or @is_lost_confirmed) { return end }
-  if source == :lost { @links.get(:lost) else source } else { source }
-}
-
-test "matches a model that walks each chain" (trailers: [Name?; 5], replies: [Name?; 12]) {
-  var model = Model {}, entries = List<Text>()
-  for i, name in in_log {
-    branch = if i < 2 { "main" } else { "v1" }
-    picks: List<Str> = if trailers[i] is some(named) { [named.digits] } else { [] }
-    entries.push(entry(name.digits, branch, "Fix", picks))
-    if trailers[i] is some(named) { model.links[name] = newest(named) }
-  }
-
-  var is_lost_named = trailers.has(Name.lost), asked = List<Name>(), answered = List<Name>()
-  var session = session_of(entries, [("e1", "e2"), ("e2", "a")]), turn = 0
-  while session.current() is some(question) {
-    hash = session.history.hash(question.commit)
-    at = Name.all.first_where(name => full(name.digits) == hash) else panic("a known hash")
+// Gives the replies to a session and to the model, and then skips the remaining questions.
+fn expect_same_as_model(drafts: [Draft; 5], has_upstream: Bool, replies: [Reply]) {
+  var model = Model.new(drafts, has_upstream), asked = List<Text>(), answered = List<Text>()
+  upstream: Text? = if has_upstream { "main" } else { none }
+  var session = session_of([model.log()], [("e1", "e2"), ("e2", "a")], upstream)
+  var turn = 0, was_refused = false
+  loop {
+    before = session.history.corrected()
+    expect git_log.format(before).utf8() == model.corrected_log()
+    expect git_log.parse(git_log.format(before)) == before
+    question = session.current() else break
+    at = session.history.hash(question.commit)
 
     // No question is asked twice, whether outright or about a chain that's been answered.
-    expect not asked.has(at) and not model.chain(at).any(name => answered.has(name))
+    expect was_refused == asked.has(at) and not model.chain(at).any(hash => answered.has(hash))
     asked.push(at)
-    reply = replies[turn]
+    offered = session.candidates(question).map(candidate => session.history.hash(candidate.commit))
+    expect offered.all(hash => hash != at and model.chain(hash) == [hash])
+
+    reply = replies.get(turn) else Reply.skip
     turn += 1
-    original = reply else {
-      session.skip()
+    was_refused = false
+    typed = match reply {
+      :typed(mention) => Hash(mention.text())
+      :candidate(index) if not offered.is_empty() => offered[Int(index) % offered.size]
+      :own => at
+      :candidate(_) | :skip => {
+        session.skip()
+        continue
+      }
+    }
+
+    behind = in_log.map(name => full(name.digits)).filter(hash => model.chain(hash).has(at))
+    refusal = model.answer(at, typed)
+    carried = session.answer(typed) catch e {
+      expect refusal == e.name and session.current() == question
+      was_refused = true
       continue
     }
 
-    if newest(original) != at and model.chain(newest(original)).has(at) {
-      expect session.answer(full(original.digits)) fails :makes_cycle
-      session.skip()
-      continue
-    }
-
-    before = session.history.corrected()
-    behind = in_log.filter(name => model.chain(name).has(at))
-    expect session.answer(full(original.digits)) == behind.count(name => name != at)
-    for i, commit in session.history.corrected() {
-      expect behind.has(in_log[i]) or commit == before[i]
-    }
-
+    expect refusal is none and carried == behind.count(hash => hash != at)
     answered.push(at)
-    if newest(original) == at {
-      model.links.swap_remove(at)
-    } else {
-      model.links[at] = newest(original)
+    for i, commit in session.history.corrected() {
+      expect behind.has(commit.hash) or commit == before[i]
     }
-
-    if original == :lost and (at == :lost or not is_lost_named) { model.is_lost_confirmed = true }
-    if original == :lost { is_lost_named = true }
-  }
-
-  for i, commit in session.history.corrected() {
-    expect commit.picks()
-      == if model.trailer(in_log[i]) is some(name) { [full(name.digits)] } else { [] }
   }
 
   // Every commit that had a fault was asked about, or its chain passes through one that was.
-  for i, name in in_log {
-    is_sound = match trailers[i] {
-      none => i < 2
-      some(:a) => trailers[0] is none
-      some(:b) => trailers[1] is none
-      else => false
-    }
-
-    expect is_sound == not model.chain(name).any(on_chain => asked.has(on_chain))
+  for name in in_log {
+    chain = model.exported_chain(full(name.digits))
+    expect model.is_sound(name) == not chain.any(hash => asked.has(hash))
   }
+}
+
+test "matches a model that walks each chain" (trailers: [Name?; 5], replies: [Name?; 12]) {
+  drafts = arrays.map([0, 1, 2, 3, 4], i => Draft {
+    branch: if i < 2 { :main } else { :v1 },
+    subject: :fix,
+    block: if trailers[i] is some(name) { [:pick(:whole(name))] } else { [] },
+    is_piled: false,
+  })
+
+  typed = replies.map(reply => if reply is some(name) { Reply.typed(:whole(name)) } else { :skip })
+  expect_same_as_model(drafts, true, typed)
+}
+
+test "matches the model with any trailers, subjects and abbreviations" (
+  drafts: [Draft; 5],
+  replies: Replies,
+) {
+  expect_same_as_model(drafts, each(false, true), replies)
 }

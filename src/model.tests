@@ -1,0 +1,197 @@
+// A slow model of a session, written from NOTES.md. It keeps hashes as text, walks each chain anew,
+// and shares no code with the program.
+import ./samples { full, written }
+
+// The first five are in the log. "dddd" is ambiguous, and the map rewrites `stale` to `a`.
+pub table Name | digits: Str {
+  a            | "a"
+  b            | "b"
+  c            | "c"
+  d            | "dddd1"
+  e            | "dddd2"
+  stale        | "e1"
+  lost         | "f"
+  outside      | "9"
+}
+
+pub const in_log: [Name; 5] = [:a, :b, :c, :d, :e]
+
+pub type Mention = whole(Name) | short(Name)
+
+pub fn Mention.text(self) -> Text {
+  match self {
+    :whole(name) => full(name.digits)
+    :short(name) => full(name.digits).first_bytes(4)
+  }
+}
+
+pub type Line = pick(Mention) | signed | reviewed
+pub type Block = List<Line> where it.size <= 4
+
+pub table Subject | text: Str   | topic: Str {
+  fix             | "Fix"       | "fix"
+  tagged          | "[1.2] Fix" | "fix"
+  docs            | "Docs"      | "docs"
+}
+
+pub type Branch = main | v1 | v2
+
+// A piled commit begins with the block of the one that it was picked from, as git makes it.
+pub data Draft { branch: Branch, subject: Subject, block: Block, is_piled: Bool }
+
+type Entry { name: Name, branch: Branch, subject: Subject, block: List<Line> }
+
+pub type Model {
+  entries: List<Entry> = [],
+  has_upstream: Bool,
+  exported: Map<Text, Text> = Map(),
+  links: Map<Text, Text> = Map(),
+  confirmed: Set<Text> = Set(),
+}
+
+fn mentions(block: [Line]) -> List<Mention> {
+  block.filter_map(line => if line is :pick(mention) { mention } else { none })
+}
+
+pub fn Model.new(drafts: [Draft; 5], has_upstream: Bool) -> Model {
+  var model = Model { has_upstream }
+  for i, draft in drafts {
+    var block: List<Line> = copy draft.block
+    if draft.is_piled and mentions(block).last() is some(:whole(source)) {
+      if model.entries.get(Int(source)) is some(entry) { block = entry.block + block }
+    }
+
+    name = in_log[i]
+    model.entries.push(Entry { name, branch: draft.branch, subject: draft.subject, block })
+  }
+
+  for name in in_log {
+    source = model.picks(name).last() else continue
+    model.exported[full(name.digits)] = source
+  }
+
+  model.links = model.exported
+  model
+}
+
+fn Model.expansions(self, text: Str) -> List<Text> {
+  if text.size == 40 { return [text] }
+  Name.all
+    .filter(name => name is not (:lost | :outside) or @is_named_in_full(name))
+    .map(name => Text(full(name.digits)))
+    .filter(hash => hash.starts_with(text))
+}
+
+fn Model.is_named_in_full(self, name: Name) -> Bool {
+  @entries.any(entry => entry.block.has(Line.pick(:whole(name))))
+}
+
+fn Model.newest(self, text: Str) -> Text {
+  [hash] = @expansions(text) else return text
+  if hash == full(Name.stale.digits) { full(Name.a.digits) } else { hash }
+}
+
+fn Model.picks(self, name: Name) -> List<Text> {
+  mentions(@entries[Int(name)].block).map(mention => @newest(mention.text()))
+}
+
+fn walk(links: Map<Text, Text>, start: Str) -> List<Text> {
+  var path: List<Text> = [start]
+  while links.get(path[path.size - 1]) is some(next) and not path.has(next) { path.push(next) }
+  path
+}
+
+fn root_in(links: Map<Text, Text>, start: Str) -> Text? {
+  path = walk(links, start)
+  if links.has(path[path.size - 1]) { none } else { path[path.size - 1] }
+}
+
+pub fn Model.chain(self, start: Str) -> List<Text> { walk(@links, start) }
+pub fn Model.exported_chain(self, start: Str) -> List<Text> { walk(@exported, start) }
+
+fn is_in_log(hash: Str) -> Bool { in_log.any(name => full(name.digits) == hash) }
+
+// Returns the name of the refusal, if the answer is refused.
+pub fn Model.answer(edit self, at: Str, typed: Str) -> Text? {
+  original = @newest(typed)
+  is_named = @exported.values().has(original) or @confirmed.has(original)
+  is_new = not is_in_log(original) and not is_named
+  if @expansions(typed).size > 1 and original != at { return "ambiguous" }
+  if is_new and original.size < 40 { return "unknown" }
+  if original != at and @chain(original).has(at) { return "makes_cycle" }
+
+  if original == at { @links.swap_remove(at) } else { @links[at] = original }
+  if is_new or original == at { @confirmed.add(original) }
+  none
+}
+
+// Returns what each of the commit's cherry-pick lines should name, or none where it's dropped, and
+// then the line that's added, if there's one.
+fn Model.corrected_picks(self, name: Name) -> List<Text?> {
+  hash = full(name.digits)
+  picks = @picks(name)
+  earlier = picks.first_items(max(picks.size - 1, 0))
+  if not @links.has(hash) { return picks.map(_ => none) }
+  if root_in(@links, hash) is some(root) and (is_in_log(root) or @confirmed.has(root)) {
+    // From the last line up, the lines may spell out the chain. A cycle's chain goes on forever.
+    var spelled = List<Text>()
+    for pick in reverse picks {
+      if @exported.get(spelled.last() else hash) == pick { spelled.push(pick) }
+    }
+
+    kept: List<Text?> = earlier.map(pick => {
+      if spelled.has(pick) or pick == root or root_in(@exported, pick) == root { return none }
+      pick
+    })
+
+    return kept + [root]
+  }
+
+  source = (@chain(hash)[1..] + [hash]).first_where(it => is_in_log(it) or not @links.has(it))
+  kept: List<Text?> = earlier.map(pick => pick)
+  kept + [source]
+}
+
+fn Entry.printed(self, picks: [Text?]) -> Text {
+  var lines = List<Text>(), used = 0
+  is_added = picks.size > mentions(@block).size
+  for line in @block + List.filled(Int(is_added), Line.pick(:whole(:a))) {
+    match line {
+      :signed => lines.push("Signed-off-by: Ann")
+      :reviewed => lines.push("Reviewed-by: Bo")
+      :pick(_) => {
+        if picks[used] is some(hash) { lines.push("(cherry picked from commit {hash})") }
+        used += 1
+      }
+    }
+  }
+
+  written(@name.digits, @branch.name, @subject.text, lines.map(line => line[..]))
+}
+
+pub fn Model.log(self) -> Text {
+  @entries.map(entry => entry.printed(mentions(entry.block).map(it => it.text()))).join("\n")
+}
+
+pub fn Model.corrected_log(self) -> Text {
+  @entries.map(entry => entry.printed(@corrected_picks(entry.name))).join("\n")
+}
+
+fn Model.is_original(self, entry: Entry) -> Bool {
+  if not mentions(entry.block).is_empty() { return false }
+  if @has_upstream { return entry.branch == :main }
+  sharing =
+    @entries.filter(it => mentions(it.block).is_empty() and it.subject.topic == entry.subject.topic)
+  untagged = sharing.filter(it => it.subject != :tagged)
+  pool = if untagged.is_empty() { sharing } else { untagged }
+  branch = @entries.first_where(it => pool.any(other => other.branch == it.branch))?.branch
+  pool.last_where(it => it.branch == branch)?.name == entry.name
+}
+
+// A sound commit is an original, or names one by a hash that wasn't rewritten.
+pub fn Model.is_sound(self, name: Name) -> Bool {
+  entry = @entries[Int(name)]
+  (:whole(named) | :short(named)) = mentions(entry.block).last() else return @is_original(entry)
+  source = @exported[full(name.digits)]
+  named != :stale and @entries.any(it => full(it.name.digits) == source and @is_original(it))
+}

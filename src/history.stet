@@ -97,7 +97,7 @@ pub fn History.is_ambiguous(self, number: Size) -> Bool {
 pub fn History.answer(edit self, at: Size, original: Hash) {
   hash = @names.current(original)
   is_new = not @numbers.has(hash)
-  if hash != @hash(at) and @names.expansions(original).size > 1 { fail Refusal.ambiguous }
+  if @names.expansions(original).size > 1 { fail Refusal.ambiguous }
   if is_new and not hashes.is_full(hash) { fail Refusal.unknown }
   number = @number_for(hash)
   if not @chains.answer(at, number) { fail Refusal.makes_cycle }

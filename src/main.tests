@@ -132,6 +132,21 @@ test "an ambiguous abbreviation is called that, and can't be confirmed" with sce
   )
 }
 
+test "typing an ambiguous abbreviation doesn't confirm it either" with scenarios {
+  log = [
+    entry("c", "v1", "Fix", ["b"]),
+    written("b", "v2", "Fix", ["(cherry picked from commit aaaa)"]),
+    entry("aaaa1", "main", "Docs"),
+    entry("aaaa2", "main", "Fix"),
+  ]
+  with_files(log, "", () => {
+    result = run_command("log", input: "aaaa\ns\n")
+    expect result.stdout == log.join("\n")
+    expect result.stderr.contains("Several commits begin with that.")
+    expect result.stderr.count("Unresolved") == 2
+  })
+}
+
 test "the trailers are written after a yes, and a second run has nothing to ask" with scenarios {
   with_files(broken_log(), "", () => {
     first = run_command("log", input: "1\nmaybe\nY\n")

@@ -116,7 +116,7 @@ pub fn Model.answer(edit self, at: Str, typed: Str) -> Text? {
   original = @newest(typed)
   is_named = @exported.values().has(original) or @confirmed.has(original)
   is_new = not is_in_log(original) and not is_named
-  if @expansions(typed).size > 1 and original != at { return "ambiguous" }
+  if @expansions(typed).size > 1 { return "ambiguous" }
   if is_new and original.size < 40 { return "unknown" }
   if original != at and @chain(original).has(at) { return "makes_cycle" }
 

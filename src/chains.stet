@@ -37,6 +37,10 @@ pub spec fn resolves_to(links: [Size?], start: Int, root: Int) -> Bool {
   passes_through(links, start, root) and is_root(links, root)
 }
 
+pub spec fn is_on_cycle(links: [Size?], at: Int) -> Bool {
+  0 <= at < links.size and links[at] is some(next) and passes_through(links, next, at)
+}
+
 pub fn Chains.of(take links: List<Size?>) -> Chains {
   proved require is_closed(links)
   claim result.links == old links
@@ -75,6 +79,12 @@ pub fn Chains.ends(self) -> List<End> {
     }
   }
 
+  claim every i in 0..@links.size {
+    if result[i] is :cycle(member) {
+      passes_through(@links, i, member) and is_on_cycle(@links, member)
+    }
+  }
+
   // A root is its own end, and a linked commit has the same root as the commit that it names.
   claim every i in 0..@links.size {
     if @links[i] is none { result[i] is :root(root) and root == i }
@@ -99,6 +109,10 @@ pub fn Chains.ends(self) -> List<End> {
   }
 
   proof far_enough(@links, ahead, distance)
+  prove every i in 0..@links.size { @links[ahead[i]] is none or is_on_cycle(@links, ahead[i]) } by {
+    goes_around(@links, i, distance)
+  }
+
   List.filled_by(ahead.size, i => {
     if @links[ahead[i]] is none { End.root(ahead[i]) } else { End.cycle(ahead[i]) }
   })

@@ -1,6 +1,6 @@
 // Chains of links between numbered commits. A commit has at most one link, such as its trailer, and
 // a commit with none is a root.
-part proofs/chains
+part proofs/chains, proofs/cycles
 
 pub type Chains { pub readonly links: List<Size?> = [] }
   claim is_closed(@links)
@@ -39,6 +39,35 @@ pub spec fn resolves_to(links: [Size?], start: Int, root: Int) -> Bool {
 
 pub spec fn is_on_cycle(links: [Size?], at: Int) -> Bool {
   0 <= at < links.size and links[at] is some(next) and passes_through(links, next, at)
+}
+
+// Each of these commits is linked to the next, and the last is linked to the first.
+pub spec fn is_cycle(links: [Size?], members: [Size]) -> Bool {
+  members.size > 0 and is_path(links, members, members[0])
+}
+
+pub spec fn is_path(links: [Size?], members: [Size], end: Size) -> Bool {
+  every k in 0..members.size {
+    members[k] < links.size
+      and links[members[k]] == (if k + 1 < members.size { members[k + 1] } else { end })
+  }
+}
+
+pub spec fn is_in_any(cycles: [List<Size>], commit: Int) -> Bool {
+  any n in 0..cycles.size {
+    any k in 0..cycles[n].size { cycles[n][k] == commit }
+  }
+}
+
+// No commit is in two of the lists, or in one of them twice.
+pub spec fn are_distinct(cycles: [List<Size>]) -> Bool {
+  every m in 0..cycles.size {
+    every n in 0..cycles.size {
+      every j in 0..cycles[m].size {
+        every k in 0..cycles[n].size { cycles[m][j] != cycles[n][k] or (m == n and j == k) }
+      }
+    }
+  }
 }
 
 pub fn Chains.of(take links: List<Size?>) -> Chains {
@@ -121,23 +150,74 @@ pub fn Chains.ends(self) -> List<End> {
 // Returns each cycle once, as its commits in the order of their links.
 pub fn Chains.cycles(self) -> List<List<Size>> {
   claim terminates
+  claim every members in result { is_cycle(@links, members) }
+  claim are_distinct(result)
+  claim every i in 0..@links.size { is_on_cycle(@links, i) == is_in_any(result, i) }
 
   var cycles = List<List<Size>>(), is_listed = List.filled(@links.size, false)
-  for end in @ends() {
-    :cycle(first) = end else continue
-    var members = List<Size>(), at = first
-    while not is_listed[at] {
-      decreases is_listed.count(listed => not listed)
-
-      is_listed[at] = true
-      members.push(at)
-      at = @links[at] else panic("a commit on a cycle has a link")
+  ends = @ends()
+  for at, end in ends {
+    invariant is_listed.size == @links.size and is_shut(@links, is_listed)
+    invariant every members in cycles { is_cycle(@links, members) }
+    invariant are_distinct(cycles)
+    invariant every i in 0..@links.size { is_listed[i] == is_in_any(cycles, i) }
+    invariant every i in 0..@links.size { not is_listed[i] or is_on_cycle(@links, i) }
+    invariant every i in 0..at {
+      if ends[i] is :cycle(member) { is_listed[member] }
     }
 
-    if not members.is_empty() { cycles.push(members) }
+    :cycle(first) = end else continue
+    if is_listed[first] { continue }
+    members = @list_cycle(first, edit is_listed)
+    cycles.push(members)
+  }
+
+  prove every i in 0..@links.size {
+    if is_on_cycle(@links, i) { is_listed[i] }
+  } by {
+    match ends[i] {
+      :root(root) => cycle_is_shared(@links, i, root)
+      :cycle(member) => {
+        cycle_is_shared(@links, i, member)
+        stays_marked(@links, is_listed, member, i)
+      }
+    }
   }
 
   cycles
+}
+
+// Returns the commits on the cycle that begins at `first`, and marks them as listed.
+fn Chains.list_cycle(self, first: Size, edit is_listed: List<Bool>) -> List<Size> {
+  proved require is_listed.size == @links.size and is_shut(@links, is_listed)
+  proved require is_on_cycle(@links, first) and not is_listed[first]
+  claim terminates
+  claim is_cycle(@links, result) and result[0] == first and result.all_distinct(member => member)
+  claim every member in result { is_on_cycle(@links, member) and not (old is_listed)[member] }
+  claim is_listed.size == @links.size and is_shut(@links, is_listed)
+  claim every i in 0..@links.size { is_listed[i] == ((old is_listed)[i] or result.has(i)) }
+
+  var members = List<Size>(), at = first
+  while not is_listed[at] {
+    invariant at < @links.size and is_listed.size == @links.size
+    invariant is_on_cycle(@links, at) and passes_through(@links, at, first)
+    invariant is_path(@links, members, at) and members.all_distinct(member => member)
+    invariant (members.first() else at) == first
+    invariant every member in members {
+      is_on_cycle(@links, member) and not (old is_listed)[member]
+    }
+
+    invariant every i in 0..@links.size { is_listed[i] == ((old is_listed)[i] or members.has(i)) }
+    decreases is_listed.count(listed => not listed)
+
+    proof next_on_cycle(@links, at, first)
+    is_listed[at] = true
+    members.push(at)
+    at = @links[at] else panic("a commit on a cycle has a link")
+  }
+
+  proof comes_back(@links, old is_listed, is_listed, members, at)
+  members
 }
 
 // Returns, for each commit, whether its chain passes through `at`.

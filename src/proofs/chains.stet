@@ -220,33 +220,3 @@ proof fn answer_carries(a: [Size?], b: [Size?], at: Int, original: Int) {
     answer_reaches(a, b, at, original, i, root)
   }
 }
-
-// A chain that hasn't ended after as many steps as there are commits has visited one twice, and
-// repeats from there on.
-proof fn goes_around(links: [Size?], start: Int, distance: Int) {
-  require is_closed(links), 0 <= start < links.size, distance >= links.size
-  claim is_root(links, follow(links, start, distance))
-    or is_on_cycle(links, follow(links, start, distance))
-
-  end = follow(links, start, distance)
-  counts = range_list(0, distance + 1)
-  prove every k in counts { 0 <= follow(links, start, k) < links.size } by {
-    stays_inside(links, start, k)
-  }
-
-  stays_inside(links, start, distance)
-  if counts.all_distinct(k => follow(links, start, k)) {
-    pigeonhole_in_range(counts, k => follow(links, start, k), 0, links.size)
-  } else if links[end] is some(next) {
-    prove every late in 0..distance + 1 {
-      every early in 0..late {
-        if follow(links, start, early) == follow(links, start, late) { is_on_cycle(links, end) }
-      }
-    } by {
-      follow_adds(links, start, early, distance - early)
-      follow_adds(links, start, late, distance - early)
-      follow_adds(links, start, distance, late - early)
-      reached(links, next, Steps { count: late - early - 1 })
-    }
-  }
-}

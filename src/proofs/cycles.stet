@@ -1,0 +1,129 @@
+part of chains
+
+// The marked commits are only linked to each other.
+spec fn is_shut(links: [Size?], marks: [Bool]) -> Bool {
+  marks.size == links.size and every i in 0..links.size {
+    if marks[i] and links[i] is some(next) { next < marks.size and marks[next] }
+  }
+}
+
+proof fn follow_stays_marked(links: [Size?], marks: [Bool], start: Int, count: Int) {
+  require is_shut(links, marks), 0 <= start < links.size, marks[start]
+  claim 0 <= follow(links, start, count) < links.size and marks[follow(links, start, count)]
+  decreases count
+
+  if count > 0 and links[start] is some(next) { follow_stays_marked(links, marks, next, count - 1) }
+}
+
+proof fn stays_marked(links: [Size?], marks: [Bool], start: Int, at: Int) {
+  require is_shut(links, marks), 0 <= start < links.size, marks[start]
+  claim if passes_through(links, start, at) { 0 <= at < links.size and marks[at] }
+
+  prove every steps: Steps {
+    if follow(links, start, steps.count) == at { 0 <= at < links.size and marks[at] }
+  } by {
+    follow_stays_marked(links, marks, start, steps.count)
+  }
+}
+
+pub proof fn passes_on(links: [Size?], start: Int, middle: Int, end: Int) {
+  require passes_through(links, start, middle), passes_through(links, middle, end)
+  claim passes_through(links, start, end)
+
+  prove every first: Steps {
+    every second: Steps {
+      if follow(links, start, first.count) == middle
+          and follow(links, middle, second.count) == end {
+        passes_through(links, start, end)
+      }
+    }
+  } by {
+    follow_adds(links, start, max(first.count, 0), max(second.count, 0))
+    reached(links, start, Steps { count: max(first.count, 0) + max(second.count, 0) })
+  }
+}
+
+proof fn next_on_cycle(links: [Size?], at: Int, member: Int) {
+  require is_closed(links), is_on_cycle(links, at), passes_through(links, at, member)
+  claim links[at] is some(next) and is_on_cycle(links, next) and passes_through(links, next, member)
+
+  if links[at] is some(next) {
+    passes_on(links, next, at, member)
+    one_step(links, next, at)
+    one_step(links, next, next)
+    one_step(links, at, next)
+    if next != at and links[next] is some(after) { passes_on(links, after, at, next) }
+  }
+}
+
+proof fn follow_stays_on_cycle(links: [Size?], start: Int, count: Int, member: Int) {
+  require is_closed(links), is_on_cycle(links, start), passes_through(links, start, member)
+  claim is_on_cycle(links, follow(links, start, count))
+  claim passes_through(links, follow(links, start, count), member)
+  decreases count
+
+  next_on_cycle(links, start, member)
+  if count > 0 and links[start] is some(next) {
+    follow_stays_on_cycle(links, next, count - 1, member)
+  }
+}
+
+// All that's reached from a cycle is on it, and leads back.
+pub proof fn cycle_is_shared(links: [Size?], start: Int, at: Int) {
+  require is_closed(links), is_on_cycle(links, start), passes_through(links, start, at)
+  claim is_on_cycle(links, at) and passes_through(links, at, start)
+
+  one_step(links, start, start)
+  prove every steps: Steps {
+    if follow(links, start, steps.count) == at {
+      is_on_cycle(links, at) and passes_through(links, at, start)
+    }
+  } by {
+    follow_stays_on_cycle(links, start, steps.count, start)
+  }
+}
+
+// A walk around a cycle first meets a marked commit where it began. Otherwise the marked commits,
+// less that one, would be shut, and could never lead back to it.
+proof fn comes_back(links: [Size?], before: [Bool], marks: [Bool], members: [Size], end: Size) {
+  require is_shut(links, before), marks.size == links.size, members.size > 0
+  require is_path(links, members, end), members.all_distinct(member => member)
+  require every i in 0..links.size { marks[i] == (before[i] or members.has(i)) }
+  require end < links.size, marks[end], passes_through(links, end, members[0])
+  require not before[members[0]]
+  claim end == members[0] and is_shut(links, marks)
+
+  if end != members[0] {
+    stays_marked(links, marks.with_item_at(members[0], false), end, members[0])
+  }
+}
+
+// A chain that hasn't ended after as many steps as there are commits has visited one twice, and
+// repeats from there on.
+proof fn goes_around(links: [Size?], start: Int, distance: Int) {
+  require is_closed(links), 0 <= start < links.size, distance >= links.size
+  claim is_root(links, follow(links, start, distance))
+    or is_on_cycle(links, follow(links, start, distance))
+
+  end = follow(links, start, distance)
+  counts = range_list(0, distance + 1)
+  prove every k in counts { 0 <= follow(links, start, k) < links.size } by {
+    stays_inside(links, start, k)
+  }
+
+  stays_inside(links, start, distance)
+  if counts.all_distinct(k => follow(links, start, k)) {
+    pigeonhole_in_range(counts, k => follow(links, start, k), 0, links.size)
+  } else if links[end] is some(next) {
+    prove every late in 0..distance + 1 {
+      every early in 0..late {
+        if follow(links, start, early) == follow(links, start, late) { is_on_cycle(links, end) }
+      }
+    } by {
+      follow_adds(links, start, early, distance - early)
+      follow_adds(links, start, late, distance - early)
+      follow_adds(links, start, distance, late - early)
+      reached(links, next, Steps { count: late - early - 1 })
+    }
+  }
+}

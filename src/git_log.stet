@@ -22,8 +22,18 @@ const key_bytes = ascii_set_where(c => c is 'a'..='z' | 'A'..='Z' | '0'..='9' | 
 // This header says that an entry's last paragraph is its trailer block, whatever it looks like.
 const verbatim_header = "Trailers: verbatim"
 
+pub spec fn picks_in(trailers: [Trailer]) -> [Hash] {
+  trailers.filter_map(trailer => if trailer is :pick(hash) { hash } else { none })
+}
+
+pub spec fn others_in(trailers: [Trailer]) -> [Trailer] {
+  trailers.filter(trailer => trailer is :other(_))
+}
+
 // Returns the hashes that the commit's cherry-pick trailers name, in order.
 pub fn Commit.picks(self) -> List<Hash> {
+  claim result == picks_in(@trailers)
+
   @trailers.filter_map(trailer => if trailer is :pick(hash) { hash } else { none })
 }
 

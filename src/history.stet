@@ -1,22 +1,27 @@
 // The log's commits, linked by their trailers. The log's commits are numbered first, and after them
 // come the hashes that trailers name but the log doesn't have.
 import ./chains { Chains, End }
-import ./git_log { Commit, Trailer }
+import ./git_log { Commit, Trailer, picks_in }
 import ./hashes { Hash }
+import ./listing { Listing }
 import ./names { Names }
 import ./rewrites { Rewrites }
 
 pub type History {
   pub readonly commits: List<Commit>,  // every hash in these is already rewritten
   pub readonly upstream: Text?,  // the branch that has the originals, if the maintainer named it
-  pub readonly stale: Map<Size, Hash> = Map(),  // what a trailer said before it was rewritten
+  pub readonly stale: Map<Size, Hash>,  // what a trailer said before it was rewritten
   pub readonly exported: Chains,  // the links before any answer
   pub readonly chains: Chains,
   names: Names,
-  branches: Set<Text?> = Set(),  // in the order that they first appear in the log
-  numbers: Map<Hash, Size>,      // in the order of the numbers
-  vouched: Set<Size> = Set(),    // roots outside the log that the maintainer gave or confirmed
+  branches: Set<Text?>,        // in the order that they first appear in the log
+  numbered: Set<Hash>,         // a hash's number is its position
+  vouched: Set<Size> = Set(),  // roots outside the log that the maintainer gave or confirmed
 }
+  claim @commits.size <= @exported.links.size <= @chains.links.size
+  claim @chains.links.size == @numbered.size and listing.are_numbered(@commits, @numbered)
+  claim are_linked(@commits, @numbered, @exported.links, @commits.size)
+  claim listing.are_current(@names, @commits)
 
 // The reasons to refuse an answer.
 pub table Refusal | message: Str {
@@ -26,50 +31,62 @@ pub table Refusal | message: Str {
 }
 
 pub fn History.new(log: [Commit], take map: Rewrites, take upstream: Text? = none) -> History {
+  claim identical(result.names.map, old map)
+  claim listing.come_from(result.names, log, result.commits)
+  claim every listed in log {
+    result.numbered.position(result.names.current(listed.hash)) is some(number)
+      and number < result.commits.size
+  }
+
   names = Names.new(log, map)
-  empty = Chains.of([])
-  var history = History {
-    commits: [],
-    upstream,
-    exported: empty,
-    chains: empty,
-    names,
-    numbers: Map(),
+  Listing { commits, hashes: found, stale, branches } = take listing.merge(log, names, upstream)
+  var numbered = found
+  chains = link(commits, edit numbered)
+  History { commits, upstream, stale, exported: chains, chains, names, branches, numbered }
+}
+
+// If there are several trailers, the last names the commit that this one was picked from.
+fn link(commits: [Commit], edit numbered: Set<Hash>) -> Chains {
+  proved require numbered.size == commits.size and listing.are_numbered(commits, numbered)
+  claim result.links.size == numbered.size and numbered.size >= commits.size
+  claim every hash in old numbered { numbered.position(hash) == (old numbered).position(hash) }
+  claim are_linked(commits, numbered, result.links, commits.size)
+
+  var chains = Chains.of(List.filled(commits.size, none))
+  for number, commit in commits {
+    invariant chains.links.size == numbered.size and numbered.size >= commits.size
+    invariant every hash in old numbered {
+      numbered.position(hash) == (old numbered).position(hash)
+    }
+
+    invariant are_linked(commits, numbered, chains.links, number)
+
+    picks = commit.picks()
+    source = number_for(picks.last() else continue, edit numbered, edit chains)
+    chains.link(number, source)
   }
 
-  for commit in log { history.add_commit(commit) }
+  chains
+}
 
-  // If there are several trailers, the last names the commit that this one was picked from.
-  for number in 0..history.commits.size {
-    picks = history.commits[number].picks()
-    source = history.number_for(picks.last() else continue)
-    history.chains.link(number, source)
+// The first `count` commits are each linked to the hash in their last trailer, and nothing else is.
+spec fn are_linked(commits: [Commit], numbered: Set<Hash>, links: [Size?], count: Int) -> Bool {
+  every i in 0..links.size {
+    if i < count and i < commits.size and picks_in(commits[i].trailers).last() is some(hash) {
+      links[i] is some(source) and numbered.position(hash) == source
+    } else {
+      links[i] is none
+    }
   }
-
-  history.exported = history.chains
-  history
 }
 
-// A commit may be listed once for each branch, or both before and after a rewrite.
-fn History.add_commit(edit self, listed: Commit) {
-  @branches.add(listed.branch)
-  commit = @names.update(listed)
-  number = @number_for(commit.hash)
-  is_repeat = number < @commits.size
-  if not is_repeat { @commits.push(commit) }
-  if @is_upstream(commit) { @commits[number].branch = commit.branch }
-  if is_repeat and commit.hash != listed.hash { return }
-
-  @commits[number] = Commit { ..commit, branch: @commits[number].branch }
-  @stale.swap_remove(number)
-  if listed.picks().last() is some(named) and @names.is_rewritten(named) { @stale[number] = named }
+fn number_for(hash: Hash, edit numbered: Set<Hash>, edit chains: Chains) -> Size {
+  if numbered.position(hash) is some(number) { return number }
+  numbered.add(hash)
+  chains.add()
 }
 
-pub fn History.is_upstream(self, commit: Commit) -> Bool {
-  @upstream is some(name)
-    and commit.branch is some(branch)
-    and (branch == name or branch == "refs/heads/{name}")
-}
+pub fn History.is_upstream(self, commit: Commit) -> Bool { listing.is_on_branch(commit, @upstream) }
 
 // Returns how many branches appear in the log before the commit's. Having no name counts as a
 // branch.
@@ -77,14 +94,7 @@ pub fn History.branch_position(self, number: Size) -> Size {
   @branches.position(@commits[number].branch) else panic("every commit's branch was listed")
 }
 
-fn History.number_for(edit self, hash: Hash) -> Size {
-  if @numbers.get(hash) is some(number) { return number }
-  number = @chains.add()
-  @numbers[hash] = number
-  number
-}
-
-pub fn History.hash(self, number: Size) -> Hash { @numbers.key_at(number) }
+pub fn History.hash(self, number: Size) -> Hash { @numbered.key_at(number) }
 
 pub fn History.is_in_log(self, number: Size) -> Bool { number < @commits.size }
 
@@ -96,10 +106,10 @@ pub fn History.is_ambiguous(self, number: Size) -> Bool {
 // root.
 pub fn History.answer(edit self, at: Size, original: Hash) {
   hash = @names.current(original)
-  is_new = not @numbers.has(hash)
+  is_new = not @numbered.has(hash)
   if @names.expansions(original).size > 1 { fail Refusal.ambiguous }
   if is_new and not hashes.is_full(hash) { fail Refusal.unknown }
-  number = @number_for(hash)
+  number = number_for(hash, edit @numbered, edit @chains)
   if not @chains.answer(at, number) { fail Refusal.makes_cycle }
 
   // A hash that other trailers name is left to its own question, or this would change them too.
@@ -147,7 +157,7 @@ fn History.repeats(self, number: Size, root: Size, exported_ends: [End]) -> Set<
   picks = @commits[number].picks()
   var repeats = Set.of([@hash(root)]), at = number
   for hash in reverse picks {
-    named = @numbers.get(hash) else continue
+    named = @numbered.position(hash) else continue
 
     // Each cherry-pick copies the trailers of the one before, so they spell out the chain.
     if @exported.links[at] == named {

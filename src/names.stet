@@ -1,12 +1,14 @@
 // Finds the current name of a hash that may be abbreviated or rewritten.
-import ./git_log { Commit }
+import ./git_log { Commit, Trailer }
 import ./hashes { Hash }
 import ./rewrites { Rewrites }
 
 // `known` has every full hash in the log and the map, sorted.
-pub type Names { known: List<Hash>, map: Rewrites }
+pub type Names { known: List<Hash>, pub readonly map: Rewrites }
 
 pub fn Names.new(log: [Commit], take map: Rewrites) -> Names {
+  claim identical(result.map, old map)
+
   var known = map.steps.keys() + map.steps.values()
   for commit in log {
     known.push(commit.hash)
@@ -25,15 +27,45 @@ pub fn Names.expansions(self, hash: Hash) -> List<Hash> {
   @known[first..].first_items(2).filter(name => name.starts_with(hash))
 }
 
+// The map has no rewrite for this hash.
+pub spec fn Names.is_current(self, hash: Hash) -> Bool {
+  not (hashes.is_full(hash) and @map.steps.has(hash))
+}
+
 // Returns the hash's newest rewrite. An unknown or ambiguous abbreviation stays as it is.
 pub fn Names.current(self, hash: Hash) -> Hash {
+  claim if hashes.is_full(hash) { result == @map.apply(hash) }
+  claim @is_current(result)
+
   if @expansions(hash) is [full] { @map.apply(full) } else { hash }
 }
 
 pub fn Names.is_rewritten(self, hash: Hash) -> Bool { not @current(hash).starts_with(hash) }
 
+// The same commit and the same lines, but for the current hashes.
+pub spec fn Names.is_update(self, listed: Commit, commit: Commit) -> Bool {
+  commit.hash == @current(listed.hash)
+    and commit.subject == listed.subject
+    and commit.trailers.size == listed.trailers.size
+    and every k in 0..listed.trailers.size {
+      match listed.trailers[k] {
+        :pick(hash) => commit.trailers[k] is :pick(newest) and newest == @current(hash)
+        :other(_) => commit.trailers[k] == listed.trailers[k]
+      }
+    }
+}
+
+pub spec fn Names.are_current(self, trailers: [Trailer]) -> Bool {
+  every trailer in trailers {
+    if trailer is :pick(hash) { @is_current(hash) }
+  }
+}
+
 // Returns the commit with each of its hashes replaced by the current one.
 pub fn Names.update(self, commit: Commit) -> Commit {
+  claim @is_update(commit, result)
+  claim @is_current(result.hash) and @are_current(result.trailers)
+
   var updated = Commit { ..commit, hash: @current(commit.hash) }
   for edit trailer in updated.trailers {
     if trailer is :pick(hash) { trailer = :pick(@current(hash)) }

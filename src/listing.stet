@@ -1,0 +1,71 @@
+// The log's commits, each once and under its newest hash. A commit may be listed once for each
+// branch, or both before and after a rewrite.
+import ./git_log { Commit }
+import ./hashes { Hash }
+import ./names { Names }
+
+pub data Listing {
+  commits: List<Commit> = [],
+  hashes: Set<Hash> = Set(),       // those of the commits, in the same order
+  stale: Map<Size, Hash> = Map(),  // what a trailer said before it was rewritten
+  branches: Set<Text?> = Set(),    // in the order that they first appear in the log
+}
+
+pub spec fn are_numbered(commits: [Commit], hashes: Set<Hash>) -> Bool {
+  every i in 0..commits.size { hashes.position(commits[i].hash) == i }
+}
+
+pub spec fn are_current(names: Names, commits: [Commit]) -> Bool {
+  every commit in commits {
+    names.is_current(commit.hash) and names.are_current(commit.trailers)
+  }
+}
+
+// No commit is made up, and each has all the lines of one of its entries in the log.
+pub spec fn come_from(names: Names, log: [Commit], commits: [Commit]) -> Bool {
+  every commit in commits {
+    any listed in log { names.is_update(listed, commit) }
+  }
+}
+
+pub fn is_on_branch(commit: Commit, wanted: Text?) -> Bool {
+  wanted is some(name)
+    and commit.branch is some(branch)
+    and (branch == name or branch == "refs/heads/{name}")
+}
+
+pub fn merge(log: [Commit], names: Names, upstream: Text?) -> Listing {
+  claim result.hashes.size == result.commits.size and are_numbered(result.commits, result.hashes)
+  claim are_current(names, result.commits) and come_from(names, log, result.commits)
+  claim every listed in log { result.hashes.has(names.current(listed.hash)) }
+
+  var listing = Listing {}
+  for at, listed in log {
+    invariant listing.hashes.size == listing.commits.size
+    invariant are_numbered(listing.commits, listing.hashes)
+    invariant are_current(names, listing.commits) and come_from(names, log, listing.commits)
+    invariant every i in 0..at { listing.hashes.has(names.current(log[i].hash)) }
+
+    listing.add(listed, names, upstream)
+  }
+
+  listing
+}
+
+fn Listing.add(edit self, listed: Commit, names: Names, upstream: Text?) {
+  @branches.add(listed.branch)
+  commit = names.update(listed)
+  known = @hashes.position(commit.hash)
+  number = known else @commits.size
+  if known is none {
+    @hashes.add(commit.hash)
+    @commits.push(commit)
+  }
+
+  if is_on_branch(commit, upstream) { @commits[number].branch = commit.branch }
+  if known is not none and commit.hash != listed.hash { return }
+
+  @commits[number] = Commit { ..commit, branch: @commits[number].branch }
+  @stale.swap_remove(number)
+  if listed.picks().last() is some(named) and names.is_rewritten(named) { @stale[number] = named }
+}

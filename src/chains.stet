@@ -37,6 +37,18 @@ pub spec fn resolves_to(links: [Size?], start: Int, root: Int) -> Bool {
   passes_through(links, start, root) and is_root(links, root)
 }
 
+// The chain has the same commits with the same links in `before` as in `after`, which may have
+// more.
+pub spec fn is_same_chain(before: [Size?], after: [Size?], start: Int) -> Bool {
+  before.size <= after.size and every at in 0..after.size {
+    if passes_through(before, start, at) {
+      at < before.size and passes_through(after, start, at) and before[at] == after[at]
+    } else {
+      not passes_through(after, start, at)
+    }
+  }
+}
+
 pub spec fn is_on_cycle(links: [Size?], at: Int) -> Bool {
   0 <= at < links.size and links[at] is some(next) and passes_through(links, next, at)
 }
@@ -80,8 +92,15 @@ pub fn Chains.of(take links: List<Size?>) -> Chains {
 // Adds a commit that has no link yet, and returns its number.
 pub fn Chains.add(edit self) -> Size {
   claim result == old @links.size and @links == old @links + [none]
+  claim every i in 0..result { is_same_chain(old @links, @links, i) }
+  claim every i in 0..@links.size { not is_on_cycle(@links, i) or is_on_cycle(old @links, i) }
 
+  spec before = @links
   @links.push(none)
+  prove every i in 0..before.size { is_same_chain(before, @links, i) } by {
+    chain_is_kept(before, @links, i)
+  }
+
   @links.size - 1
 }
 
@@ -247,6 +266,9 @@ pub fn Chains.answer(edit self, at: Size, original: Size) -> Bool {
   // No other commit's link changes.
   claim every i in 0..@links.size { i == at or @links[i] == (old @links)[i] }
 
+  // An answer never makes a cycle.
+  claim every i in 0..@links.size { not is_on_cycle(@links, i) or is_on_cycle(old @links, i) }
+
   // The chains that pass through `at` now resolve as the answer does, and the rest as they did.
   claim if result {
     every i in 0..@links.size {
@@ -260,6 +282,10 @@ pub fn Chains.answer(edit self, at: Size, original: Size) -> Bool {
   spec before = @links
   @link(at, if original == at { none } else { original })
   proof answer_carries(before, @links, at, original)
+  prove every i in 0..@links.size { not is_on_cycle(@links, i) or is_on_cycle(before, i) } by {
+    if is_on_cycle(@links, i) { cycle_is_old(before, @links, at, i) }
+  }
+
   true
 }
 

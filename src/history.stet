@@ -1,7 +1,10 @@
 // The log's commits, linked by their trailers. The log's commits are numbered first, and after them
 // come the hashes that trailers name but the log doesn't have.
-import ./chains { Chains, End }
-import ./git_log { Commit, Trailer, picks_in }
+part history_rules, proofs/history
+
+import ./blocks { all_but_last, with_pick }
+import ./chains { Chains, End, is_on_cycle, passes_through, resolves_to }
+import ./git_log { Commit, Trailer, others_in, picks_in }
 import ./hashes { Hash }
 import ./listing { Listing }
 import ./names { Names }
@@ -22,6 +25,10 @@ pub type History {
   claim @chains.links.size == @numbered.size and listing.are_numbered(@commits, @numbered)
   claim are_linked(@commits, @numbered, @exported.links, @commits.size)
   claim listing.are_current(@names, @commits)
+  claim every hash in @numbered { @names.is_current(hash) }
+
+  // Only answers link the hashes outside the log, and they never make a cycle.
+  claim every i in @commits.size..@chains.links.size { not is_on_cycle(@chains.links, i) }
 
 // The reasons to refuse an answer.
 pub table Refusal | message: Str {
@@ -42,6 +49,7 @@ pub fn History.new(log: [Commit], take map: Rewrites, take upstream: Text? = non
   Listing { commits, hashes: found, stale, branches } = take listing.merge(log, names, upstream)
   var numbered = found
   chains = link(commits, edit numbered)
+  prove every hash in numbered { names.is_current(hash) }
   History { commits, upstream, stale, exported: chains, chains, names, branches, numbered }
 }
 
@@ -51,6 +59,7 @@ fn link(commits: [Commit], edit numbered: Set<Hash>) -> Chains {
   claim result.links.size == numbered.size and numbered.size >= commits.size
   claim every hash in old numbered { numbered.position(hash) == (old numbered).position(hash) }
   claim are_linked(commits, numbered, result.links, commits.size)
+  claim every hash in numbered { (old numbered).has(hash) or is_named(commits, hash) }
 
   var chains = Chains.of(List.filled(commits.size, none))
   for number, commit in commits {
@@ -60,6 +69,7 @@ fn link(commits: [Commit], edit numbered: Set<Hash>) -> Chains {
     }
 
     invariant are_linked(commits, numbered, chains.links, number)
+    invariant every hash in numbered { (old numbered).has(hash) or is_named(commits, hash) }
 
     picks = commit.picks()
     source = number_for(picks.last() else continue, edit numbered, edit chains)
@@ -67,17 +77,6 @@ fn link(commits: [Commit], edit numbered: Set<Hash>) -> Chains {
   }
 
   chains
-}
-
-// The first `count` commits are each linked to the hash in their last trailer, and nothing else is.
-spec fn are_linked(commits: [Commit], numbered: Set<Hash>, links: [Size?], count: Int) -> Bool {
-  every i in 0..links.size {
-    if i < count and i < commits.size and picks_in(commits[i].trailers).last() is some(hash) {
-      links[i] is some(source) and numbered.position(hash) == source
-    } else {
-      links[i] is none
-    }
-  }
 }
 
 fn number_for(hash: Hash, edit numbered: Set<Hash>, edit chains: Chains) -> Size {
@@ -123,30 +122,62 @@ pub fn History.trusted_root(self, end: End) -> Size? {
 
 // Returns every commit with its trailer naming its root. An unresolved one keeps the link it has.
 pub fn History.corrected(self) -> List<Commit> {
+  claim terminates
+  claim result.size == @commits.size
+  claim every i, commit in result {
+    commit == Commit { ..@commits[i], trailers: commit.trailers } and @is_repair(i, commit.trailers)
+  }
+
   ends = @chains.ends()
   exported_ends = @exported.ends()
   List.filled_by(@commits.size, number => {
-    commit = @commits[number]
-    trailers = if @trusted_root(ends[number]) is some(root) {
-      if root == number {
-        commit.trailers.filter(trailer => trailer is :other(_))
-      } else {
-        with_pick(commit.trailers, @hash(root), @repeats(number, root, exported_ends))
-      }
-    } else {
-      with_pick(commit.trailers, @hash(@nearest_source(number)), Set())
-    }
-
-    Commit { ..commit, trailers }
+    Commit { ..@commits[number], trailers: @corrected_block(number, ends[number], exported_ends) }
   })
+}
+
+fn History.corrected_block(self, number: Size, end: End, exported_ends: [End]) -> List<Trailer> {
+  proved require number < @commits.size and is_end(@chains.links, number, end)
+  proved require are_ends(@exported.links, exported_ends)
+  claim terminates
+  claim @is_repair(number, result)
+
+  trailers = @commits[number].trailers
+  proof chains.one_step(@chains.links, number, number)
+  root = @trusted_root(end) else return with_pick(trailers, @hash(@nearest_source(number)), Set())
+  if root == number { return trailers.filter(trailer => trailer is :other(_)) }
+  with_pick(trailers, @hash(root), @repeats(number, root, exported_ends))
 }
 
 // Returns the commit that an unresolved one names, passing over hashes that an answer replaced.
 fn History.nearest_source(self, number: Size) -> Size {
-  var source = @chains.links[number] else panic("a commit with no link is its own root")
+  proved require number < @commits.size and @chains.links[number] is not none
+  claim terminates
+  claim result < @numbered.size
+  claim @chains.links[number] is some(first)
+    and passes_through(@chains.links, first, result)
+    and (result == first or first >= @commits.size)
 
-  // Only answers link the hashes outside the log, and they never make a cycle.
-  while not @is_in_log(source) and @chains.links[source] is some(next) { source = next }
+  links = @chains.links
+  first = links[number] else panic("a commit with no link is its own root")
+  var source = first
+  spec var is_passed = links.map(_ => false)
+  proof chains.one_step(links, first, first)
+  while not @is_in_log(source) and links[source] is some(next) {
+    invariant source < links.size and is_passed.size == links.size
+    invariant passes_through(links, first, source) and (source == first or first >= @commits.size)
+    invariant every i in 0..links.size {
+      if is_passed[i] {
+        links[i] is some(after) and passes_through(links, after, source)
+      }
+    }
+
+    decreases is_passed.count(passed => not passed)
+
+    proof chains.one_further(links, source)
+    spec is_passed = is_passed.with_item_at(source, true)
+    source = next
+  }
+
   source
 }
 
@@ -154,9 +185,20 @@ fn History.nearest_source(self, number: Size) -> Size {
 // a squashed commit names several changes. It looks at the exported links, so that an answer about
 // another chain has no effect here.
 fn History.repeats(self, number: Size, root: Size, exported_ends: [End]) -> Set<Hash> {
+  proved require number < @commits.size and root < @numbered.size
+  proved require are_ends(@exported.links, exported_ends)
+  claim result.has(@hash(root))
+  claim every hash in result { @is_redundant(number, @hash(root), hash) }
+
   picks = @commits[number].picks()
+  proof chains.one_step(@exported.links, number, number)
   var repeats = Set.of([@hash(root)]), at = number
   for hash in reverse picks {
+    invariant at < @exported.links.size and passes_through(@exported.links, number, at)
+    invariant repeats.has(@hash(root))
+    invariant every repeat in repeats { @is_redundant(number, @hash(root), repeat) }
+
+    proof chains.one_further(@exported.links, at)
     named = @numbered.position(hash) else continue
 
     // Each cherry-pick copies the trailers of the one before, so they spell out the chain.
@@ -169,20 +211,4 @@ fn History.repeats(self, number: Size, root: Size, exported_ends: [End]) -> Set<
   }
 
   repeats
-}
-
-// Puts `original` in the last cherry-pick trailer, or in a new one, and drops the `unwanted` ones.
-fn with_pick(trailers: [Trailer], original: Hash, unwanted: Set<Hash>) -> List<Trailer> {
-  last = trailers.find_last_where(trailer => trailer is :pick(_))
-  var result = List<Trailer>()
-  for index, trailer in trailers {
-    if index == last {
-      result.push(:pick(original))
-    } else if not (trailer is :pick(hash) and unwanted.has(hash)) {
-      result.push(trailer)
-    }
-  }
-
-  if last is none { result.push(:pick(original)) }
-  result
 }

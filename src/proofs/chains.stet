@@ -93,7 +93,7 @@ spec fn differ_only_at(a: [Size?], b: [Size?], at: Int) -> Bool {
 }
 
 // Passing through a commit is being it, or being linked to a commit that passes through it.
-proof fn one_step(links: [Size?], start: Int, at: Int) {
+pub proof fn one_step(links: [Size?], start: Int, at: Int) {
   require 0 <= start < links.size
   claim passes_through(links, start, at)
     == (start == at or (links[start] is some(next) and passes_through(links, next, at)))
@@ -218,5 +218,35 @@ proof fn answer_carries(a: [Size?], b: [Size?], at: Int, original: Int) {
     }
   } by {
     answer_reaches(a, b, at, original, i, root)
+  }
+}
+
+proof fn steps_are_kept(a: [Size?], b: [Size?], start: Int, count: Int) {
+  require is_closed(a), a.size <= b.size, 0 <= start < a.size
+  require every at in 0..a.size { not passes_through(a, start, at) or a[at] == b[at] }
+  claim follow(b, start, count) == follow(a, start, count) and follow(a, start, count) < a.size
+  decreases count
+
+  one_step(a, start, start)
+  if count > 0 and a[start] is some(next) {
+    prove every at in 0..a.size { not passes_through(a, next, at) or a[at] == b[at] } by {
+      one_step(a, start, at)
+    }
+
+    steps_are_kept(a, b, next, count - 1)
+  }
+}
+
+// A chain only depends on the links of its own commits.
+pub proof fn chain_is_kept(a: [Size?], b: [Size?], start: Int) {
+  require is_closed(a), a.size <= b.size, 0 <= start < a.size
+  require every at in 0..a.size { not passes_through(a, start, at) or a[at] == b[at] }
+  claim is_same_chain(a, b, start)
+
+  prove every steps: Steps {
+    follow(b, start, steps.count) == follow(a, start, steps.count)
+      and follow(a, start, steps.count) < a.size
+  } by {
+    steps_are_kept(a, b, start, steps.count)
   }
 }

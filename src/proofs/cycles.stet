@@ -127,3 +127,38 @@ proof fn goes_around(links: [Size?], start: Int, distance: Int) {
     }
   }
 }
+
+// A new link that doesn't lead back to its own commit is on no cycle.
+proof fn cycle_is_old(a: [Size?], b: [Size?], at: Int, member: Int) {
+  require is_closed(a), is_closed(b), differ_only_at(a, b, at), is_on_cycle(b, member)
+  require if b[at] is some(next) { not passes_through(a, next, at) }
+  claim is_on_cycle(a, member)
+
+  arrivals_are_kept(a, b, at)
+  one_step(b, member, at)
+  if passes_through(b, member, at) {
+    cycle_is_shared(b, member, at)
+  } else if b[member] is some(next) {
+    chain_is_kept(a, b, next)
+  }
+}
+
+// A chain that passes through a commit passes through the one that it's linked to.
+pub proof fn one_further(links: [Size?], at: Int) {
+  require is_closed(links), 0 <= at < links.size
+  claim if links[at] is some(next) {
+    passes_through(links, next, next) and every start in 0..links.size {
+      if passes_through(links, start, at) { passes_through(links, start, next) }
+    }
+  }
+
+  if links[at] is some(next) {
+    one_step(links, next, next)
+    one_step(links, at, next)
+    prove every start in 0..links.size {
+      if passes_through(links, start, at) { passes_through(links, start, next) }
+    } by {
+      passes_on(links, start, at, next)
+    }
+  }
+}

@@ -1,0 +1,43 @@
+// Edits the cherry-pick lines of a trailer block, and leaves its other lines alone.
+import ./git_log { Trailer, others_in, picks_in }
+import ./hashes { Hash }
+
+pub spec fn all_but_last(picks: [Hash]) -> [Hash] { picks[..max(picks.size - 1, 0)] }
+
+// Puts `original` in the last cherry-pick trailer, or in a new one, and drops the `unwanted` ones.
+pub fn with_pick(trailers: [Trailer], original: Hash, unwanted: Set<Hash>) -> List<Trailer> {
+  claim others_in(result) == others_in(trailers)
+  claim picks_in(result)
+    == all_but_last(picks_in(trailers)).filter(hash => not unwanted.has(hash)) + [original]
+  claim every trailer in result { trailer == :pick(original) or trailers.has(trailer) }
+
+  last = trailers.find_last_where(trailer => trailer is :pick(_)) else trailers.size
+  after = trailers[min(last + 1, trailers.size)..]
+  var block = trailers[..last].filter(trailer => is_kept(trailer, unwanted))
+  proof only_picks_go(trailers[..last], unwanted)
+  proof splits_at_pick(block, original, after)
+  proof if trailers.get(last) is some(:pick(hash)) {
+    prove trailers == trailers[..last] + [Trailer.pick(hash)] + after
+    splits_at_pick(trailers[..last], hash, after)
+  }
+
+  block.push(:pick(original))
+  block.extend(after)
+  block
+}
+
+fn is_kept(trailer: Trailer, unwanted: Set<Hash>) -> Bool {
+  not (trailer is :pick(hash) and unwanted.has(hash))
+}
+
+proof fn only_picks_go(trailers: [Trailer], unwanted: Set<Hash>) {
+  claim others_in(trailers.filter(trailer => is_kept(trailer, unwanted))) == others_in(trailers)
+  claim picks_in(trailers.filter(trailer => is_kept(trailer, unwanted)))
+    == picks_in(trailers).filter(hash => not unwanted.has(hash))
+}
+
+proof fn splits_at_pick(before: [Trailer], hash: Hash, after: [Trailer]) {
+  require every trailer in after { trailer is :other(_) }
+  claim others_in(before + [Trailer.pick(hash)] + after) == others_in(before) + after
+  claim picks_in(before + [Trailer.pick(hash)] + after) == picks_in(before) + [hash]
+}

@@ -1,0 +1,68 @@
+// The terms that the claims about a History use.
+part of history
+
+// The first `count` commits are each linked to the hash in their last trailer, and nothing else is.
+spec fn are_linked(commits: [Commit], numbered: Set<Hash>, links: [Size?], count: Int) -> Bool {
+  every i in 0..links.size {
+    if i < count and i < commits.size and picks_in(commits[i].trailers).last() is some(hash) {
+      links[i] is some(source) and numbered.position(hash) == source
+    } else {
+      links[i] is none
+    }
+  }
+}
+
+// The commit's chain ends at this hash, which is in the log or was vouched for.
+pub spec fn History.has_original(self, number: Int, hash: Hash) -> Bool {
+  @numbered.position(hash) is some(root)
+    and resolves_to(@chains.links, number, root)
+    and (root < @commits.size or @vouched.has(root))
+}
+
+// All that a maintainer relies on in a commit's corrected block.
+pub spec fn History.is_repair(self, number: Int, block: [Trailer]) -> Bool {
+  opaque
+
+  before = @commits.get(number) else return false
+  others_in(block) == others_in(before.trailers)
+    and @names.are_current(block)
+    and if any hash in @numbered { @has_original(number, hash) } {
+      every hash in @numbered {
+        if @has_original(number, hash) { @are_resolved(number, hash, picks_in(block)) }
+      }
+    } else {
+      @are_unresolved(number, picks_in(block))
+    }
+}
+
+// An original has no cherry-pick line, and any other commit's last one names its original. The
+// earlier lines are its own, and none is lost that names another change.
+pub spec fn History.are_resolved(self, number: Int, original: Hash, picks: [Hash]) -> Bool {
+  commit = @commits.get(number) else return false
+  if commit.hash == original { return picks.size == 0 }
+  earlier = all_but_last(picks_in(commit.trailers))
+  picks.last() == original
+    and every hash in all_but_last(picks) { earlier.has(hash) and hash != original }
+    and every hash in earlier { picks.has(hash) or @is_redundant(number, original, hash) }
+}
+
+// The hash is on the chain that the commit was exported with, or its own chain led to `original`.
+pub spec fn History.is_redundant(self, number: Int, original: Hash, hash: Hash) -> Bool {
+  hash == original
+    or (@numbered.position(hash) is some(named)
+      and @numbered.position(original) is some(root)
+      and (passes_through(@exported.links, number, named)
+        or resolves_to(@exported.links, named, root)))
+}
+
+// The earlier lines stay. The last names the commit's link, or if an answer replaced that lost
+// hash, a commit further along the chain.
+pub spec fn History.are_unresolved(self, number: Int, picks: [Hash]) -> Bool {
+  commit = @commits.get(number) else return false
+  source = @chains.links[number] else return false
+  last = picks.last() else return false
+  named = @numbered.position(last) else return false
+  all_but_last(picks) == all_but_last(picks_in(commit.trailers))
+    and passes_through(@chains.links, source, named)
+    and (named == source or source >= @commits.size)
+}

@@ -2,8 +2,8 @@
 // come the hashes that trailers name but the log doesn't have.
 part history_rules, proofs/history
 
-import ./blocks { all_but_last, with_pick }
-import ./chains { Chains, End, is_on_cycle, passes_through, resolves_to }
+import ./blocks { all_but_last, repicked, with_pick }
+import ./chains { Chains, End, Steps, is_on_cycle, is_same_chain, passes_through, resolves_to }
 import ./git_log { Commit, Trailer, others_in, picks_in }
 import ./hashes { Hash }
 import ./listing { Listing }
@@ -22,6 +22,7 @@ pub type History {
   vouched: Set<Size> = Set(),  // roots outside the log that the maintainer gave or confirmed
 }
   claim @commits.size <= @exported.links.size <= @chains.links.size
+  claim every root in @vouched { root < @numbered.size }
   claim @chains.links.size == @numbered.size and listing.are_numbered(@commits, @numbered)
   claim are_linked(@commits, @numbered, @exported.links, @commits.size)
   claim listing.are_current(@names, @commits)
@@ -104,15 +105,51 @@ pub fn History.is_ambiguous(self, number: Size) -> Bool {
 // Records that commit `at` was picked from `original`, or, if that's its own hash, that it's a
 // root.
 pub fn History.answer(edit self, at: Size, original: Hash) {
+  require at < @chains.links.size
+  claim fails == (old self).refuses(at, original)
+  claim if fails { identical(self, old self) }
+  claim @has_same_log(old self)
+
+  // The answered commit is linked to the answer, and no other link changes.
+  claim if succeeds {
+    @numbered.position(@names.current(original)) is some(named)
+      and if named == at {
+        @chains.links[at] is none
+      } else {
+        @chains.links[at] is some(next) and next == named
+      }
+  }
+
+  claim every i in 0..old @numbered.size { i == at or @chains.links[i] == (old @chains.links)[i] }
+
+  // The commits whose chains pass through the answered one get the answer's original.
+  claim if succeeds {
+    every i in 0..@commits.size {
+      every hash: Hash {
+        if passes_through(old @chains.links, i, at) {
+          @has_original(i, hash) == (old self).is_original_of_answer(at, original, hash)
+        }
+      }
+    }
+  }
+
+  // Every other commit is printed just as it was.
+  claim every i in 0..@commits.size {
+    passes_through(old @chains.links, i, at) or @corrected()[i] == (old self).corrected()[i]
+  }
+
+  spec before = self
   hash = @names.current(original)
   is_new = not @numbered.has(hash)
   if @names.expansions(original).size > 1 { fail Refusal.ambiguous }
   if is_new and not hashes.is_full(hash) { fail Refusal.unknown }
   number = number_for(hash, edit @numbered, edit @chains)
+  proof chains.one_step(@chains.links, number, at)
   if not @chains.answer(at, number) { fail Refusal.makes_cycle }
 
   // A hash that other trailers name is left to its own question, or this would change them too.
   if is_new or number == at { @vouched.add(number) }
+  proof others_are_kept(before, self, at)
 }
 
 // Returns the root, or none if the chain is a cycle or leads to a commit that nothing is known of.
@@ -123,6 +160,7 @@ pub fn History.trusted_root(self, end: End) -> Size? {
 // Returns every commit with its trailer naming its root. An unresolved one keeps the link it has.
 pub fn History.corrected(self) -> List<Commit> {
   claim terminates
+  claim never panics
   claim result.size == @commits.size
   claim every i, commit in result {
     commit == Commit { ..@commits[i], trailers: commit.trailers } and @is_repair(i, commit.trailers)
@@ -140,6 +178,7 @@ fn History.corrected_block(self, number: Size, end: End, exported_ends: [End]) -
   proved require are_ends(@exported.links, exported_ends)
   claim terminates
   claim @is_repair(number, result)
+  claim @is_exact_block(number, result)
 
   trailers = @commits[number].trailers
   proof chains.one_step(@chains.links, number, number)
@@ -153,6 +192,7 @@ fn History.nearest_source(self, number: Size) -> Size {
   proved require number < @commits.size and @chains.links[number] is not none
   claim terminates
   claim result < @numbered.size
+  claim @chains.links[number] is some(first) and @is_nearest(first, result)
   claim @chains.links[number] is some(first)
     and passes_through(@chains.links, first, result)
     and (result == first or first >= @commits.size)
@@ -164,6 +204,7 @@ fn History.nearest_source(self, number: Size) -> Size {
   proof chains.one_step(links, first, first)
   while not @is_in_log(source) and links[source] is some(next) {
     invariant source < links.size and is_passed.size == links.size
+    invariant every end in 0..links.size { not @is_nearest(source, end) or @is_nearest(first, end) }
     invariant passes_through(links, first, source) and (source == first or first >= @commits.size)
     invariant every i in 0..links.size {
       if is_passed[i] {
@@ -174,10 +215,12 @@ fn History.nearest_source(self, number: Size) -> Size {
     decreases is_passed.count(passed => not passed)
 
     proof chains.one_further(links, source)
+    proof nearest_step(self, source)
     spec is_passed = is_passed.with_item_at(source, true)
     source = next
   }
 
+  proof nearest_step(self, source)
   source
 }
 
@@ -188,12 +231,18 @@ fn History.repeats(self, number: Size, root: Size, exported_ends: [End]) -> Set<
   proved require number < @commits.size and root < @numbered.size
   proved require are_ends(@exported.links, exported_ends)
   claim result.has(@hash(root))
+  claim every hash: Hash { result.has(hash) == @is_repeat(number, root, hash) }
   claim every hash in result { @is_redundant(number, @hash(root), hash) }
 
   picks = @commits[number].picks()
   proof chains.one_step(@exported.links, number, number)
   var repeats = Set.of([@hash(root)]), at = number
-  for hash in reverse picks {
+  for done, hash in reverse picks {
+    invariant at == @spelled(number, picks, done)
+    invariant every other: Hash {
+      repeats.has(other) == (other == @hash(root) or @repeats_from(number, root, other, done))
+    }
+
     invariant at < @exported.links.size and passes_through(@exported.links, number, at)
     invariant repeats.has(@hash(root))
     invariant every repeat in repeats { @is_redundant(number, @hash(root), repeat) }

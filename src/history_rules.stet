@@ -66,3 +66,36 @@ pub spec fn History.are_unresolved(self, number: Int, picks: [Hash]) -> Bool {
     and passes_through(@chains.links, source, named)
     and (named == source or source >= @commits.size)
 }
+
+// The reasons to refuse an answer, and there are no others.
+pub spec fn History.refuses(self, at: Int, original: Hash) -> Bool {
+  hash = @names.current(original)
+  if @names.expansions(original).size > 1 { return true }
+  named = @numbered.position(hash) else return not hashes.is_full(hash)
+  named != at and passes_through(@chains.links, named, at)
+}
+
+// An answer stands for the original of the commit that it names. The answered commit's own hash,
+// and a hash that nothing has named yet, stand for themselves.
+pub spec fn History.is_original_of_answer(self, at: Int, answer: Hash, hash: Hash) -> Bool {
+  if @numbered.position(@names.current(answer)) is some(named) and named != at {
+    @has_original(named, hash)
+  } else {
+    hash == @names.current(answer)
+  }
+}
+
+// All that came from the log is as it was, and every hash has kept its number.
+pub spec fn History.has_same_log(self, before: History) -> Bool {
+  @commits == before.commits
+    and @exported.links == before.exported.links
+    and identical(@names, before.names)
+    and @numbered.size >= before.numbered.size
+    and every hash: Hash {
+      if before.numbered.position(hash) is some(number) {
+        @numbered.position(hash) == number
+      } else {
+        (@numbered.position(hash) else @numbered.size) >= before.numbered.size
+      }
+    }
+}

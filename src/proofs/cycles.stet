@@ -162,3 +162,12 @@ pub proof fn one_further(links: [Size?], at: Int) {
     }
   }
 }
+
+// A chain never leaves a cycle.
+pub proof fn cycle_is_shut(links: [Size?], members: [Size], start: Size, at: Size) {
+  require is_cycle(links, members), members.has(start), passes_through(links, start, at)
+  claim members.has(at)
+
+  marks = range_list(0, links.size).map(i => any member in members { member == i })
+  stays_marked(links, marks, start, at)
+}

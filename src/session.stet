@@ -1,4 +1,5 @@
 // The walk through the questions: which is next, what to offer for it, and what an answer does.
+import ./chains { is_same_chain, passes_through }
 import ./hashes { Hash }
 import ./history { History }
 import ./questions { Question }
@@ -14,10 +15,21 @@ pub type Session {
   is_backport: List<Bool>,
   subjects: Subjects,
 }
+  claim @position <= @questions.size
+  claim questions.are_distinct(@questions)
+    and questions.are_apart(@history.exported.links, @questions)
+  claim every question in @questions { question.commit < @history.exported.links.size }
+
+  // No answer has changed the chain of a question that's still to come.
+  claim every k in @position..@questions.size {
+    is_same_chain(@history.exported.links, @history.chains.links, @questions[k].commit)
+  }
 
 pub data Candidate { commit: Size, likeness: Int }
 
 pub fn Session.new(take history: History) -> Session {
+  proved require history.chains.links == history.exported.links
+
   is_backport = questions.find_backports(history)
   found = questions.find(history, is_backport)
   subjects = Subjects.of(history.commits.map(commit => commit.subject[..]))
@@ -61,6 +73,8 @@ pub fn Session.resolved_root(self, question: Question) -> Size? {
 
 pub fn Session.skip(edit self) {
   require @position < @questions.size
+  claim identical(self, Session { ..old self, position: @position })
+  claim @position == old @position + 1
 
   @position += 1
 }
@@ -70,13 +84,40 @@ pub fn Session.skip(edit self) {
 pub fn Session.answer(edit self, original: Hash) -> Int {
   require @position < @questions.size
   claim if succeeds { @position > old @position } else { @position == old @position }
+  claim @questions == old @questions
+
+  // No question that's still to come is about a chain that this answer carries to.
+  claim if succeeds {
+    every k in @position..@questions.size {
+      not passes_through(
+        @history.chains.links,
+        @questions[k].commit,
+        @questions[old @position].commit,
+      )
+    }
+  }
 
   question = @questions[@position]
+  spec before = self
   @history.answer(question.commit, original)
   @position += 1
 
   // The chains of a cycle's other commits pass through this one, so they're answered too.
-  while question.fault is :cycle(_) and @current()?.fault == question.fault { @position += 1 }
+  while question.fault is :cycle(_) and @questions.get(@position)?.fault == question.fault {
+    invariant before.position < @position <= @questions.size
+
+    @position += 1
+  }
+
+  prove every k in @position..@questions.size {
+    not passes_through(@history.exported.links, @questions[k].commit, question.commit)
+  }
+
+  prove every k in @position..@questions.size {
+    is_same_chain(@history.exported.links, @history.chains.links, @questions[k].commit)
+  } by {
+    chains.chain_is_kept(@history.exported.links, @history.chains.links, @questions[k].commit)
+  }
 
   passing = @history.chains.passing_through(question.commit)
   var carried = 0

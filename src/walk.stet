@@ -85,6 +85,9 @@ fn try_answer(edit session: Session, question: Question, original: Hash) -> Bool
 
 // Returns false if the maintainer wants no more questions.
 fn ask(edit session: Session, edit maintainer: Dialog, question: Question) -> Bool {
+  claim session.questions == old session.questions
+  claim if succeeds and result { session.position > old session.position }
+
   say("")
   say(
     "[{session.position + 1}/{session.questions.size}] {describe(session.history, question.commit)}"
@@ -99,6 +102,9 @@ fn ask(edit session: Session, edit maintainer: Dialog, question: Question) -> Bo
 
   labels = candidates.map(candidate => label(session.history, candidate))
   loop {
+    invariant session.questions == old session.questions
+      and session.position == old session.position
+
     original = match maintainer.choose(labels, own_label(session.history, question)) {
       :candidate(index) => session.history.hash(candidates[index].commit)
       :own => session.history.hash(question.commit)
@@ -119,9 +125,20 @@ fn ask(edit session: Session, edit maintainer: Dialog, question: Question) -> Bo
 }
 
 pub fn ask_all(edit session: Session) {
+  // No commit is asked about twice.
+  claim before ask(_, _, next) {
+    every ask(_, _, earlier) returned _ { earlier.commit != next.commit }
+  }
+
   report_cycles(session.history)
   var maintainer = Dialog.new()
   while session.current() is some(question) {
+    invariant every ask(_, _, earlier) returned _ {
+      every k in session.position..session.questions.size {
+        session.questions[k].commit != earlier.commit
+      }
+    }
+
     if not ask(edit session, edit maintainer, question) { break }
   }
 

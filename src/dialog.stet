@@ -30,6 +30,10 @@ pub fn Dialog.choose(edit self, candidates: [Text], own_label: Str?) -> Reply {
 
 // Enter by itself is no.
 pub fn confirm(question: Str) -> Bool {
+  claim if succeeds and result {
+    confirm_by_line returned true or prompt.confirm returned true
+  }
+
   if not Terminal.is_terminal(:input) { return confirm_by_line(question) }
   terminal.prompt(screen => with screen_io.ScreenIo = screen {
     prompt.confirm(question, false)
@@ -86,6 +90,10 @@ fn choose_by_line(candidates: [Text], own_label: Str?) -> Reply {
 
 // Anything but a clear yes or no is asked again. The end of input is no.
 fn confirm_by_line(question: Str) -> Bool {
+  claim if succeeds and result {
+    last read_line returned reply and reply is some(line) and line.lower_ascii() is "y" | "yes"
+  }
+
   loop {
     line = read_line("{question} [y/N]") else return false
     match line.lower_ascii() {

@@ -14,6 +14,13 @@ import ./rewrites { Rewrites }
 import ./session { Session }
 import ./walk
 
+// The only file that's written has the corrected trailers, which were printed and agreed to.
+claim never uses files except [files.read, io.save]
+claim before io.save(_, _) { last dialog.confirm returned true }
+claim before io.save(_, contents) { print_log(contents) returned _ }
+claim before io.save(_, contents) { last git_log.format returned log and log == contents }
+claim before git_log.format(commits) { last History.corrected returned all and all == commits }
+
 // Repairs cherry-pick trailers that are missing, chained or point at rewritten hashes.
 data Options {
   log: cli.File,    // the output of git log
@@ -83,10 +90,6 @@ fn check_output(out: Path, options: Options) {
 
 // Returns true if the trailers were written.
 fn run(options: Options) -> Bool {
-  claim before io.save(_, _) { last dialog.confirm returned true }
-  claim before io.save(_, contents) { print_log(contents) returned _ }
-  claim never uses files except [files.read, io.save]
-
   out: Path = if options.out is some(file) { file.path() } else { "repaired.log" }
   out_name = options.out?.text() else "repaired.log"
   var session = Session.new(read_history(options))

@@ -163,3 +163,24 @@ test "a damaged byte never crashes the reader" (position: u16, byte: u8) {
   commits = parse(log) catch _ { return }
   expect parse(format(commits)).map(commit => commit.picks()) == commits.map(c => c.picks())
 }
+
+// Pieces of a line that the reader treats specially, and any byte.
+type Piece = line(Line) | leftover(Leftover) | byte(u8) | space | new_line | new_paragraph
+
+test "a message of any bytes reads back the same, with or without its cherry-pick lines" (
+  pieces: List<Piece>,
+) {
+  space: u8 = each(' ', '\t', '\r')
+  message = pieces.flat_map(piece => match piece {
+    :line(line) => copy line.text.bytes
+    :leftover(leftover) => copy leftover.text.bytes
+    :byte(byte) => [byte]
+    :space => [space]
+    :new_line => ['\n']
+    :new_paragraph => ['\n', '\n']
+  })
+
+  commit = parse(concat(["commit {full("a")}\n\n    ", message.replace("\n", "\n    ")]))[0]
+  original = Commit { ..commit, trailers: commit.trailers.filter(trailer => trailer is :other(_)) }
+  expect parse(format([commit, original])) == [commit, original]
+}

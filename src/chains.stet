@@ -176,11 +176,8 @@ pub fn Chains.cycles(self) -> List<List<Size>> {
   var cycles = List<List<Size>>(), is_listed = List.filled(@links.size, false)
   ends = @ends()
   for at, end in ends {
-    invariant is_listed.size == @links.size and is_shut(@links, is_listed)
-    invariant every members in cycles { is_cycle(@links, members) }
     invariant are_distinct(cycles)
     invariant every i in 0..@links.size { is_listed[i] == is_in_any(cycles, i) }
-    invariant every i in 0..@links.size { not is_listed[i] or is_on_cycle(@links, i) }
     invariant every i in 0..at {
       if ends[i] is :cycle(member) { is_listed[member] }
     }
@@ -196,10 +193,7 @@ pub fn Chains.cycles(self) -> List<List<Size>> {
   } by {
     match ends[i] {
       :root(root) => cycle_is_shared(@links, i, root)
-      :cycle(member) => {
-        cycle_is_shared(@links, i, member)
-        stays_marked(@links, is_listed, member, i)
-      }
+      :cycle(member) => { stays_marked(@links, is_listed, member, i) }
     }
   }
 
@@ -218,15 +212,10 @@ fn Chains.list_cycle(self, first: Size, edit is_listed: List<Bool>) -> List<Size
 
   var members = List<Size>(), at = first
   while not is_listed[at] {
-    invariant at < @links.size and is_listed.size == @links.size
-    invariant is_on_cycle(@links, at) and passes_through(@links, at, first)
-    invariant is_path(@links, members, at) and members.all_distinct(member => member)
+    // The members are a path from `first` to `at`, which leads on to `first` again.
+    invariant is_path(@links, members, at) and passes_through(@links, at, first)
     invariant (members.first() else at) == first
-    invariant every member in members {
-      is_on_cycle(@links, member) and not (old is_listed)[member]
-    }
 
-    invariant every i in 0..@links.size { is_listed[i] == ((old is_listed)[i] or members.has(i)) }
     decreases is_listed.count(listed => not listed)
 
     proof next_on_cycle(@links, at, first)

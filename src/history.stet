@@ -65,13 +65,8 @@ fn link(commits: [Commit], edit numbered: Set<Hash>) -> Chains {
 
   var chains = Chains.of(List.filled(commits.size, none))
   for number, commit in commits {
-    invariant chains.links.size == numbered.size and numbered.size >= commits.size
-    invariant every hash in old numbered {
-      numbered.position(hash) == (old numbered).position(hash)
-    }
-
+    // The commits before this one have their links.
     invariant are_linked(commits, numbered, chains.links, number)
-    invariant every hash in numbered { (old numbered).has(hash) or is_named(commits, hash) }
 
     picks = commit.picks()
     source = number_for(picks.last() else continue, edit numbered, edit chains)
@@ -202,11 +197,8 @@ fn History.nearest_source(self, number: Size) -> Size {
   first = links[number] else panic("a commit with no link is its own root")
   var source = first
   spec var is_passed = links.map(_ => false)
-  proof chains.one_step(links, first, first)
   while not @is_in_log(source) and links[source] is some(next) {
-    invariant source < links.size and is_passed.size == links.size
     invariant every end in 0..links.size { not @is_nearest(source, end) or @is_nearest(first, end) }
-    invariant passes_through(links, first, source) and (source == first or first >= @commits.size)
     invariant every i in 0..links.size {
       if is_passed[i] {
         links[i] is some(after) and passes_through(links, after, source)
@@ -221,7 +213,6 @@ fn History.nearest_source(self, number: Size) -> Size {
     source = next
   }
 
-  proof nearest_step(self, source)
   source
 }
 

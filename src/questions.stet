@@ -79,6 +79,8 @@ pub fn find(history: History, is_backport: [Bool]) -> List<Question> {
 
   cycles = about_cycles(history.exported)
   others = about_chains(history, is_backport)
+
+  // The chain from any other fault meets no cycle, and no second fault.
   proof kept_apart(history, is_backport, cycles, others)
   cycles + others
 }
@@ -107,6 +109,7 @@ fn about_cycles(exported: Chains) -> List<Question> {
   cycles = exported.cycles()
   var questions = List<Question>()
   for number, cycle in cycles {
+    // The questions so far are those about the earlier cycles.
     invariant are_about(cycles, number, questions)
 
     more = cycle.map(commit => Question { commit, fault: :cycle(number) })

@@ -74,7 +74,6 @@ fn position_of(steps: Map<Hash, Hash>, hash: Hash) -> Size? { Size(try steps.pos
 pub fn Rewrites.apply(self, hash: Hash) -> Hash {
   claim rewrites_to(@steps, hash, result) and not @steps.has(result)
 
-  proof rewriting_reaches(@steps, hash, Steps { count: 0 })
   if @steps.position(hash) is some(i) { @newest[i] } else { hash }
 }
 

@@ -98,14 +98,11 @@ pub fn Session.answer(edit self, original: Hash) -> Int {
   }
 
   question = @questions[@position]
-  spec before = self
   @history.answer(question.commit, original)
   @position += 1
 
   // The chains of a cycle's other commits pass through this one, so they're answered too.
   while question.fault is :cycle(_) and @questions.get(@position)?.fault == question.fault {
-    invariant before.position < @position <= @questions.size
-
     @position += 1
   }
 

@@ -102,9 +102,6 @@ fn ask(edit session: Session, edit maintainer: Dialog, question: Question) -> Bo
 
   labels = candidates.map(candidate => label(session.history, candidate))
   loop {
-    invariant session.questions == old session.questions
-      and session.position == old session.position
-
     original = match maintainer.choose(labels, own_label(session.history, question)) {
       :candidate(index) => session.history.hash(candidates[index].commit)
       :own => session.history.hash(question.commit)

@@ -228,13 +228,7 @@ proof fn steps_are_kept(a: [Size?], b: [Size?], start: Int, count: Int) {
   decreases count
 
   one_step(a, start, start)
-  if count > 0 and a[start] is some(next) {
-    prove every at in 0..a.size { not passes_through(a, next, at) or a[at] == b[at] } by {
-      one_step(a, start, at)
-    }
-
-    steps_are_kept(a, b, next, count - 1)
-  }
+  if count > 0 and a[start] is some(next) { steps_are_kept(a, b, next, count - 1) }
 }
 
 // A chain only depends on the links of its own commits.

@@ -39,7 +39,6 @@ pub proof fn passes_on(links: [Size?], start: Int, middle: Int, end: Int) {
     }
   } by {
     follow_adds(links, start, max(first.count, 0), max(second.count, 0))
-    reached(links, start, Steps { count: max(first.count, 0) + max(second.count, 0) })
   }
 }
 
@@ -49,10 +48,7 @@ proof fn next_on_cycle(links: [Size?], at: Int, member: Int) {
 
   if links[at] is some(next) {
     passes_on(links, next, at, member)
-    one_step(links, next, at)
-    one_step(links, next, next)
     one_step(links, at, next)
-    if next != at and links[next] is some(after) { passes_on(links, after, at, next) }
   }
 }
 
@@ -111,7 +107,6 @@ proof fn goes_around(links: [Size?], start: Int, distance: Int) {
     stays_inside(links, start, k)
   }
 
-  stays_inside(links, start, distance)
   if counts.all_distinct(k => follow(links, start, k)) {
     pigeonhole_in_range(counts, k => follow(links, start, k), 0, links.size)
   } else if links[end] is some(next) {
@@ -123,7 +118,6 @@ proof fn goes_around(links: [Size?], start: Int, distance: Int) {
       follow_adds(links, start, early, distance - early)
       follow_adds(links, start, late, distance - early)
       follow_adds(links, start, distance, late - early)
-      reached(links, next, Steps { count: late - early - 1 })
     }
   }
 }
@@ -154,7 +148,6 @@ pub proof fn one_further(links: [Size?], at: Int) {
 
   if links[at] is some(next) {
     one_step(links, next, next)
-    one_step(links, at, next)
     prove every start in 0..links.size {
       if passes_through(links, start, at) { passes_through(links, start, next) }
     } by {

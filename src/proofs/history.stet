@@ -125,12 +125,6 @@ proof fn same_nearest(a: History, b: History, start: Int, in_a: Int, in_b: Int) 
 
   chains.one_step(a.chains.links, start, start)
   if a.is_replaced(start) and a.chains.links[start] is some(next) {
-    prove every at in 0..a.chains.links.size {
-      not passes_through(a.chains.links, next, at) or passes_through(a.chains.links, start, at)
-    } by {
-      chains.one_step(a.chains.links, start, at)
-    }
-
     same_nearest(a, b, next, in_a - 1, in_b - 1)
   }
 }
@@ -162,14 +156,6 @@ proof fn nearest_is_kept(a: History, b: History, number: Int, first: Int) {
   }
 }
 
-proof fn same_spelling(a: History, b: History, number: Int, picks: [Hash], done: Int) {
-  require b.has_same_log(a)
-  claim a.spelled(number, picks, done) == b.spelled(number, picks, done)
-  decreases picks.size - done
-
-  if 0 <= done < picks.size { same_spelling(a, b, number, picks, done + 1) }
-}
-
 proof fn same_repeats(a: History, b: History, number: Int, root: Int, hash: Hash) {
   require b.has_same_log(a), 0 <= number < a.commits.size, 0 <= root < a.numbered.size
   claim a.is_repeat(number, root, hash) == b.is_repeat(number, root, hash)
@@ -177,8 +163,6 @@ proof fn same_repeats(a: History, b: History, number: Int, root: Int, hash: Hash
   picks = picks_in(a.commits[number].trailers)
   prove every k in 0..picks.size {
     a.spelled(number, picks, k + 1) == b.spelled(number, picks, k + 1)
-  } by {
-    same_spelling(a, b, number, picks, k + 1)
   }
 }
 
@@ -204,7 +188,6 @@ proof fn block_is_kept(a: History, b: History, at: Int, number: Int, x: [Trailer
   claim x == y
 
   original_is_kept(a, b, at, number)
-  chains.one_step(a.chains.links, number, number)
   if a.numbered.keys().first_where(hash => a.has_original(number, hash)) is some(hash) {
     root = a.numbered.position(hash) else 0
     prove b.numbered.has(hash) and b.has_original(number, hash)

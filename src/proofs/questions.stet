@@ -79,10 +79,6 @@ proof fn one_more_cycle(
   }
 
   claim are_about(cycles, count + 1, questions + more)
-
-  prove every k in 0..more.size {
-    (questions + more)[questions.size + k].commit == cycles[count][k]
-  }
 }
 
 proof fn cycles_are_apart(links: [Size?], cycles: [List<Size>], questions: [Question]) {

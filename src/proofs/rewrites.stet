@@ -29,7 +29,6 @@ proof fn reaches_next(steps: Map<Hash, Hash>, hash: Hash, end: Hash) {
     if rewritten(steps, hash, times.count) == end { rewrites_to(steps, hash, steps[end]) }
   } by {
     one_more_rewrite(steps, hash, max(times.count, 0))
-    rewriting_reaches(steps, hash, Steps { count: max(times.count, 0) + 1 })
   }
 }
 
@@ -57,8 +56,6 @@ proof fn following_is_rewriting(steps: Map<Hash, Hash>, links: [Size?], start: I
       steps.key_at(start),
       steps.key_at(chains.follow(links, start, count)),
     )
-  } else {
-    rewriting_reaches(steps, steps.key_at(start), Steps { count: 0 })
   }
 }
 
@@ -101,10 +98,7 @@ proof fn cycle_never_ends(steps: Map<Hash, Hash>, hash: Hash, count: Int) {
     prove every times: Steps {
       if rewritten(steps, next, times.count) == hash { is_rewritten_to_itself(steps, next) }
     } by {
-      if next != hash and steps.get(next) is some(after) {
-        rewriting_reaches(steps, after, Steps { count: times.count - 1 })
-        reaches_next(steps, after, hash)
-      }
+      if next != hash and steps.get(next) is some(after) { reaches_next(steps, after, hash) }
     }
 
     cycle_never_ends(steps, next, count - 1)

@@ -40,7 +40,7 @@ pub table Refusal | message: Str {
 
 pub fn History.new(log: [Commit], take map: Rewrites, take upstream: Text? = none) -> History {
   claim identical(result.names.map, old map)
-  claim result.chains.links == result.exported.links
+  claim result.chains.links == result.exported.links and result.vouched.is_empty()
   claim listing.come_from(result.names, log, result.commits)
   claim every listed in log {
     result.numbered.position(result.names.current(listed.hash)) is some(number)

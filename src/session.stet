@@ -85,6 +85,7 @@ pub fn Session.answer(edit self, original: Hash) -> Int {
   require @position < @questions.size
   claim if succeeds { @position > old @position } else { @position == old @position }
   claim @questions == old @questions
+  claim fails == (old @history).refuses(@questions[old @position].commit, original)
 
   // No question that's still to come is about a chain that this answer carries to.
   claim if succeeds {

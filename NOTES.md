@@ -1,7 +1,7 @@
 # Notes
 
 ## Open questions about the spec
-None.
+- Does "no question is asked twice" reach across runs? It's taken to be about one run. The written file doesn't record that I confirmed a hash outside the log, or called a backport an original, so a later run on that file asks about those again.
 
 ## Rules that must always hold
 1. A commit resolves to the end of its chain: a commit with no trailer of its own.
@@ -22,7 +22,7 @@ None.
 - Only git's own line, `(cherry picked from commit HASH)`, is a cherry-pick trailer. It counts in any paragraph, unless it's indented.
 - The trailer block is the message's last paragraph, unless that's the subject's. It needs a sign-off or a cherry-pick line, or else only `Key: value` lines and their indented continuations. So a message that ends in prose has none.
 - Lines that begin with `#`, and a line that's just `Conflicts:` with any indented lines under it, are left out first if they end the message, in any order and with any blank lines. If other text follows, they're ordinary lines. The message's first line is never left out.
-- If a commit has several cherry-pick trailers, the last is followed. Earlier ones that only repeat its chain or lead to the same root are dropped. Others, as in a squash, are kept, and are rewritten but not followed.
+- If a commit has several cherry-pick trailers, the last is followed. Earlier ones are dropped if, read from the last, they spell out its exported chain with no step missing, or if they name its root or led to it before any answer. Others, as in a squash, are kept, and are rewritten but not followed.
 - A trailer that's added goes at the end of the block, and other trailers stay as they are.
 - A hash that trailers name but the log lacks, or an ambiguous abbreviation, is one question, however many commits name it.
 - A skipped commit with no trailer is the root of its chains. Commits that lead to a cycle or to a skipped unknown hash keep their trailers, and are listed as unresolved.

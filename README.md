@@ -38,18 +38,41 @@ It exits with 0 if the file was written, 1 if you didn't agree to that, 2 for an
 
 ## What's proved
 
+The proofs begin with the commits and the map as they were read, and end with the corrected commits that are handed to the formatter.
+
+**The log and the map**
+- Every commit in the log comes out once, under its newest hash, with the subject and trailers of one of its entries. Its chain begins with its last cherry-pick line.
+- A rewrite map is refused if and only if it has a cycle, and the hash that's named is on one. Otherwise a full hash is replaced by what its rewrites lead to, and no corrected trailer has a full hash with a rewrite left.
+
+**Chains**
 - Following a chain always ends. It gives the chain's root whenever there is one, and otherwise says that it's a cycle.
-- An answer gives its root to every chain that passes through the answered commit, and every other chain keeps the root that it had. An answer that would make a cycle is refused.
-- Once a rewrite map is accepted, a hash is replaced by what its rewrites lead to, and that hash has no further rewrite.
+- The lists of cycles are real cycles, in the order of their trailers. Every commit on a cycle is in one, once.
+
+**Corrected blocks**
+- If a commit's chain ends at an original, its last cherry-pick line names that original, and the original has no such line. A hash outside the log only counts as an original once you've given or confirmed it.
+- An earlier cherry-pick line is only dropped if it names the original, a commit on the chain that was exported, or one whose exported chain ends at the original. So a squash keeps its other changes, unless you call it an original.
+- An unresolved commit keeps its earlier lines, and its last one names a commit on its chain.
+- All other lines of a block come out unchanged and in order.
+- Working out the blocks always ends, and can't crash unless memory runs out.
 - A cherry-pick line that's written parses back to the same hash.
-- No file is written until the trailers have been printed and the confirmation has returned yes.
+
+**Answers and questions**
+- An answer gives its original to every commit whose chain passes through the answered one. Every other commit's corrected entry stays exactly as it was.
+- An answer is refused if and only if it's an ambiguous or unknown abbreviation, or would make a cycle. A refused answer changes nothing.
+- In one run, no commit is asked about twice, and none is asked about after an answer has carried to it.
+- The list of questions has every commit on a cycle, every backport with no trailer, and every hash that a last trailer names but the log lacks.
+
+**Writing**
+- Nothing is written but the corrected commits, and only after they've been printed and the confirmation has returned yes. With no terminal, that takes a line that says `y` or `yes`.
 
 ## What's only tested
 
-The first two proofs are about commits as numbers with links. Making those links from the log, and turning the roots back into trailer blocks, are tested against a model and on a real repository. The model also checks that each fault is asked about, and none twice.
+- Reading the log and the map, and formatting the output. Generated messages test that a trailer block is read whole and in order, that a list of conflicts at the end changes nothing, and that whatever is written reads back. One script resolves a real conflict, and compares the trailers with git's own.
+- What an abbreviation stands for, and whether it's ambiguous. The proofs take that as given.
+- Which commits count as backports, and which entry's message and branch are kept for a commit that's listed twice. Each is tested against a model of its rule.
+- That chained and rewritten trailers are asked about, that the walk reaches every question, and that piled trailers become one.
+- The ranking, the menus, reading your answers, and the wording of the reports, including the printed cycles and what's unresolved.
 
-Generated messages test that a trailer block is read whole and in order, that a list of conflicts at the end changes nothing, and that any block that's written reads back. One script resolves a real conflict, and compares the trailers with git's own. The guess at the original without `--upstream` is tested against a model of its rule.
-
-Also only tested: reading the rest of the log, reading the map, refusing a cycle of rewrites, listing a cycle's commits, abbreviations, the ranking, and reading your answers.
+Whole sessions are compared with a slow model after every reply, on logs of five commits with piled trailers, squashes, other trailers, abbreviations and several subjects, with and without an upstream. Scripts run the built tool on a real repository, and on chains that are 100,000 long.
 
 A log of 1.1 million commits with a million rewrites took 7 seconds and 1.5 GB, and a quarter of a second more for each question.

@@ -53,7 +53,7 @@ fn mentions(block: [Line]) -> List<Mention> {
   block.filter_map(line => if line is :pick(mention) { mention } else { none })
 }
 
-pub fn Model.new(drafts: [Draft; 5], has_upstream: Bool) -> Model {
+pub fn Model.new(drafts: [Draft], has_upstream: Bool) -> Model {
   var model = Model { has_upstream }
   for i, draft in drafts {
     var block: List<Line> = copy draft.block

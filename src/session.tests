@@ -1,4 +1,3 @@
-import arrays
 import ./git_log
 import ./model { Draft, Line, Mention, Model, Name, in_log }
 import ./rewrites
@@ -40,7 +39,7 @@ type Reply = typed(Mention) | candidate(u8) | own | skip
 type Replies = List<Reply> where it.size <= 12
 
 // Gives the replies to a session and to the model, and then skips the remaining questions.
-fn expect_same_as_model(drafts: [Draft; 5], has_upstream: Bool, replies: [Reply]) {
+fn expect_same_as_model(drafts: [Draft], has_upstream: Bool, replies: [Reply]) {
   var model = Model.new(drafts, has_upstream), asked = List<Text>(), answered = List<Text>()
   upstream: Text? = if has_upstream { "main" } else { none }
   var session = session_of([model.log()], [("e1", "e2"), ("e2", "a")], upstream)
@@ -94,7 +93,7 @@ fn expect_same_as_model(drafts: [Draft; 5], has_upstream: Bool, replies: [Reply]
 }
 
 test "matches a model that walks each chain" (trailers: [Name?; 5], replies: [Name?; 12]) {
-  drafts = arrays.map([0, 1, 2, 3, 4], i => Draft {
+  drafts = List.filled_by(5, i => Draft {
     branch: if i < 2 { :main } else { :v1 },
     subject: :fix,
     block: if trailers[i] is some(name) { [:pick(:whole(name))] } else { [] },

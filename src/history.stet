@@ -68,6 +68,12 @@ fn link(commits: [Commit], edit numbered: Set<Hash>) -> Chains {
     // The commits before this one have their links.
     invariant are_linked(commits, numbered, chains.links, number)
 
+    // The prover can find these two itself, but takes much longer.
+    invariant chains.links.size == numbered.size and numbered.size >= commits.size
+    invariant every hash in old numbered {
+      numbered.position(hash) == (old numbered).position(hash)
+    }
+
     picks = commit.picks()
     source = number_for(picks.last() else continue, edit numbered, edit chains)
     chains.link(number, source)

@@ -337,6 +337,36 @@ test "a block reads back after its commit is called an original" with scenarios 
   })
 }
 
+test "an earlier line doesn't go on naming a backport that the chain passes through"
+    with scenarios {
+  original = entry("a", "main", leak)
+
+  // c was picked from a commit that's lost, which was picked from b.
+  expect_repair(
+    [original, entry("b", "v3", leak), entry("c", "v1", leak, ["b", "f"])],
+    "log -u main",
+    "b000\n1\ny\n",
+    [original, entry("b", "v3", leak, ["a"]), entry("c", "v1", leak, ["a"])],
+  )
+}
+
+test "an answer doesn't bring back a line of a pile that skips a step" with scenarios {
+  log = [
+    entry("a", "main", leak),
+    entry("b", "v4", leak),
+    entry("c", "v3", leak, ["b"]),
+    entry("d", "v2", leak, ["c"]),
+    entry("e", "v1", leak, ["b", "d"]),
+  ]
+  expect_repair(log, "log -u main", "1\ny\n", [
+    log[0],
+    entry("b", "v4", leak, ["a"]),
+    entry("c", "v3", leak, ["a"]),
+    entry("d", "v2", leak, ["a"]),
+    entry("e", "v1", leak, ["a"]),
+  ])
+}
+
 const down = "\u{1b}[B"
 const up = "\u{1b}[A"
 

@@ -36,14 +36,20 @@ pub spec fn History.is_repair(self, number: Int, block: [Trailer]) -> Bool {
 }
 
 // An original has no cherry-pick line, and any other commit's last one names its original. The
-// earlier lines are its own, and none is lost that names another change.
+// earlier lines are its own. None names a commit on its chain, and none is lost that names another
+// change.
 pub spec fn History.are_resolved(self, number: Int, original: Hash, picks: [Hash]) -> Bool {
   commit = @commits.get(number) else return false
   if commit.hash == original { return picks.size == 0 }
   earlier = all_but_last(picks_in(commit.trailers))
   picks.last() == original
     and every hash in all_but_last(picks) { earlier.has(hash) and hash != original }
+    and every hash in all_but_last(picks) { not @is_on_chain(number, hash) }
     and every hash in earlier { picks.has(hash) or @is_redundant(number, original, hash) }
+}
+
+pub spec fn History.is_on_chain(self, number: Int, hash: Hash) -> Bool {
+  @numbered.position(hash) is some(named) and passes_through(@chains.links, number, named)
 }
 
 // The hash is on the chain that the commit was exported with, or its own chain led to `original`.

@@ -22,7 +22,7 @@
 - Only git's own line, `(cherry picked from commit HASH)`, is a cherry-pick trailer. It counts in any paragraph, unless it's indented.
 - The trailer block is the message's last paragraph, unless that's the subject's. It needs a sign-off or a cherry-pick line, or else only `Key: value` lines and their indented continuations. So a message that ends in prose has none.
 - Lines that begin with `#`, and a line that's just `Conflicts:` with any indented lines under it, are left out first if they end the message, in any order and with any blank lines. If other text follows, they're ordinary lines. The message's first line is never left out.
-- If a commit has several cherry-pick trailers, the last is followed. Earlier ones are dropped if, read from the last, they spell out its exported chain with no step missing, or if they name its root or led to it before any answer. Others, as in a squash, are kept, and are rewritten but not followed.
+- If a commit has several cherry-pick trailers, the last is followed. Earlier ones are dropped if, read from the last, they spell out its exported chain with no step missing, or if they name a commit on its chain, or one whose root before any answer is on its chain. Others, as in a squash, are kept, and are rewritten but not followed.
 - A trailer that's added goes at the end of the block, and other trailers stay as they are.
 - A hash that trailers name but the log lacks, or an ambiguous abbreviation, is one question, however many commits name it.
 - A skipped commit with no trailer is the root of its chains. Commits that lead to a cycle or to a skipped unknown hash keep their trailers, and are listed as unresolved.

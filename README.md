@@ -50,7 +50,8 @@ The proofs begin with the commits and the map as they were read, and end with th
 
 **Corrected blocks**
 - If a commit's chain ends at an original, its last cherry-pick line names that original, and the original has no such line. A hash outside the log only counts as an original once you've given or confirmed it.
-- An earlier cherry-pick line is only dropped if it names the original, a commit on the chain that was exported, or one whose exported chain ends at the original. So a squash keeps its other changes, unless you call it an original.
+- None of its earlier cherry-pick lines names a commit on its chain.
+- An earlier line is only dropped if it names a commit on the chain, as it's now or as it was exported, or one whose exported chain leads into it. So a squash keeps its other changes, unless you call it an original.
 - An unresolved commit keeps its earlier lines, and its last one names a commit on its chain.
 - All other lines of a block come out unchanged and in order.
 - Working out the blocks always ends, and can't crash unless memory runs out.

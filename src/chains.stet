@@ -243,6 +243,31 @@ pub fn Chains.passing_through(self, at: Size) -> List<Bool> {
   List.filled_by(ends.size, i => ends[i] is :root(root) and root == at)
 }
 
+// Returns true if the chain from `start`, which has a root, passes through `at`.
+pub fn Chains.reaches(self, start: Size, at: Size) -> Bool {
+  proved require start < @links.size
+    and any root in 0..@links.size { resolves_to(@links, start, root) }
+
+  claim terminates
+  claim result == passes_through(@links, start, at)
+
+  proof ends_in_time(@links, start)
+  var here = start
+  spec var steps_left = @links.size
+  while here != at {
+    invariant here < @links.size and is_root(@links, follow(@links, here, steps_left))
+    invariant passes_through(@links, here, at) == passes_through(@links, start, at)
+    decreases steps_left
+
+    proof one_step(@links, here, at)
+    here = @links[here] else return false
+    spec steps_left -= 1
+  }
+
+  proof one_step(@links, here, at)
+  true
+}
+
 // Records that `at` was picked from `original`, or, if they're the same, that it's a root. Returns
 // false for an answer that would make a cycle.
 pub fn Chains.answer(edit self, at: Size, original: Size) -> Bool {

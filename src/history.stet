@@ -171,22 +171,24 @@ pub fn History.corrected(self) -> List<Commit> {
   ends = @chains.ends()
   exported_ends = @exported.ends()
   List.filled_by(@commits.size, number => {
-    Commit { ..@commits[number], trailers: @corrected_block(number, ends[number], exported_ends) }
+    Commit { ..@commits[number], trailers: @corrected_block(number, ends, exported_ends) }
   })
 }
 
-fn History.corrected_block(self, number: Size, end: End, exported_ends: [End]) -> List<Trailer> {
-  proved require number < @commits.size and is_end(@chains.links, number, end)
-  proved require are_ends(@exported.links, exported_ends)
+fn History.corrected_block(self, number: Size, ends: [End], exported_ends: [End]) -> List<Trailer> {
+  proved require number < @commits.size
+  proved require are_ends(@chains.links, ends) and are_ends(@exported.links, exported_ends)
   claim terminates
   claim @is_repair(number, result)
   claim @is_exact_block(number, result)
 
   trailers = @commits[number].trailers
   proof chains.one_step(@chains.links, number, number)
-  root = @trusted_root(end) else return with_pick(trailers, @hash(@nearest_source(number)), Set())
+  root = @trusted_root(ends[number])
+    else return with_pick(trailers, @hash(@nearest_source(number)), Set())
+
   if root == number { return trailers.filter(trailer => trailer is :other(_)) }
-  with_pick(trailers, @hash(root), @repeats(number, root, exported_ends))
+  with_pick(trailers, @hash(root), @repeats(number, root, ends, exported_ends))
 }
 
 // Returns the commit that an unresolved one names, passing over hashes that an answer replaced.
@@ -223,14 +225,19 @@ fn History.nearest_source(self, number: Size) -> Size {
 }
 
 // Returns the hashes in the commit's trailers that only repeat its chain. Any other is kept, since
-// a squashed commit names several changes. It looks at the exported links, so that an answer about
-// another chain has no effect here.
-fn History.repeats(self, number: Size, root: Size, exported_ends: [End]) -> Set<Hash> {
+// a squashed commit names several changes. It takes other chains as they were exported, so that an
+// answer about one of them has no effect here.
+fn History.repeats(self, number: Size, root: Size, ends: [End], exported_ends: [End]) -> Set<Hash> {
   proved require number < @commits.size and root < @numbered.size
-  proved require are_ends(@exported.links, exported_ends)
+  proved require resolves_to(@chains.links, number, root)
+  proved require are_ends(@chains.links, ends) and are_ends(@exported.links, exported_ends)
+  claim terminates
   claim result.has(@hash(root))
   claim every hash: Hash { result.has(hash) == @is_repeat(number, root, hash) }
   claim every hash in result { @is_redundant(number, @hash(root), hash) }
+  claim every hash in picks_in(@commits[number].trailers) {
+    result.has(hash) or not @is_on_chain(number, hash)
+  }
 
   picks = @commits[number].picks()
   proof chains.one_step(@exported.links, number, number)
@@ -238,7 +245,7 @@ fn History.repeats(self, number: Size, root: Size, exported_ends: [End]) -> Set<
   for done, hash in reverse picks {
     invariant at == @spelled(number, picks, done)
     invariant every other: Hash {
-      repeats.has(other) == (other == @hash(root) or @repeats_from(number, root, other, done))
+      repeats.has(other) == (other == @hash(root) or @repeats_from(number, other, done))
     }
 
     invariant at < @exported.links.size and passes_through(@exported.links, number, at)
@@ -252,10 +259,24 @@ fn History.repeats(self, number: Size, root: Size, exported_ends: [End]) -> Set<
     if @exported.links[at] == named {
       at = named
       repeats.add(hash)
-    } else if exported_ends.get(named) == End.root(root) {
+    } else if exported_ends.get(named) is some(:root(end)) and @reaches(number, end, ends) {
+      repeats.add(hash)
+    } else if @reaches(number, named, ends) {
       repeats.add(hash)
     }
   }
 
   repeats
+}
+
+// Returns true if a resolved commit's chain passes through `at`. The roots nearly always settle
+// that, without a walk along the chain.
+fn History.reaches(self, number: Size, at: Size, ends: [End]) -> Bool {
+  proved require are_ends(@chains.links, ends) and number < ends.size and at < ends.size
+  proved require ends[number] is :root(_)
+  claim terminates
+  claim result == passes_through(@chains.links, number, at)
+
+  proof if ends[number] is :root(root) { chains.same_root(@chains.links, number, at, root) }
+  ends[number] == :root(at) or (ends[number] == ends[at] and @chains.reaches(number, at))
 }

@@ -52,13 +52,19 @@ pub spec fn History.is_on_chain(self, number: Int, hash: Hash) -> Bool {
   @numbered.position(hash) is some(named) and passes_through(@chains.links, number, named)
 }
 
-// The hash is on the chain that the commit was exported with, or its own chain led to `original`.
+// The hash is on the commit's chain, or the root that it had before any answer is.
+pub spec fn History.joins_chain(self, number: Int, hash: Hash) -> Bool {
+  named = @numbered.position(hash) else return false
+  @is_on_chain(number, hash) or any end in 0..@exported.links.size {
+    resolves_to(@exported.links, named, end) and passes_through(@chains.links, number, end)
+  }
+}
+
+// The hash is on the chain that the commit was exported with, or joins the one that it has now.
 pub spec fn History.is_redundant(self, number: Int, original: Hash, hash: Hash) -> Bool {
   hash == original
-    or (@numbered.position(hash) is some(named)
-      and @numbered.position(original) is some(root)
-      and (passes_through(@exported.links, number, named)
-        or resolves_to(@exported.links, named, root)))
+    or @joins_chain(number, hash)
+    or (@numbered.position(hash) is some(named) and passes_through(@exported.links, number, named))
 }
 
 // The earlier lines stay. The last names the commit's link, or if an answer replaced that lost

@@ -140,7 +140,8 @@ fn Model.corrected_picks(self, name: Name) -> List<Text?> {
     }
 
     kept: List<Text?> = earlier.map(pick => {
-      if spelled.has(pick) or pick == root or root_in(@exported, pick) == root { return none }
+      joins = @chain(hash).any(step => step == pick or root_in(@exported, pick) == step)
+      if spelled.has(pick) or joins { return none }
       pick
     })
 

@@ -71,6 +71,20 @@ proof fn root_is_near(links: [Size?], start: Int, count: Int, distance: Int) {
   }
 }
 
+proof fn ends_in_time(links: [Size?], start: Int) {
+  require is_closed(links), 0 <= start < links.size
+  require any root in 0..links.size { resolves_to(links, start, root) }
+  claim is_root(links, follow(links, start, links.size))
+
+  prove every steps: Steps {
+    if is_root(links, follow(links, start, steps.count)) {
+      is_root(links, follow(links, start, links.size))
+    }
+  } by {
+    root_is_near(links, start, steps.count, links.size)
+  }
+}
+
 proof fn far_enough(links: [Size?], ahead: [Size], distance: Int) {
   require is_closed(links), distance >= links.size, looks_ahead(links, ahead, distance)
   claim every i in 0..links.size { passes_through(links, i, ahead[i]) }
@@ -173,6 +187,17 @@ proof fn root_is_shared(links: [Size?], start: Int, count: Int, root: Int) {
 
   one_step(links, start, root)
   if count > 0 and links[start] is some(next) { root_is_shared(links, next, count - 1, root) }
+}
+
+pub proof fn same_root(links: [Size?], start: Int, at: Int, root: Int) {
+  require is_closed(links), 0 <= start < links.size, resolves_to(links, start, root)
+  claim if passes_through(links, start, at) { resolves_to(links, at, root) }
+
+  prove every steps: Steps {
+    if follow(links, start, steps.count) == at { resolves_to(links, at, root) }
+  } by {
+    root_is_shared(links, start, steps.count, root)
+  }
 }
 
 proof fn answer_reaches(a: [Size?], b: [Size?], at: Int, original: Int, start: Int, root: Int) {

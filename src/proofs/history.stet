@@ -28,18 +28,17 @@ spec fn History.is_exported_link(self, at: Int, hash: Hash) -> Bool {
   @exported.links.get(at) is some(some(next)) and @numbered.position(hash) == next
 }
 
-spec fn History.repeats_from(self, number: Int, root: Int, hash: Hash, done: Int) -> Bool {
+spec fn History.repeats_from(self, number: Int, hash: Hash, done: Int) -> Bool {
   commit = @commits.get(number) else return false
   picks = picks_in(commit.trailers)
   any k in max(done, 0)..picks.size {
     picks[k] == hash
-      and (@is_exported_link(@spelled(number, picks, k + 1), hash)
-        or (@numbered.position(hash) is some(named) and resolves_to(@exported.links, named, root)))
+      and (@is_exported_link(@spelled(number, picks, k + 1), hash) or @joins_chain(number, hash))
   }
 }
 
 spec fn History.is_repeat(self, number: Int, root: Int, hash: Hash) -> Bool {
-  @numbered.position(hash) == root or @repeats_from(number, root, hash, 0)
+  @numbered.position(hash) == root or @repeats_from(number, hash, 0)
 }
 
 // Follows at most this many links, and only those of hashes outside the log.
@@ -158,7 +157,10 @@ proof fn nearest_is_kept(a: History, b: History, number: Int, first: Int) {
 
 proof fn same_repeats(a: History, b: History, number: Int, root: Int, hash: Hash) {
   require b.has_same_log(a), 0 <= number < a.commits.size, 0 <= root < a.numbered.size
+  require is_same_chain(a.chains.links, b.chains.links, number)
   claim a.is_repeat(number, root, hash) == b.is_repeat(number, root, hash)
+
+  prove a.joins_chain(number, hash) == b.joins_chain(number, hash)
 
   picks = picks_in(a.commits[number].trailers)
   prove every k in 0..picks.size {
@@ -188,6 +190,7 @@ proof fn block_is_kept(a: History, b: History, at: Int, number: Int, x: [Trailer
   claim x == y
 
   original_is_kept(a, b, at, number)
+  chains.chain_is_kept(a.chains.links, b.chains.links, number)
   if a.numbered.keys().first_where(hash => a.has_original(number, hash)) is some(hash) {
     root = a.numbered.position(hash) else 0
     prove b.numbered.has(hash) and b.has_original(number, hash)

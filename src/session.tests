@@ -35,6 +35,15 @@ test "the root that a chain already has comes first, whatever its subject" {
   expect session_of(log, [("9", "a")]).offered() == ["a", "b"]
 }
 
+test "a tag doesn't put another subject with the same words before the same subject" {
+  log = [
+    entry("a", "main", "Bump zlib from 1.2.1 to 1.2.2 (#30)"),
+    entry("b", "main", "Bump zlib from 1.1.2 to 1.2.1 (#20)"),
+    entry("1", "v1", "[1.x] Bump zlib from 1.1.2 to 1.2.1"),
+  ]
+  expect session_of(log).offered() == ["b", "a"]
+}
+
 type Reply = typed(Mention) | candidate(u8) | own | skip
 type Replies = List<Reply> where it.size <= 12
 

@@ -44,6 +44,41 @@ test "a tag doesn't put another subject with the same words before the same subj
   expect session_of(log).offered() == ["b", "a"]
 }
 
+// Subjects made of so few pieces often have the same words, or none.
+table Piece | text: Str {
+  one       | "1"
+  two       | "2"
+  dot       | "."
+  less      | "<"
+}
+
+table Tags | before: Str  | after: Str {
+  plain    | ""           | ""
+  version  | "[1.x] "     | ""
+  label    | "BACKPORT: " | ""
+  number   | ""           | " (#12)"
+}
+
+data Title { first: Piece, rest: [Piece?; 2] }
+
+fn Title.text(self) -> Text {
+  ([@first] + @rest.filter_map(piece => piece)).map(piece => piece.text).join(" ")
+}
+
+test "an original with the same subject but for its tags is the first choice" (
+  originals: [(Title, Tags); 9],
+  tags: Tags,
+) {
+  (wanted, _) = originals[each(0..9)]
+  var log: List<Text> = [entry("b", "v1", "{tags.before}{wanted.text()}{tags.after}")]
+  for i, (title, own) in originals {
+    log.push(entry("{i + 1}", "main", "{own.before}{title.text()}{own.after}"))
+  }
+
+  first = session_of(log).offered().first()?.to_int()
+  expect first is some(number) and originals[number - 1].0.text() == wanted.text()
+}
+
 type Reply = typed(Mention) | candidate(u8) | own | skip
 type Replies = List<Reply> where it.size <= 12
 

@@ -49,13 +49,15 @@ pub fn Session.candidates(self, question: Question) -> List<Candidate> {
     if is_likely or commit == resolved { found.push(Candidate { commit, likeness }) }
   }
 
-  // Among equal matches, an original comes before a backport, and then the same subject does.
+  // Among equal matches, an original comes before a backport, and then the same subject does,
+  // above all with the same tags.
   subject = @history.commits[example].subject
   found.sort_by(
     candidate => (
       candidate.commit != resolved,
       -candidate.likeness,
       @is_backport[candidate.commit],
+      not @subjects.are_same(example, candidate.commit),
       @history.commits[candidate.commit].subject != subject,
     )
   )

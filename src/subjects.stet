@@ -39,15 +39,22 @@ fn without_number(subject: Str) -> Str? {
 pub const perfect = 1000
 
 // Each subject is a list of positions in `words`, so that a pair of words is only compared once.
-pub type Subjects { words: Map<Text, Word> = Map(), subjects: List<List<Size>> = [] }
+pub type Subjects {
+  words: Map<Text, Word> = Map(),
+  subjects: List<List<Size>> = [],
+  titles: List<Size> = [],  // a number that's shared by subjects that only differ in tags or case
+}
 
 type Word { query: fuzzy.Query, own_score: Int? }
 
 pub fn Subjects.of(texts: [Str]) -> Subjects {
-  var all = Subjects {}
+  var all = Subjects {}, title_numbers = Map<Text, Size>()
   for text in texts {
+    title = untagged(text)
+    all.titles.push(title_numbers.get_or_insert(title, all.titles.size))
+
     var positions = List<Size>()
-    for word in untagged(text).split_in(separators) {
+    for word in title.split_in(separators) {
       if not word.is_empty() { positions.push_unique(all.position_of(word)) }
     }
 
@@ -56,6 +63,9 @@ pub fn Subjects.of(texts: [Str]) -> Subjects {
 
   all
 }
+
+// Returns true if the two subjects only differ in their tags or case.
+pub fn Subjects.are_same(self, a: Size, b: Size) -> Bool { @titles[a] == @titles[b] }
 
 fn Subjects.position_of(edit self, word: Str) -> Size {
   if @words.position(word) is some(position) { return position }
@@ -95,7 +105,13 @@ pub fn Subjects.likeness_to(self, index: Size) -> List<Int> {
   sizes = @words.map((word, _) => word.size)
   wanted_letters = wanted.sum(word => sizes[word])
   var result = List<Int>(), best = List.filled(wanted.size, 0)
-  for subject in @subjects {
+  for other, subject in @subjects {
+    // The same subject is a perfect match even if it has no words.
+    if @are_same(index, other) {
+      result.push(perfect)
+      continue
+    }
+
     var matched = 0, letters = wanted_letters
     for edit likeness in best { likeness = 0 }
     for word in subject {

@@ -1,3 +1,5 @@
+import tasks
+
 test "a backport's tags don't count" {
   subject = each("Fix a leak", "[1.2] Fix a leak", "BACKPORT: [v1][x] fix a leak (#12) (#345)")
   expect untagged(subject) == "fix a leak"
@@ -31,3 +33,14 @@ test "no subject matches better than the same one" (a: Text, b: Text) {
   scores = Subjects.of([a, a, b]).likeness_to(0)
   expect 0 <= scores[2] <= scores[1] <= perfect
 }
+
+// Matches a subject with a slightly longer one, within a small limit on memory and time.
+fn expect_cheap_match(subject: Str) {
+  limits = tasks.Limits { cpu: :total(5s), memory: 64 << 20 }
+  scores =
+    tasks.isolated(limits: limits, () => { Subjects.of([subject, subject + "s"]).likeness_to(0) })
+
+  expect scores[0] == perfect and scores[1] > perfect / 2
+}
+
+test "a very long word in a subject costs little" { expect_cheap_match("ab".repeat(10_000)) }

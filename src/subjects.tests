@@ -44,3 +44,8 @@ fn expect_cheap_match(subject: Str) {
 }
 
 test "a very long word in a subject costs little" { expect_cheap_match("ab".repeat(10_000)) }
+
+test "a subject costs little, however many words it has and however long they are" {
+  (count, between) = (each(100, 3000, 100_000), each("", " ", "é", " a", "漢"))
+  expect_cheap_match(List.filled_by(count, i => "word{i}").join(between))
+}

@@ -27,7 +27,7 @@
 - A hash that trailers name but the log lacks, or an ambiguous abbreviation, is one question, however many commits name it.
 - A skipped commit with no trailer is the root of its chains. Commits that lead to a cycle or to a skipped unknown hash keep their trailers, and are listed as unresolved.
 - A cycle's commits are asked about in turn until one is answered. Answering with a commit's own hash makes it an original, and removes its cherry-pick trailers.
-- Up to seven roots are offered, each with a match of at least 20%. Tags such as `[1.2]`, `BACKPORT:` and `(#123)` don't count. Nor does the order of the words, but among equal matches an original comes first, and then the same subject.
+- Up to seven roots are offered, each with a match of at least 20%. Tags such as `[1.2]`, `BACKPORT:` and `(#123)` don't count. Nor does the order of the words, but among equal matches an original comes first, and then the same subject. Only a subject's first 500 bytes count toward a match.
 - A typed hash may be abbreviated to four digits, but never so that it's ambiguous. It's rewritten, and followed to its root. A full one that the log lacks is taken as an original, unless a trailer names it too, in which case that hash's own question decides.
 - The map applies to the commits' own hashes too. Commits that end up with the same hash are printed once, with the message of the one that the log lists under that hash, or else of the first.
 - In the map, the later of two lines for a hash wins, a new hash of all zeros means no rewrite, and a cycle is refused.

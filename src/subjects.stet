@@ -5,6 +5,9 @@ import extra/fuzzy
 const backport_labels: List<Text> = ["backport:", "upstream:", "fromgit:", "fromlist:"]
 const separators = ascii_set_where(c => c < 128 and not c.is_letter() and not c.is_digit())
 
+// Comparing two subjects takes time and memory that grow as the product of their lengths.
+const max_compared_bytes = 500
+
 // Returns the subject in lower case, without what backporting adds: "[1.2]" or "BACKPORT:" in
 // front, and "(#123)" behind.
 pub fn untagged(subject: Str) -> Text {
@@ -54,7 +57,7 @@ pub fn Subjects.of(texts: [Str]) -> Subjects {
     all.titles.push(title_numbers.get_or_insert(title, all.titles.size))
 
     var positions = List<Size>()
-    for word in title.split_in(separators) {
+    for word in title.first_bytes(max_compared_bytes).split_in(separators) {
       if not word.is_empty() { positions.push_unique(all.position_of(word)) }
     }
 

@@ -1,6 +1,6 @@
 import ./git_log
 import ./rewrites
-import ./samples { entry, map_of }
+import ./samples { entry, map_of, written }
 
 // Returns each question as the start of its commit's hash and the name of its fault.
 fn asked(entries: [Text], pairs: [(Str, Str)] = [], upstream: Text? = "main") -> Text {
@@ -33,6 +33,15 @@ test "a fault is asked about once, however many chains pass through it" {
     == "c chained"
   expect asked([stable("c", ["b"]), stable("b", ["1"]), original("a")], [("1", "a")])
     == "b rewritten"
+}
+
+fn naming(digits: Str, named: Str) -> Text {
+  written(digits, "v1", "Fix", ["(cherry picked from commit {named})"])
+}
+
+test "a lost hash is one question, though it's abbreviated in two ways" {
+  expect asked([naming("c", "f123456"), naming("b", "f123456789ab"), original("a")])
+    == "f123456789ab lost"
 }
 
 test "each commit on a cycle may be the wrong one, but not one that leads into it" {

@@ -44,6 +44,22 @@ test "a lost hash is one question, though it's abbreviated in two ways" {
     == "f123456789ab lost"
 }
 
+type Lost = d | e | f
+type Digits = Int where 4 <= it <= 40
+
+test "each lost commit is asked about once, by the most digits that any trailer gives" (
+  mentions: [(Lost, Digits); 6],
+) {
+  var log = List<Text>(), longest = Map<Lost, Int>()
+  for i, (lost, digits) in mentions {
+    log.push(naming("{i + 1}", lost.name.repeat(digits)))
+    longest[lost] = max(longest.get(lost) else 0, digits)
+  }
+
+  expected = longest.map((lost, digits) => "{lost.name.repeat(digits)} lost")
+  expect asked(log).split_text(", ").map(question => Text(question)).sorted() == expected.sorted()
+}
+
 test "each commit on a cycle may be the wrong one, but not one that leads into it" {
   expect asked([stable("1", ["2"]), stable("2", ["1"]), stable("3", ["1"])]) == "1 cycle, 2 cycle"
   expect asked([stable("1", ["2"])], [("2", "1")]) == "1 cycle"

@@ -44,6 +44,15 @@ test "an abbreviation is expanded and rewritten, unless it's ambiguous" {
   expect history_of(log, [("12345", "a"), ("12346", "a2")]).summary() == "b>1234 a"
 }
 
+test "an abbreviation of two lost hashes stands for neither" {
+  named = [("a", "f123"), ("b", "f1234"), ("c", "f1235"), ("d", "f123567")]
+  history = history_of(
+    named.map(((digits, lost)) => commit(digits) + "\n    (cherry picked from commit {lost})")
+  )
+  expect history.summary() == "a>f123 b>f1234 c>f123567 d>f123567"
+  expect history.is_ambiguous(4) and not history.is_ambiguous(5)
+}
+
 test "trailers that pile up along a chain become one, but a squash keeps its other change" {
   log = [commit("d", ["a", "b", "c"]), commit("c", ["a", "b"]), commit("b", ["a"]), commit("a")]
   expect history_of(log).summary() == "d>a c>a b>a a"

@@ -3,7 +3,7 @@ import ./git_log { Commit, Trailer }
 import ./hashes { Hash }
 import ./rewrites { Rewrites }
 
-// `known` has every full hash in the log and the map, sorted.
+// `known` has every hash in the log and the map, sorted, but for the abbreviations of others there.
 pub type Names { known: List<Hash>, pub readonly map: Rewrites }
 
 pub fn Names.new(log: [Commit], take map: Rewrites) -> Names {
@@ -12,15 +12,24 @@ pub fn Names.new(log: [Commit], take map: Rewrites) -> Names {
   var known = map.steps.keys() + map.steps.values()
   for commit in log {
     known.push(commit.hash)
-    known.append(commit.picks().filter(hash => hashes.is_full(hash)))
+    known.append(commit.picks())
   }
 
   known.sort()
   known.dedup()
+
+  // An abbreviation sorts just before the hashes that it may stand for.
+  var shortened = Set<Hash>()
+  for i in 1..known.size {
+    hash = known[i - 1]
+    if not hashes.is_full(hash) and known[i].starts_with(hash) { shortened.add(hash) }
+  }
+
+  known.retain(hash => not shortened.has(hash))
   Names { known, map }
 }
 
-// Returns the full hashes that this may stand for, stopping at two.
+// Returns the hashes that this may stand for, stopping at two. Each is as long as it's known.
 pub fn Names.expansions(self, hash: Hash) -> List<Hash> {
   if hashes.is_full(hash) { return [hash] }
   first = @known.partition_point(name => name < hash)
@@ -37,7 +46,7 @@ pub fn Names.current(self, hash: Hash) -> Hash {
   claim if hashes.is_full(hash) { result == @map.apply(hash) }
   claim @is_current(result)
 
-  if @expansions(hash) is [full] { @map.apply(full) } else { hash }
+  if @expansions(hash) is [longest] { @map.apply(longest) } else { hash }
 }
 
 pub fn Names.is_rewritten(self, hash: Hash) -> Bool { not @current(hash).starts_with(hash) }

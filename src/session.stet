@@ -29,6 +29,7 @@ pub data Candidate { commit: Size, likeness: Int }
 
 pub fn Session.new(take history: History) -> Session {
   proved require history.chains.links == history.exported.links
+  claim identical(result.history, old history) and result.position == 0
 
   is_backport = questions.find_backports(history)
   found = questions.find(history, is_backport)
@@ -85,18 +86,33 @@ pub fn Session.skip(edit self) {
 // answer is refused, the question stays.
 pub fn Session.answer(edit self, original: Hash) -> Int {
   require @position < @questions.size
+  spec asked = (old @questions)[old @position].commit
   claim if succeeds { @position > old @position } else { @position == old @position }
   claim @questions == old @questions
-  claim fails == (old @history).refuses(@questions[old @position].commit, original)
+  claim fails == (old @history).refuses(asked, original)
+  claim if fails { identical(self, old self) }
+
+  // The answer carries to the chains that pass through the question's commit, and to no others.
+  claim if succeeds {
+    every i in 0..@history.commits.size {
+      every hash: Hash {
+        if passes_through(old @history.chains.links, i, asked) {
+          @history.has_original(i, hash)
+            == (old @history).is_original_of_answer(asked, original, hash)
+        }
+      }
+    }
+  }
+
+  claim every i in 0..@history.commits.size {
+    passes_through(old @history.chains.links, i, asked)
+      or @history.corrected()[i] == (old @history).corrected()[i]
+  }
 
   // No question that's still to come is about a chain that this answer carries to.
   claim if succeeds {
     every k in @position..@questions.size {
-      not passes_through(
-        @history.chains.links,
-        @questions[k].commit,
-        @questions[old @position].commit,
-      )
+      not passes_through(@history.chains.links, @questions[k].commit, asked)
     }
   }
 

@@ -1,7 +1,13 @@
 # Notes
 
 ## Open questions about the spec
-- Does "no question is asked twice" reach across runs? It's taken to be about one run. The written file doesn't record that I confirmed a hash outside the log, or called a backport an original, so a later run on that file asks about those again.
+- Does "no question is asked twice" reach across runs? It's taken to be about one run. The written file doesn't record that I confirmed a hash outside the log, or called a backport an original, so a later run on that file asks about those again. If I skip such a hash there, its commits are listed as unresolved. A header in the file could record both.
+- Does each cherry-pick line of a commit begin a chain? Only the last is taken to, so an earlier line that names a backport or a lost hash can stay in the corrected block, with no question or warning. Following every line would mend these, but an answer would then change commits whose last line doesn't lead to it.
+  - A squash keeps its earlier lines as they are, even if they name backports. A commit that names only the squash gets only its last change.
+  - If C names B and then a lost hash, and I answer A for both, C keeps B's line until a later run. It's dropped at once if I answer B for the lost hash.
+  - If D names A and then C, its chain is C, B, A, and I give C another original, D keeps A's line.
+- Should a list of conflicts be left out if only cherry-pick lines follow it? Picking a backport that had a conflict makes such a message. As in git, its block is then the list and the new line, so the sign-offs above the list are missing from it.
+- Should subjects in Chinese or Japanese be matched character by character? They're matched by words, and a run without spaces is one word, so changing one character can leave no candidate.
 
 ## Rules that must always hold
 1. A commit resolves to the end of its chain: a commit with no trailer of its own.
@@ -19,16 +25,18 @@
 - With `--upstream BRANCH`, every commit with no trailer on another branch is asked about. Without it, only one that repeats another's subject is, by the rule in README.md, so a backport that was reworded goes unnoticed.
 - Writing the trailers out means saving the printed blocks to one file, which is itself a log that the tool can read. No repository is touched.
 - Chained and rewritten trailers are asked about last, with the resolved root as the first choice, and they resolve to it if they're skipped.
+- A subject is one line, so one that was wrapped is matched and printed by its first.
 - Only git's own line, `(cherry picked from commit HASH)`, is a cherry-pick trailer. It counts in any paragraph, unless it's indented.
-- The trailer block is the message's last paragraph, unless that's the subject's. It needs a sign-off or a cherry-pick line, or else only `Key: value` lines and their indented continuations. So a message that ends in prose has none.
+- The trailer block is the message's last paragraph, unless that's the subject's. It needs a sign-off or a cherry-pick line, or else only `Key: value` lines and their indented continuations. So a message that ends in prose has none. Unlike in git, a key can't have a space before its colon.
 - Lines that begin with `#`, and a line that's just `Conflicts:` with any indented lines under it, are left out first if they end the message, in any order and with any blank lines. If other text follows, they're ordinary lines. The message's first line is never left out.
 - If a commit has several cherry-pick trailers, the last is followed. Earlier ones are dropped if, read from the last, they spell out its exported chain with no step missing, or if they name a commit on its chain, or one whose root before any answer is on its chain. Others, as in a squash, are kept, and are rewritten but not followed.
 - A trailer that's added goes at the end of the block, and other trailers stay as they are.
 - A hash that trailers name but the log lacks, or an ambiguous abbreviation, is one question, however many commits name it. Abbreviations of such a hash count as the longest of them, and are written as that.
-- A skipped commit with no trailer is the root of its chains. Commits that lead to a cycle or to a skipped unknown hash keep their trailers, and are listed as unresolved.
+- A skipped commit with no trailer is the root of its chains. Commits that lead to a cycle or to a skipped unknown hash keep their trailers, and are listed as unresolved. If an answer replaces the last one's hash, it may repeat an earlier line.
 - A cycle's commits are asked about in turn until one is answered. Answering with a commit's own hash makes it an original, and removes its cherry-pick trailers.
 - Up to seven roots are offered, each with a match of at least 20%. Tags such as `[1.2]`, `BACKPORT:` and `(#123)` don't count. Nor does the order of the words, but among equal matches an original comes first, and then the same subject. Only a subject's first 500 bytes count toward a match.
 - A typed hash may be abbreviated to four digits, but never so that it's ambiguous. It's rewritten, and followed to its root. A full one that the log lacks is taken as an original, unless a trailer names it too, in which case that hash's own question decides.
 - The map applies to the commits' own hashes too. Commits that end up with the same hash are printed once, with the message of the one that the log lists under that hash, or else of the first.
 - In the map, the later of two lines for a hash wins, a new hash of all zeros means no rewrite, and a cycle is refused.
-- The output can't be one of the inputs. The end of input skips the remaining questions, and writes nothing.
+- The output can't be one of the inputs. That it can be written is only found out after the questions, when the blocks have been printed.
+- The end of input skips the remaining questions, and writes nothing. In a menu, Ctrl-D stops the run as Ctrl-C does, and the answers aren't printed.

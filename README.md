@@ -32,16 +32,16 @@ Without `--upstream`, among the commits that have no cherry-pick trailer and sha
 
 If all have a tag, steps 2 and 3 choose among them all. A commit that's listed under several branches counts under the first, and commits with no branch name count as one branch. You're asked about the others. This is a guess, and it's wrong where the originals' branch isn't exported first.
 
-The output has each commit's hash, subject and trailers, in the log's format. Lines that begin with `#` and `Conflicts:` lists at the end of a message are left out, and don't hide the trailers above them. Give the output to a later run as the log, to carry on with what you skipped. If you call a commit an original, its block may not look like one without the cherry-pick line. Such an entry gets the header `Trailers: verbatim`, so that a later run keeps all of the block.
+The output has each commit's hash, subject and trailers, in the log's format. Lines that begin with `#` and `Conflicts:` lists at the end of a message are left out, and don't hide the trailers above them. Give the output to a later run as the log, with another `--out`, to carry on with what you skipped. That run asks again about any hash outside the log, and any backport that you called an original. If you call a commit an original, its block may not look like one without the cherry-pick line. Such an entry gets the header `Trailers: verbatim`, so that a later run keeps all of the block.
 
 It exits with 0 if the file was written, 1 if you didn't agree to that, 2 for an input that it can't use, 3 if writing failed, and 130 after Ctrl-C.
 
 ## What's proved
 
-The proofs begin with the commits and the map as they were read, and end with the corrected commits that are handed to the formatter.
+The proofs begin with the commits and the map as they were read, and end with the corrected commits that are handed to the formatter. A commit's chain follows only its last cherry-pick line, so an earlier line may still name a backport or a lost hash.
 
 **The log and the map**
-- Every commit in the log comes out once, under its newest hash, with the subject and trailers of one of its entries. Its chain begins with its last cherry-pick line.
+- Every commit in the log comes out once, under its newest hash, with the subject and trailers of one of its entries.
 - A rewrite map is refused if and only if it has a cycle, and the hash that's named is on one. Otherwise a full hash is replaced by what its rewrites lead to, and no corrected trailer has a full hash with a rewrite left.
 
 **Chains**
@@ -50,8 +50,8 @@ The proofs begin with the commits and the map as they were read, and end with th
 
 **Corrected blocks**
 - If a commit's chain ends at an original, its last cherry-pick line names that original, and the original has no such line. A hash outside the log only counts as an original once you've given or confirmed it.
-- None of its earlier cherry-pick lines names a commit on its chain.
-- An earlier line is only dropped if it names a commit on the chain, as it's now or as it was exported, or one whose exported chain leads into it. So a squash keeps its other changes, unless you call it an original.
+- Such a commit has no earlier cherry-pick line that names a commit on its chain.
+- An earlier line is only dropped if it names a commit on the chain, before or after your answers, or one whose exported chain ends on it. So a squash keeps its other changes, unless you call it an original.
 - An unresolved commit keeps its earlier lines, and its last one names a commit on its chain.
 - All other lines of a block come out unchanged and in order.
 - Working out the blocks always ends, and can't crash unless memory runs out.
@@ -71,8 +71,9 @@ The proofs begin with the commits and the map as they were read, and end with th
 - Reading the log and the map, and formatting the output. Generated messages test that a trailer block is read whole and in order, that a list of conflicts at the end changes nothing, and that whatever is written reads back. One script resolves a real conflict, and compares the trailers with git's own.
 - What an abbreviation stands for, and whether it's ambiguous. The proofs take that as given.
 - Which commits count as backports, and which entry's message and branch are kept for a commit that's listed twice. Each is tested against a model of its rule.
-- That chained and rewritten trailers are asked about, that the walk reaches every question, and that piled trailers become one.
-- The ranking, the menus, reading your answers, and the wording of the reports, including the printed cycles and what's unresolved.
+- That chained and rewritten trailers are asked about, that the walk reaches every question, and which other piled trailers are dropped.
+- Passing the files, the options and your replies to the proved code, and printing the blocks. What's printed has control characters and invalid UTF-8 replaced, and the file doesn't.
+- The ranking, the menus, and the wording of the reports, including the printed cycles and what's unresolved.
 
 Whole sessions are compared with a slow model after every reply, on logs of five commits with piled trailers, squashes, other trailers, abbreviations and several subjects, with and without an upstream. Scripts run the built tool on a real repository, and on chains that are 100,000 long.
 

@@ -264,7 +264,6 @@ pub fn Chains.reaches(self, start: Size, at: Size) -> Bool {
     spec steps_left -= 1
   }
 
-  proof one_step(@links, here, at)
   true
 }
 

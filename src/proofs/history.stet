@@ -160,8 +160,6 @@ proof fn same_repeats(a: History, b: History, number: Int, root: Int, hash: Hash
   require is_same_chain(a.chains.links, b.chains.links, number)
   claim a.is_repeat(number, root, hash) == b.is_repeat(number, root, hash)
 
-  prove a.joins_chain(number, hash) == b.joins_chain(number, hash)
-
   picks = picks_in(a.commits[number].trailers)
   prove every k in 0..picks.size {
     a.spelled(number, picks, k + 1) == b.spelled(number, picks, k + 1)

@@ -79,18 +79,19 @@ test "a trailer that isn't UTF-8 is written back unchanged" {
   expect format(parse(log)) == log
 }
 
-table Line | text: Str {
-  blank    | ""
-  prose    | "Some words"
-  indented | "  more"
-  header   | "commit abcd"
-  keyed    | "Fixes: abcd"
-  signed   | "Signed-off-by: Ann"
-  picked   | "(cherry picked from commit abcd)"
-  quoted   | " (cherry picked from commit abcd)"
-  comment  | "#12 is related"
-  heading  | "Conflicts:"
-  remark   | "Conflicts: none"
+table Line  | text: Str {
+  blank     | ""
+  prose     | "Some words"
+  indented  | "  more"
+  header    | "commit abcd"
+  keyed     | "Fixes: abcd"
+  signed    | "Signed-off-by: Ann"
+  picked    | "(cherry picked from commit abcd)"
+  quoted    | " (cherry picked from commit abcd)"
+  comment   | "#12 is related"
+  heading   | "Conflicts:"
+  commented | "# Conflicts:"
+  remark    | "Conflicts: none"
 }
 
 // What git may leave at the end of a message, in any number and order.
@@ -105,8 +106,12 @@ table Leftover | text: Str {
   annotated    | "Conflicts:\n\ta.c\n# by hand\n\tb.c"
 }
 
+fn lines_of(leftovers: [Leftover]) -> List<Str> {
+  leftovers.flat_map(leftover => leftover.text.split('\n').list())
+}
+
 fn with_leftovers(message: [Str], leftovers: [Leftover]) -> Commit {
-  with_message(message + leftovers.flat_map(leftover => leftover.text.split('\n').list()))
+  with_message(message + lines_of(leftovers))
 }
 
 // Returns the lines as the trailers that they'd be in a block.
@@ -136,6 +141,82 @@ test "any message reads the same with or without what git left after it" (
 ) {
   message = [if first == :blank { "Fix" } else { first.text }] + rest.map(line => line.text)
   expect with_leftovers(message, leftovers) == with_message(message)
+}
+
+// The lines that are added to a message when its commit is picked or signed.
+table Addition | lines: Str {
+  picked       | "(cherry picked from commit abcd)"
+  signed       | "Signed-off-by: Bo"
+  both         | "(cherry picked from commit abcd)\nSigned-off-by: Bo"
+  remarked     | "[ bo: adjusted ]\n# 4.19 and later\nSigned-off-by: Bo"
+  keyed        | "Change-Id: I12ab\n  and more"
+}
+
+// One step along a chain. If it had a conflict, the list comes among other leftovers.
+data Backport { before: List<Leftover>, has_conflict: Bool, after: List<Leftover>, added: Addition }
+
+test "a backport's block is the same whichever commits before it ended in a list of conflicts" (
+  backports: List<Backport>,
+) {
+  list = each(Leftover.commented, Leftover.no_files, Leftover.listed, Leftover.spaced)
+  var clean: List<Str> = ["Fix", "", "Some words", "", "Reviewed-by: Cy", "Signed-off-by: Ann"]
+  var conflicted = copy clean
+  for backport in backports {
+    if backport.has_conflict {
+      conflicted.extend(lines_of(backport.before + [list] + backport.after))
+    }
+
+    added = backport.added.lines.split('\n').list()
+    clean.extend(added)
+    conflicted.extend(added)
+  }
+
+  expect with_message(clean).trailers.size == clean.size - 4
+  expect with_message(conflicted) == with_message(clean)
+}
+
+// A slow model of the rules in NOTES.md. Returns true if the line is left out when it ends a
+// message.
+fn is_leftover(message: [Line], at: Int) -> Bool {
+  if at == 0 { return false }
+  if message[at] is :blank | :comment | :heading | :commented { return true }
+  above = message[1..at].last_where(
+    line => line is not (:blank | :comment | :commented | :indented | :quoted)
+  )
+  message[at] is :indented | :quoted and above == Line.heading
+}
+
+fn is_block(lines: [Line]) -> Bool {
+  if lines.has(Line.blank) { return false }
+  if lines.has(Line.signed) or lines.has(Line.picked) { return true }
+  lines[0] is :keyed | :heading | :remark
+    and lines.all(line => line is :keyed | :heading | :remark | :indented | :quoted)
+}
+
+fn model_trailers(message: [Line]) -> List<Line> {
+  if is_leftover(message, message.size - 1) { return model_trailers(message[..message.size - 1]) }
+  for end in reverse 1..message.size {
+    if is_leftover(message, end) { continue }
+    var start = end
+    while is_leftover(message, start - 1) { start -= 1 }
+    is_list = message[start..end].any(line => line is :heading | :commented)
+    if is_list and is_block(message[end..]) {
+      return model_trailers(message[..start]) + message[end..]
+    }
+  }
+
+  gap = message.find_last_where(line => line == :blank)
+  if gap is some(at) and is_block(message[at + 1..]) {
+    return message[..at].filter(line => line == :picked) + message[at + 1..]
+  }
+
+  message.filter(line => line == :picked)
+}
+
+test "any message has the trailers that a slow model finds" (first: Line, rest: List<Line>) {
+  message = [if first == :blank { Line.prose } else { first }] + rest
+  expect with_message(message.map(line => line.text)).trailers
+    == as_trailers(model_trailers(message))
 }
 
 test "what's written reads back the same" (lines: List<Line>) {

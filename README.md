@@ -32,7 +32,9 @@ Without `--upstream`, among the commits that have no cherry-pick trailer and sha
 
 If all have a tag, steps 2 and 3 choose among them all. A commit that's listed under several branches counts under the first, and commits with no branch name count as one branch. You're asked about the others. This is a guess, and it's wrong where the originals' branch isn't exported first.
 
-The output has each commit's hash, subject and trailers, in the log's format. Lines that begin with `#` and `Conflicts:` lists at the end of a message are left out, and don't hide the trailers above them. Give the output to a later run as the log, with another `--out`, to carry on with what you skipped. That run asks again about any hash outside the log, and any backport that you called an original. If you call a commit an original, its block may not look like one without the cherry-pick line. Such an entry gets the header `Trailers: verbatim`, so that a later run keeps all of the block.
+The output has each commit's hash, subject and trailers, in the log's format. Lines that begin with `#` and `Conflicts:` lists at the end of a message are left out, and don't hide the trailers above them. So is a list of conflicts that has only trailers under it, as when you pick a backport that had a conflict: the trailers above and below it make one block.
+
+Give the output to a later run as the log, with another `--out`, to carry on with what you skipped. That run asks again about any hash outside the log, and any backport that you called an original. If you call a commit an original, its block may not look like one without the cherry-pick line. And a list of conflicts that was kept, because prose follows it, may gain a trailer under it. Such an entry gets the header `Trailers: verbatim`, so that a later run keeps all of the block.
 
 It exits with 0 if the file was written, 1 if you didn't agree to that, 2 for an input that it can't use, 3 if writing failed, and 130 after Ctrl-C.
 
@@ -68,7 +70,7 @@ The proofs begin with the commits and the map as they were read, and end with th
 
 ## What's only tested
 
-- Reading the log and the map, and formatting the output. Generated messages test that a trailer block is read whole and in order, that a list of conflicts at the end changes nothing, and that whatever is written reads back. One script resolves a real conflict, and compares the trailers with git's own.
+- Reading the log and the map, and formatting the output. Generated messages test that a trailer block is read whole and in order, that lists of conflicts at the end or along a chain change nothing, that the block is the one that a slow model finds, and that whatever is written reads back. One script resolves a real conflict, compares the trailers with git's own, and picks that backport again.
 - What an abbreviation stands for, and whether it's ambiguous. The proofs take that as given.
 - Which commits count as backports, and which entry's message and branch are kept for a commit that's listed twice. Each is tested against a model of its rule.
 - That chained and rewritten trailers are asked about, that the walk reaches every question, and which other piled trailers are dropped.

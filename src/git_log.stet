@@ -100,24 +100,26 @@ fn Entry.add_line(edit self, line: [u8]) {
 }
 
 fn Entry.finish(self) -> Commit {
-  end = if @is_verbatim { @message.size } else { leftovers_start(@message) }
+  Parts { end, added } = if @is_verbatim {
+    Parts { end: @message.size }
+  } else {
+    parts_of(@message)
+  }
+
   message = @message[..end]
   paragraphs = message.split_where(line => line.is_empty()).filter(lines => not lines.is_empty())
-  subject = message.first_where(line => not line.is_empty() and picked_hash(line) is none)
+  subject = message.first_where(can_be_subject) else added.first_where(can_be_subject)
   var trailers = List<Trailer>()
   for index, lines in paragraphs {
     is_last = index > 0 and index == paragraphs.size - 1
     is_block = is_last and (@is_verbatim or is_trailer_block(lines))
     for line in lines {
       // A cherry-pick line counts in any paragraph, since people add their remarks below it.
-      if picked_hash(line) is some(hash) {
-        trailers.push(:pick(hash))
-      } else if is_block {
-        trailers.push(:other(copy line))
-      }
+      if is_block or picked_hash(line) is not none { trailers.push(as_trailer(line)) }
     }
   }
 
+  for line in added { trailers.push(as_trailer(line)) }
   Commit {
     hash: @hash,
     branch: @branch,
@@ -126,21 +128,65 @@ fn Entry.finish(self) -> Commit {
   }
 }
 
-// Returns where the comments and lists of conflicts at the end of the message begin. The first line
-// is the subject, so it's never one of them.
-fn leftovers_start(message: [[u8]]) -> Size {
-  var start: Size = 0, is_in_list = false
+fn can_be_subject(line: [u8]) -> Bool { not line.is_empty() and picked_hash(line) is none }
+
+fn as_trailer(line: [u8]) -> Trailer {
+  if picked_hash(line) is some(hash) { :pick(hash) } else { :other(copy line) }
+}
+
+// A message is read as if it stopped at line `end`, and then come the trailers that were `added`
+// under its lists of conflicts.
+data Parts { end: Size, added: List<[u8]> = [] }
+
+// Leaves out the leftovers that end the message, and those that only a trailer block follows.
+fn parts_of(message: [[u8]]) -> Parts {
+  var end = message.size, tried = end, blocks = List<[[u8]]>()
+  for run in reverse find_leftovers(message) {
+    lines = message[run.end..tried]
+    if lines.any(line => line.is_empty()) { break }
+
+    // The lines from `tried` to `end` have prose, so only git's own trailer can make them a block.
+    is_block = if tried < end {
+      lines.any(is_gits_own)
+    } else {
+      lines.is_empty() or is_trailer_block(lines)
+    }
+
+    if is_block {
+      blocks.push(message[run.end..end])
+      end = run.start
+    }
+
+    tried = min(run.end, end)
+  }
+
+  var added = List<[u8]>()
+  for block in reverse blocks { added.extend(block) }
+  Parts { end, added }
+}
+
+// A run of blank lines, comments and lists of conflicts, from line `start` up to `end`.
+data Leftovers { start: Size, end: Size }
+
+// Returns each run that has a list of conflicts or ends the message. The first line is the subject,
+// so it's never in one.
+fn find_leftovers(message: [[u8]]) -> List<Leftovers> {
+  var runs = List<Leftovers>(), start: Size = 0, has_list = false, is_in_list = false
   for index, line in message {
     is_file_name = is_in_list and line.first() is some(' ' | '\t')
-    if index > 0 and line == "Conflicts:" {
-      is_in_list = true
+    if index > 0 and (line == "Conflicts:" or line == "# Conflicts:") {
+      has_list = true
+      if line == "Conflicts:" { is_in_list = true }
     } else if index == 0 or not (line.is_empty() or line.starts_with("#") or is_file_name) {
+      if has_list { runs.push(Leftovers { start, end: index }) }
       start = index + 1
+      has_list = false
       is_in_list = false
     }
   }
 
-  start
+  if start < message.size { runs.push(Leftovers { start, end: message.size }) }
+  runs
 }
 
 fn picked_hash(line: [u8]) -> Hash? { hashes.parse_trailer(try line.utf8()) }
@@ -151,9 +197,13 @@ fn has_key(line: [u8]) -> Bool {
   end > 0 and line.get(end) == ':'
 }
 
+fn is_gits_own(line: [u8]) -> Bool {
+  line.starts_with("Signed-off-by: ") or picked_hash(line) is not none
+}
+
 // Much as in git, a trailer that git itself writes lets the block have lines of other kinds.
 fn is_trailer_block(lines: [[u8]]) -> Bool {
-  lines.any(line => line.starts_with("Signed-off-by: ") or picked_hash(line) is not none)
+  lines.any(is_gits_own)
     or (has_key(lines[0]) and lines.all(line => has_key(line) or line[0].is_space()))
 }
 
@@ -165,11 +215,12 @@ fn Trailer.line(self) -> List<u8> {
 }
 
 // Returns true if these lines would be read as a whole trailer block. One that has lost its
-// cherry-pick line may look like prose, or end in what looks like a comment.
+// cherry-pick line may look like prose, or end in what looks like a comment. One that has gained a
+// trailer may seem to have a list of conflicts above it.
 fn reads_as_block(subject: Str, block: [List<u8>]) -> Bool {
   var message: List<[u8]> = [subject.bytes]
   for line in block { message.push(line) }
-  is_trailer_block(message[1..]) and leftovers_start(message) == message.size
+  is_trailer_block(message[1..]) and parts_of(message).end == message.size
 }
 
 // Returns the commit's hash, subject and trailer block, as an entry of a log.

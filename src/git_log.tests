@@ -51,12 +51,31 @@ test "a cherry-pick line counts in any paragraph, unless it's quoted" {
   expect with_message(["Fix", "", "  {pick}"]).picks().is_empty()
 }
 
-test "a list of conflicts is ordinary text if other text follows it" {
+test "a list of conflicts is ordinary text if prose follows it" {
   signed = "Signed-off-by: Ann"
   list = each("Conflicts:", "# Conflicts:")
   expect with_message(["Fix", "", signed, "", list, "\ta.c", "", "Both kept."]).trailers.is_empty()
-  expect with_message(["Fix", "", list, "\ta.c", signed, "  and Bo"]).trailers
-    == [other(list), other("\ta.c"), other(signed), other("  and Bo")]
+  expect with_message(["Fix", "", signed, list, "\ta.c", "Both kept."]).trailers
+    == [other(signed), other(list), other("\ta.c"), other("Both kept.")]
+}
+
+test "a list of conflicts is left out if a trailer block follows it, even one with prose" {
+  (ann, bo, list) = ("Signed-off-by: Ann", "Signed-off-by: Bo", "# Conflicts:")
+  expect with_message(["Fix", "", "Conflicts:", "\ta.c", ann, "  and Bo"]).trailers
+    == [other(ann), other("  and Bo")]
+  expect with_message(["Fix", "", ann, "", list, bo, list, "Both kept."]).trailers
+    == [other(ann), other(bo), other(list), other("Both kept.")]
+}
+
+test "a block reads back after a cherry-pick line is added under its list of conflicts" {
+  var commit = with_message(["Fix", "", "Signed-off-by: Ann", "# Conflicts:", "Both kept."])
+  commit.trailers.push(:pick("abcd"))
+  expect commit.trailers.size == 4 and parse(commit.format()) == [commit]
+}
+
+test "a verbatim entry keeps its list of conflicts" {
+  log = "commit {full("a")}\nTrailers: verbatim\n\n    Fix\n\n    # Conflicts:\n    Fixes: one\n"
+  expect parse(log)[0].trailers == [other("# Conflicts:"), other("Fixes: one")]
 }
 
 test "a list of conflicts is only the subject if it's the first line" {
@@ -94,6 +113,8 @@ table Line  | text: Str {
   remark    | "Conflicts: none"
 }
 
+fn Line.begins_list(self) -> Bool { self is :heading | :commented }
+
 // What git may leave at the end of a message, in any number and order.
 table Leftover | text: Str {
   blank        | ""
@@ -125,10 +146,14 @@ test "a block is read whole and in order, whatever git left after it" (
   leftovers: List<Leftover>,
 ) {
   // Git's own trailers make a block of any paragraph. Without them, each line needs a key.
-  mixed = start.filter(line => line != :blank) + [each(Line.signed, Line.picked)]
+  mixed = start.filter(line => line != :blank and not line.begins_list())
+    + [each(Line.signed, Line.picked)]
   keyed = start.filter(line => line is :keyed | :remark) + [Line.keyed]
   block = each(mixed, mixed + [Line.prose], keyed) + List.filled(each(0, 2), Line.indented)
-  lines = [Line.comment] + body + [Line.blank] + block
+
+  // Prose keeps a list of conflicts in the body from joining the trailers above it to the block.
+  gap = if body.any(line => line.begins_list()) { [Line.prose] } else { List<Line>() }
+  lines = [Line.comment] + body + gap + [Line.blank] + block
   commit = with_leftovers(lines.map(line => line.text), leftovers)
   expect commit.subject == Line.comment.text
   expect commit.trailers == as_trailers(body.filter(line => line == :picked) + block)
@@ -231,7 +256,10 @@ test "any block reads back the same, whatever a correction left of it" (lines: L
 }
 
 test "only a block that wouldn't be recognized is marked as verbatim" (lines: List<Line>) {
-  expect not with_message(lines.map(line => line.text)).format().contains("Trailers:")
+  commit = with_message(lines.map(line => line.text))
+  log = commit.format()
+  expect log.contains("Trailers:") == (parse(log.replace("Trailers: verbatim\n", "")) != [commit])
+  expect not log.contains("Trailers:") or lines.count(line => line.begins_list()) > 1
 
   remark = Commit { hash: full("a"), branch: none, subject: "Fix", trailers: [other("[ bo ]")] }
   expect remark.format()

@@ -404,7 +404,11 @@ test "with no branch names, the commit that's listed last is the original" with 
 test "a block reads back after its commit is called an original" with scenarios {
   block: List<Str> =
     each([signed, "# by hand"], [signed, "Conflicts:", "\ta.c"], [reviewed, "[ bo: adjusted ]"])
-  with_files([exported("a", "main", [leak, ""] + block + [pick_line("a")])], "", () => {
+  var log = exported("a", "main", [leak, ""] + block + [pick_line("a")])
+
+  // Only a verbatim entry has a list of conflicts just above a trailer.
+  if block.has("Conflicts:") { log = log.replace("Author:", "Trailers: verbatim\nAuthor:") }
+  with_files([log], "", () => {
     first = run_command("log", input: "o\ny\n")
     expect first.stdout.ends_with(leak + "\n\n" + block.map(line => "    {line}\n").join(""))
     expect run_command("repaired.log -o again").stdout == first.stdout

@@ -1,5 +1,6 @@
 #!/bin/sh
-# Resolves a real conflict, and expects the backport to keep the trailers that git gives it.
+# Resolves a real conflict, and expects the backport to keep the trailers that git gives it, and to
+# pass them on when it's picked again.
 set -eu
 command -v git > /dev/null || { echo "git isn't installed" > "$SKIP_FILE"; exit 0; }
 
@@ -31,3 +32,24 @@ grep -q '# Conflicts:' history.log
 
 echo y | "$PROGRAM" history.log > out 2> err
 sed -n 's/^    //p' out | diff expected -
+
+# Picks the backport as it is, and again without its list of conflicts.
+cd repo
+git config user.name Cy
+git checkout -q -b tidy
+git commit -q --amend --no-edit --cleanup=strip
+for source in stable tidy; do
+  git checkout -q -b "from-$source" stable~1
+  git cherry-pick -x -s "$source" > /dev/null
+  for branch in main "$source" "from-$source"; do git log -1 --source "$branch"; done > "../$source.log"
+done
+cd ..
+test "$(grep -c '# Conflicts:' stable.log)" = 2
+test "$(grep -c '# Conflicts:' tidy.log)" = 0
+
+for source in stable tidy; do
+  printf 's\ny\n' | "$PROGRAM" "$source.log" > out 2> err
+  sed -n 's/^    //p' out > "$source.blocks"
+done
+diff tidy.blocks stable.blocks
+test "$(grep -c 'Signed-off-by: Ann' stable.blocks)" = 3

@@ -20,3 +20,14 @@ awk -v n=100000 'BEGIN {
 printf 'd%039d\n1\ny\n' 0 | "$PROGRAM" log map --upstream main > out 2> err
 test "$(grep -c "(cherry picked from commit $(printf 'a%039d' 0))" repaired.log)" = 200001
 test "$(grep -c 'Pick one' err)" = 2
+
+# One message has 100,000 lists of conflicts with trailers under them, and one has as many with prose.
+awk -v n=100000 'BEGIN {
+  for (commit = 1; commit <= 2; commit++) {
+    printf "commit %040d\n\n    Fix %d\n\n", commit, commit
+    for (i = 1; i <= n; i++) printf "    # Conflicts:\n    %s\n", commit == 1 ? "Acked-by: Ann" : "Kept"
+  }
+}' > lists
+echo y | "$PROGRAM" lists > out 2> err
+test "$(grep -c 'Acked-by: Ann' out)" = 100000
+test "$(grep -c 'Conflicts\|Kept' out)" = 0

@@ -445,6 +445,71 @@ test "an answer doesn't bring back a line of a pile that skips a step" with scen
   ])
 }
 
+test "I'm told to check a squash that still names a backport" with scenarios {
+  (test_it, both) = ("parser: test the leak", "parser: fix a leak, and test it")
+  parts: List<Text> = [
+    entry("a", "main", leak),
+    entry("b", "main", test_it),
+    entry("c", "stable-2", leak, ["a"]),
+    entry("d", "stable-2", test_it, ["b"]),
+  ]
+  with_files(parts + [entry("e", "stable-1", both, ["a", "c", "b", "d"])], "", () => {
+    result = run_command("log --upstream main", input: "s\ny\n")
+    expect result.stdout == (parts + [entry("e", "stable-1", both, ["a", "c", "b"])]).join("\n")
+    expect result.exit_code == 0 and read_file("repaired.log") == result.stdout
+    expect result.stderr.ends_with("""
+      Skipped.
+
+      Check: e00000000000 still names c00000000000
+      Write these trailers to repaired.log? [y/N]
+      Wrote repaired.log.
+
+      """)
+  })
+}
+
+test "I'm told to check an earlier line that names a lost hash" with scenarios {
+  log = [
+    entry("b", "main", "parser: test the leak"),
+    written("e", "stable-1", leak, [pick_line("f"), signed, pick_line("b")]),
+  ]
+  with_files(log, "", () => {
+    expect run_command("log --upstream main", input: "n\n") == CommandResult {
+      exit_code: 1,
+      stdout: log.join("\n"),
+      stderr: """
+
+        Check: e00000000000 still names f00000000000
+        Write these trailers to repaired.log? [y/N]
+        pick-repair: nothing was written
+
+        """,
+    }
+  })
+}
+
+fn checks_in(stderr: Str) -> List<Str> { stderr.lines().filter(line => line.starts_with("Check")) }
+
+test "a hash outside the log needs no check once I've given or confirmed it" with scenarios {
+  log = [
+    entry("a", "main", leak),
+    entry("e", "v1", leak, ["f", "9", "f", "a"]),
+    entry("c", "v2", leak, ["f"]),
+    entry("b", "v2", leak),
+  ]
+  (given, lost) =
+    ("Check: e00000000000 still names 900000000000", "Check: e00000000000 still names f00000000000")
+  with_files(log, "", () => {
+    expect checks_in(run_command("log -u main", input: "s\ns\n").stderr) == [lost, given]
+    expect checks_in(run_command("log -u main", input: "{full("9")}\ns\n").stderr) == [lost]
+    expect checks_in(run_command("log -u main", input: "s\no\n").stderr) == [given]
+
+    // To answer that a lost hash is another commit, or to give it for another, doesn't confirm it.
+    expect checks_in(run_command("log -u main", input: each("s\n1\n", "{full("f")}\ns\n")).stderr)
+      == [lost, given]
+  })
+}
+
 const down = "\u{1b}[B"
 const up = "\u{1b}[A"
 

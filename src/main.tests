@@ -4,6 +4,7 @@ import server/scenarios {
   CommandResult, HostProcess, becomes_true, start_command, check_all_or_nothing, read_file,
   run_command, write_file,
 }
+import ./model { Draft, Model, Name }
 import ./samples { entry, exported, full, map_of, pick_line, written }
 
 // Runs a test's commands on a machine that has the files "log" and "map".
@@ -507,6 +508,48 @@ test "a hash outside the log needs no check once I've given or confirmed it" wit
     // To answer that a lost hash is another commit, or to give it for another, doesn't confirm it.
     expect checks_in(run_command("log -u main", input: each("s\n1\n", "{full("f")}\ns\n")).stderr)
       == [lost, given]
+  })
+}
+
+type Reply = first | own | skip | typed(Name)
+
+fn Reply.line(self) -> Text {
+  match self {
+    :first => "1\n"
+    :own => "o\n"
+    :skip => "s\n"
+    :typed(name) => "{full(name.digits)}\n"
+  }
+}
+
+// This judges a run only by what it prints.
+test "each line of a resolved commit names an original, or I'm told once to check it" (
+  drafts: [Draft; 5],
+  replies: [Reply; 6],
+) with scenarios {
+  with_files([Model.new(drafts, false).log()], map_of([("e1", "a")]), () => {
+    result = run_command("log map", input: replies.map(reply => reply.line()).join(""))
+    printed = git_log.parse(result.stdout)
+    var expected = List<Text>()
+    for commit in printed {
+      short = commit.hash.first_bytes(12)
+      if result.stderr.contains("Unresolved: {short}") { continue }
+      for hash in commit.picks() {
+        is_original = if printed.first_where(other => other.hash == hash) is some(named) {
+          named.picks().is_empty()
+        } else {
+          result.stderr.contains("The original is {hash.first_bytes(12)} (not in the log)")
+        }
+
+        if not is_original {
+          expected.push_unique("Check: {short} still names {hash.first_bytes(12)}")
+        }
+      }
+    }
+
+    // The checks come together, after what's unresolved and just before the last question.
+    expect printed.size == 5 and checks_in(result.stderr).size == expected.size
+    expect result.stderr.contains((expected + ["Write these trailers"]).join("\n"))
   })
 }
 

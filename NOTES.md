@@ -6,10 +6,6 @@
   - A paragraph that git and this tool judge differently, such as a sign-off under much prose. With no list, git decides whether the cherry-pick line joins it.
   - An earlier list with prose under it. It stays, but with no last list the cherry-pick line makes that prose a block.
 - Does "no question is asked twice" reach across runs? It's taken to be about one run. The written file doesn't record that I confirmed a hash outside the log, or called a backport an original, so a later run on that file asks about those again. If I skip such a hash there, its commits are listed as unresolved. A header in the file could record both.
-- Does each cherry-pick line of a commit begin a chain? Only the last is taken to, so an earlier line that names a backport or a lost hash can stay in the corrected block, with no question or warning. Following every line would mend these, but an answer would then change commits whose last line doesn't lead to it.
-  - A squash keeps its earlier lines as they are, even if they name backports. A commit that names only the squash gets only its last change.
-  - If C names B and then a lost hash, and I answer A for both, C keeps B's line until a later run. It's dropped at once if I answer B for the lost hash.
-  - If D names A and then C, its chain is C, B, A, and I give C another original, D keeps A's line.
 - Should subjects in Chinese or Japanese be matched character by character? They're matched by words, and a run without spaces is one word, so changing one character can leave no candidate.
 
 ## Rules that must always hold
@@ -24,6 +20,7 @@
 9. A commit's corrected block is the same with or without a list of conflicts at the end of its message.
 10. A written file, given back as the log, reads as the same trailers.
 11. A backport's corrected block is the same whether or not the commit that it was picked from ended in a list of conflicts.
+12. Every cherry-pick line of a resolved commit names a commit with no such line or a hash that I vouched for, or else I'm told to check it.
 
 ## Other rules
 - With `--upstream BRANCH`, every commit with no trailer on another branch is asked about. Without it, only one that repeats another's subject is, by the rule in README.md, so a backport that was reworded goes unnoticed.
@@ -34,7 +31,8 @@
 - The trailer block is the message's last paragraph, unless that's the subject's. It needs a sign-off or a cherry-pick line, or else only `Key: value` lines and their indented continuations. So a message that ends in prose has none. Unlike in git, a key can't have a space before its colon.
 - Lines that begin with `#`, and a line that's just `Conflicts:` with any indented lines under it, are left out first if they end the message, in any order and with any blank lines. The message's first line is never left out.
 - A run of such lines is left out further up too, if it has a line that's just `Conflicts:` or `# Conflicts:`, and all that follows it is one paragraph that's a trailer block. The block is then that of the message above the run, followed by that paragraph. Lists are taken from the last up, even in the subject's paragraph. Anywhere else, and in an entry marked `Trailers: verbatim`, they're ordinary lines.
-- If a commit has several cherry-pick trailers, the last is followed. Earlier ones are dropped if, read from the last, they spell out its exported chain with no step missing, or if they name a commit on its chain, or one whose root before any answer is on its chain. Others, as in a squash, are kept, and are rewritten but not followed.
+- If a commit has several cherry-pick trailers, the last is followed. Earlier ones are dropped if, read from the last, they spell out its exported chain with no step missing, or if they name a commit on its chain, or one whose root before any answer is on its chain. Others, as in a squash, are kept, and are rewritten but not followed. So a commit that names only a squash gets its last change, and a chain that an answer redirects may keep its old root's line.
+- A hash outside the log needs no check if I typed it as an original, or confirmed it at its own question. One that I answered with another commit does, and so does an abbreviation of one that only I gave.
 - A trailer that's added goes at the end of the block, and other trailers stay as they are.
 - A hash that trailers name but the log lacks, or an ambiguous abbreviation, is one question, however many commits name it. Abbreviations of such a hash count as the longest of them, and are written as that.
 - A skipped commit with no trailer is the root of its chains. Commits that lead to a cycle or to a skipped unknown hash keep their trailers, and are listed as unresolved. If an answer replaces the last one's hash, it may repeat an earlier line.

@@ -36,6 +36,12 @@ The output has each commit's hash, subject and trailers, in the log's format. Li
 
 Give the output to a later run as the log, with another `--out`, to carry on with what you skipped. That run asks again about any hash outside the log, and any backport that you called an original. If you call a commit an original, its block may not look like one without the cherry-pick line. And a list of conflicts that was kept, because prose follows it, may gain a trailer under it. Such an entry gets the header `Trailers: verbatim`, so that a later run keeps all of the block.
 
+Only a commit's last cherry-pick line is followed, so an earlier one, as in a squash, may still name a backport or a hash that the log lacks. Unless you gave or confirmed that hash as an original, you're told on standard error, after the unresolved commits and before you're asked to write:
+
+    Check: 58e6b3a414a1 still names 84a516841ba7
+
+Each pair is listed once, in the order of the output. A check asks nothing, and doesn't change the exit code.
+
 It exits with 0 if the file was written, 1 if you didn't agree to that, 2 for an input that it can't use, 3 if writing failed, and 130 after Ctrl-C.
 
 ## What's proved
@@ -59,6 +65,10 @@ The proofs begin with the commits and the map as they were read, and end with th
 - Working out the blocks always ends, and can't crash unless memory runs out.
 - A cherry-pick line that's written parses back to the same hash.
 
+**Checks**
+- A commit and a hash are on the list to check if and only if the commit is resolved, its corrected block names the hash, and that is neither a commit whose own block has no cherry-pick line nor an outside hash that you gave or confirmed as an original.
+- That list goes to the code that prints it before you're asked to write.
+
 **Answers and questions**
 - An answer gives its original to every commit whose chain passes through the answered one. Every other commit's corrected entry stays exactly as it was.
 - An answer is refused if and only if it's an ambiguous or unknown abbreviation, or would make a cycle. A refused answer changes nothing.
@@ -75,7 +85,7 @@ The proofs begin with the commits and the map as they were read, and end with th
 - Which commits count as backports, and which entry's message and branch are kept for a commit that's listed twice. Each is tested against a model of its rule.
 - That chained and rewritten trailers are asked about, that the walk reaches every question, and which other piled trailers are dropped.
 - Passing the files, the options and your replies to the proved code, and printing the blocks. What's printed has control characters and invalid UTF-8 replaced, and the file doesn't.
-- The ranking, the menus, and the wording of the reports, including the printed cycles and what's unresolved.
+- The ranking, the menus, and the wording of the reports, including the printed cycles and what's unresolved. The printed checks and their order are compared with the printed blocks, on generated logs and replies.
 
 Whole sessions are compared with a slow model after every reply, on logs of five commits with piled trailers, squashes, other trailers, abbreviations and several subjects, with and without an upstream. Scripts run the built tool on a real repository, and on chains that are 100,000 long.
 

@@ -19,6 +19,28 @@ pub spec fn History.has_original(self, number: Int, hash: Hash) -> Bool {
     and (root < @commits.size or @vouched.has(root))
 }
 
+pub spec fn History.is_resolved(self, number: Int) -> Bool {
+  any hash in @numbered { @has_original(number, hash) }
+}
+
+// The hash is that of a commit whose corrected block has no cherry-pick line, or else the log lacks
+// it, and it's an original that was vouched for.
+pub spec fn History.is_shown_as_original(self, corrected: [Commit], hash: Hash) -> Bool {
+  if any commit in corrected { commit.hash == hash } {
+    every commit in corrected { commit.hash != hash or picks_in(commit.trailers).size == 0 }
+  } else {
+    @numbered.position(hash) is some(named) and @vouched.has(named) and @chains.links[named] is none
+  }
+}
+
+// The commit is resolved, and yet a line of its corrected block names something that's no original.
+pub spec fn History.needs_check(self, corrected: [Commit], number: Int, hash: Hash) -> Bool {
+  commit = corrected.get(number) else return false
+  @is_resolved(number)
+    and picks_in(commit.trailers).has(hash)
+    and not @is_shown_as_original(corrected, hash)
+}
+
 // All that a maintainer relies on in a commit's corrected block.
 pub spec fn History.is_repair(self, number: Int, block: [Trailer]) -> Bool {
   opaque
@@ -26,13 +48,19 @@ pub spec fn History.is_repair(self, number: Int, block: [Trailer]) -> Bool {
   before = @commits.get(number) else return false
   others_in(block) == others_in(before.trailers)
     and @names.are_current(block)
-    and if any hash in @numbered { @has_original(number, hash) } {
+    and if @is_resolved(number) {
       every hash in @numbered {
         if @has_original(number, hash) { @are_resolved(number, hash, picks_in(block)) }
       }
     } else {
       @are_unresolved(number, picks_in(block))
     }
+}
+
+pub spec fn History.are_repairs(self, corrected: [Commit]) -> Bool {
+  corrected.size == @commits.size and every i, commit in corrected {
+    commit.hash == @commits[i].hash and @is_repair(i, commit.trailers)
+  }
 }
 
 // An original has no cherry-pick line, and any other commit's last one names its original. The

@@ -9,6 +9,7 @@ import screen_io
 import system
 import ./dialog
 import ./git_log { Commit }
+import ./hashes { Hash }
 import ./history { History }
 import ./rewrites { Rewrites }
 import ./session { Session }
@@ -20,6 +21,13 @@ claim before io.save(_, _) { last dialog.confirm returned true }
 claim before io.save(_, contents) { print_log(contents) returned _ }
 claim before io.save(_, contents) { last git_log.format returned log and log == contents }
 claim before git_log.format(commits) { last History.corrected returned all and all == commits }
+
+// The maintainer hears what's left to check before being asked to write.
+claim before dialog.confirm(_) { walk.report_checks returned _ }
+
+claim before walk.report_checks(_, checks) {
+  last History.lines_to_check returned all and all == checks
+}
 
 // Repairs cherry-pick trailers that are missing, chained or point at rewritten hashes.
 data Options {
@@ -88,6 +96,13 @@ fn check_output(out: Path, options: Options) {
   }
 }
 
+// Returns the corrected log, and the lines in it to check. The commits are freed before it's
+// printed.
+fn correct(history: History) -> (List<u8>, Set<(Size, Hash)>) {
+  commits = history.corrected()
+  (git_log.format(commits), history.lines_to_check(commits))
+}
+
 // Returns true if the trailers were written.
 fn run(options: Options) -> Bool {
   out: Path = if options.out is some(file) { file.path() } else { "repaired.log" }
@@ -96,9 +111,10 @@ fn run(options: Options) -> Bool {
   check_output(out, options)
   walk.ask_all(edit session)
 
-  corrected = git_log.format(session.history.corrected())
+  (corrected, checks) = correct(session.history)
   print_log(corrected)
   walk.report_unresolved(session.history)
+  walk.report_checks(session.history, checks)
   question = if io.exists(out) {
     "Replace {out_name} with these trailers?"
   } else {

@@ -155,3 +155,10 @@ pub fn report_unresolved(history: History) {
     say("Unresolved: {describe(history, number)} {reason}")
   }
 }
+
+// Lists the lines of resolved commits that still name a backport or a lost hash.
+pub fn report_checks(history: History, checks: Set<(Size, Hash)>) {
+  for (number, named) in checks {
+    say("Check: {hashes.short(history.hash(number))} still names {hashes.short(named)}")
+  }
+}

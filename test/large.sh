@@ -31,3 +31,12 @@ awk -v n=100000 'BEGIN {
 echo y | "$PROGRAM" lists > out 2> err
 test "$(grep -c 'Acked-by: Ann' out)" = 100000
 test "$(grep -c 'Conflicts\|Kept' out)" = 0
+
+# A squash names 100,000 lost hashes, each of them twice, and then an original.
+awk -v n=100000 'BEGIN {
+  printf "commit a%039d\n\n    Fix\n\ncommit b%039d\n\n    Squash\n\n", 0, 0
+  for (i = 0; i < 2 * n; i++) printf "    (cherry picked from commit f%011d%028d)\n", i % n, 0
+  printf "    (cherry picked from commit a%039d)\n", 0
+}' > squash
+echo y | "$PROGRAM" squash > out 2> err
+test "$(grep -c '^Check: b00000000000 still names f' err)" = 100000

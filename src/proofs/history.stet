@@ -63,7 +63,7 @@ spec fn History.is_exact_block(self, number: Int, block: [Trailer]) -> Bool {
   opaque
 
   commit = @commits.get(number) else return false
-  if any hash in @numbered { @has_original(number, hash) } {
+  if @is_resolved(number) {
     every hash in @numbered {
       if @has_original(number, hash) and @numbered.position(hash) is some(root) {
         block
@@ -217,5 +217,33 @@ proof fn others_are_kept(a: History, b: History, at: Int) {
     if not passes_through(a.chains.links, i, at) {
       block_is_kept(a, b, at, i, a.corrected()[i].trailers, b.corrected()[i].trailers)
     }
+  }
+}
+
+proof fn only_roots_have_no_pick(history: History, number: Int, block: [Trailer]) {
+  require 0 <= number < history.commits.size, history.is_repair(number, block)
+  claim (picks_in(block).size == 0) == (history.chains.links[number] is none)
+
+  chains.one_step(history.chains.links, number, number)
+  prove history.has_original(number, history.commits[number].hash)
+    == (history.chains.links[number] is none)
+}
+
+proof fn originals_are_shown(history: History, corrected: [Commit], hash: Hash) {
+  require history.are_repairs(corrected)
+  claim history.is_original(hash) == history.is_shown_as_original(corrected, hash)
+
+  if history.numbered.position(hash) is some(number) and number < corrected.size {
+    only_roots_have_no_pick(history, number, corrected[number].trailers)
+    prove corrected[number].hash == hash
+  }
+}
+
+proof fn resolved_by_end(history: History, number: Int, end: End) {
+  require is_end(history.chains.links, number, end)
+  claim history.is_resolved(number) == (history.trusted_root(end) is not none)
+
+  if history.trusted_root(end) is some(root) {
+    prove history.has_original(number, history.hash(root))
   }
 }

@@ -177,6 +177,23 @@ test "an input is never replaced" with scenarios {
   })
 }
 
+test "an output in a folder that doesn't exist is refused before any question" with scenarios {
+  with_files(broken_log(), "", () => {
+    expect run_command("log --upstream main --out nope/repaired.log", input: "1\ny\n")
+      == refusal("nope/repaired.log: no such file or folder")
+  })
+}
+
+test "an output that's a folder is refused before any question" with scenarios {
+  with_files(broken_log(), "", () => {
+    (folder, option) = each(("reports", "--out reports"), ("repaired.log", ""))
+    write_file("{folder}/earlier.txt", "earlier work")
+    expect run_command("log --upstream main {option}", input: "1\ny\n")
+      == refusal("{folder}: it's a folder")
+    expect read_file("{folder}/earlier.txt") == "earlier work"
+  })
+}
+
 test "if the file can't be written, the answers are still on standard output" with scenarios {
   with_files(broken_log(), "", () => {
     result = run_command("log -o absent/out", input: "1\ny\n")

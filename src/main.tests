@@ -1,8 +1,8 @@
 // These tests run the real main on a simulated machine.
 import extra/tui
 import server/scenarios {
-  CommandResult, HostProcess, becomes_true, start_command, check_all_or_nothing, read_file,
-  run_command, write_file,
+  CommandResult, HostProcess, becomes_true, start_command, check_all_or_nothing, main_host,
+  read_file, run_command, write_file,
 }
 import ./model { Draft, Model, Name }
 import ./samples { entry, exported, full, map_of, pick_line, written }
@@ -191,6 +191,35 @@ test "an output that's a folder is refused before any question" with scenarios {
     expect run_command("log --upstream main {option}", input: "1\ny\n")
       == refusal("{folder}: it's a folder")
     expect read_file("{folder}/earlier.txt") == "earlier work"
+  })
+}
+
+table Step | text: Str {
+  folder   | "folder"
+  file     | "file"
+  absent   | "absent"
+  same     | "."
+}
+
+// Each folder on the disk has a file and a folder, as deep as the paths go.
+test "an output is either written, or refused before any question with nothing created" (
+  above: [Step?; 2],
+  last: Step,
+  has_slash: Bool,
+) with scenarios {
+  way = above.filter_map(step => step)
+  out = (way + [last]).map(step => step.text).join("/") + if has_slash { "/" } else { "" }
+  with_files(broken_log(), "", () => {
+    for depth in 0..4 { write_file("folder/".repeat(depth) + "file", "earlier work") }
+    before = main_host().edit_disk(disk => (disk.files, disk.folders))
+    result = run_command("log -o {out}", input: "1\ny\n")
+    if way.all(step => step is :folder | :same) and last is :file | :absent and not has_slash {
+      expect result.exit_code == 0 and read_file(out.replace("./", "")) == result.stdout
+    } else {
+      expect result.exit_code == 2 and result.stdout.is_empty()
+      expect result.stderr.starts_with("pick-repair: {out}: ") and result.stderr.count("\n") == 1
+      expect main_host().edit_disk(disk => (disk.files, disk.folders)) == before
+    }
   })
 }
 

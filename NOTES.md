@@ -41,5 +41,5 @@
 - A typed hash may be abbreviated to four digits, but never so that it's ambiguous. It's rewritten, and followed to its root. A full one that the log lacks is taken as an original, unless a trailer names it too, in which case that hash's own question decides.
 - The map applies to the commits' own hashes too. Commits that end up with the same hash are printed once, with the message of the one that the log lists under that hash, or else of the first.
 - In the map, the later of two lines for a hash wins, a new hash of all zeros means no rewrite, and a cycle is refused.
-- The output can't be one of the inputs. That it can be written is only found out after the questions, when the blocks have been printed.
+- The output can't be one of the inputs. A name that ends in a slash is refused as a folder is, and so is one that can't be looked up at all. A full disk, a folder that I may not write in, or a link to a missing folder is only found out after the questions, when the blocks have been printed.
 - The end of input skips the remaining questions, and writes nothing. In a menu, Ctrl-D stops the run as Ctrl-C does, and the answers aren't printed.

@@ -22,7 +22,7 @@ To export your own log:
 | `LOG` | What `git log` prints by default, with full hashes. |
 | `MAP` | Optional. Two full hashes on each line, `OLD NEW`, as in git-filter-repo's `commit-map`. |
 | `-u`, `--upstream BRANCH` | The branch that has the originals. Any other commit with no trailer is asked about. This needs a log made with `--source`. Without it, a commit with no trailer is only asked about if it repeats another's subject, as below. |
-| `-o`, `--out FILE` | Where to write. The default is `repaired.log`. |
+| `-o`, `--out FILE` | Where to write. The default is `repaired.log`. If it's a folder, or its folder doesn't exist or isn't one, it's refused before the first question. |
 
 Without `--upstream`, among the commits that have no cherry-pick trailer and share a subject, the original is:
 
@@ -42,7 +42,7 @@ Only a commit's last cherry-pick line is followed, so an earlier one, as in a sq
 
 Each pair is listed once, in the order of the output. A check asks nothing, and doesn't change the exit code.
 
-It exits with 0 if the file was written, 1 if you didn't agree to that, 2 for an input that it can't use, 3 if writing failed, and 130 after Ctrl-C.
+It exits with 0 if the file was written, 1 if you didn't agree to that, 2 for an input that it can't use or an output that it refuses, 3 if writing failed, and 130 after Ctrl-C.
 
 ## What's proved
 
@@ -85,6 +85,7 @@ The proofs begin with the commits and the map as they were read, and end with th
 - Which commits count as backports, and which entry's message and branch are kept for a commit that's listed twice. Each is tested against a model of its rule.
 - That chained and rewritten trailers are asked about, that the walk reaches every question, and which other piled trailers are dropped.
 - Passing the files, the options and your replies to the proved code, and printing the blocks. What's printed has control characters and invalid UTF-8 replaced, and the file doesn't.
+- Which outputs are refused. Generated paths test that each is either written, or refused before any question with nothing created.
 - The ranking, the menus, and the wording of the reports, including the printed cycles and what's unresolved. The printed checks and their order are compared with the printed blocks, on generated logs and replies.
 
 Whole sessions are compared with a slow model after every reply, on logs of five commits with piled trailers, squashes, other trailers, abbreviations and several subjects, with and without an upstream. Scripts run the built tool on a real repository, and on chains that are 100,000 long.

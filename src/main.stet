@@ -7,6 +7,7 @@ import io
 import printf
 import screen_io
 import system
+import unix { FileInfo }
 import ./dialog
 import ./git_log { Commit }
 import ./hashes { Hash }
@@ -28,6 +29,9 @@ claim before dialog.confirm(_) { walk.report_checks returned _ }
 claim before walk.report_checks(_, checks) {
   last History.lines_to_check returned all and all == checks
 }
+
+// No question is asked until the output has passed its check.
+claim before walk.ask_all(_) { check_output returned _ }
 
 // Repairs cherry-pick trailers that are missing, chained or point at rewritten hashes.
 data Options {
@@ -89,11 +93,23 @@ fn read_history(options: Options) -> History {
 }
 
 // This is checked before the questions, so that nobody answers them all in vain.
-fn check_output(out: Path, options: Options) {
+fn check_output(out: Path, out_name: Str, options: Options) {
   is_map = options.map is some(map) and io.is_same_file(out, map.path())
   if is_map or io.is_same_file(out, options.log.path()) {
     fail Failure.bad_input("the output would replace an input; choose another file with --out")
   }
+
+  if misplacement(out, out_name) is some(reason) { fail Failure.bad_input("{out_name}: {reason}") }
+}
+
+// Returns why no file can have this path. Any other failure is left for the write to find.
+fn misplacement(out: Path, out_name: Str) -> system.FsError? {
+  if io.stat(out)?.kind == :folder { return :is_folder }
+  if out_name.ends_with("/") { return :not_folder }
+
+  // Unlike io.stat of the folder, this needs no more access than to the output itself.
+  :failed(reason) = FileInfo.open_parent(out, :read) else return none
+  if reason is :missing | :not_folder { reason } else { none }
 }
 
 // Returns the corrected log, and the lines in it to check. The commits are freed before it's
@@ -108,7 +124,7 @@ fn run(options: Options) -> Bool {
   out: Path = if options.out is some(file) { file.path() } else { "repaired.log" }
   out_name = options.out?.text() else "repaired.log"
   var session = Session.new(read_history(options))
-  check_output(out, options)
+  check_output(out, out_name, options)
   walk.ask_all(edit session)
 
   (corrected, checks) = correct(session.history)

@@ -225,7 +225,8 @@ test "an output is either written, or refused before any question with nothing c
 
 test "if the file can't be written, the answers are still on standard output" with scenarios {
   with_files(broken_log(), "", () => {
-    result = run_command("log -o absent/out", input: "1\ny\n")
+    main_host().edit_disk(disk => { disk.free_bytes = 0 })
+    result = run_command("log -o out", input: "1\ny\n")
     expect result.exit_code == 3 and result.stdout == broken_log(["a"], ["a"]).join("\n")
   })
 }

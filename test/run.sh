@@ -29,3 +29,20 @@ expect_text err 'no such file or folder'
 
 expect_exit 0 "$PROGRAM" --help
 expect_text out usage
+
+# The limits in package.stet only apply to the built program, so each kind of output is tried here.
+mkdir folder
+ln -s folder link
+for name in folder/new link/linked "$PWD/folder/absolute"; do
+  echo y | expect_exit 0 "$PROGRAM" in --out "$name"
+  diff expected "$name"
+done
+
+before=$(ls -AR)
+for name in folder link nope/new nope/ in/new; do
+  echo y | expect_exit 2 "$PROGRAM" in --out "$name"
+  expect_text err "pick-repair: $name: "
+  test ! -s out
+  test "$(wc -l < err)" -eq 1
+done
+test "$(ls -AR)" = "$before"

@@ -5,15 +5,13 @@
   - A `#` comment. It's left out with the list, but with no list it stays in the backport's block.
   - A paragraph that git and this tool judge differently, such as a sign-off under much prose. With no list, git decides whether the cherry-pick line joins it.
   - An earlier list with prose under it. It stays, but with no last list the cherry-pick line makes that prose a block.
-- Does "no question is asked twice" reach across runs? It's taken to be about one run. The written file doesn't record that I confirmed a hash outside the log, or called a backport an original, so a later run on that file asks about those again. If I skip such a hash there, its commits are listed as unresolved. A header in the file could record both.
-- Should subjects in Chinese or Japanese be matched character by character? They're matched by words, and a run without spaces is one word, so changing one character can leave no candidate.
 
 ## Rules that must always hold
 1. A commit resolves to the end of its chain: a commit with no trailer of its own.
 2. A cycle of trailers is reported, and never followed forever.
 3. A rewritten hash is replaced by its newest rewrite, however many rewrites there were.
 4. An answer changes exactly the commits whose chains pass through the commit that I answered for.
-5. I'm never asked the same question twice.
+5. In one run, I'm never asked the same question twice.
 6. A trailer line that's written reads back as the same hash.
 7. Nothing is written until I say yes.
 8. Every line of a commit's trailer block that isn't a cherry-pick line comes out unchanged and in order.
@@ -37,6 +35,7 @@
 - A hash that trailers name but the log lacks, or an ambiguous abbreviation, is one question, however many commits name it. Abbreviations of such a hash count as the longest of them, and are written as that.
 - A skipped commit with no trailer is the root of its chains. Commits that lead to a cycle or to a skipped unknown hash keep their trailers, and are listed as unresolved. If an answer replaces the last one's hash, it may repeat an earlier line.
 - A cycle's commits are asked about in turn until one is answered. Answering with a commit's own hash makes it an original, and removes its cherry-pick trailers.
+- Subjects are matched by words, in Chinese and Japanese too.
 - Up to seven roots are offered, each with a match of at least 20%. Tags such as `[1.2]`, `BACKPORT:` and `(#123)` don't count. Nor does the order of the words, but among equal matches an original comes first, and then the same subject. Only a subject's first 500 bytes count toward a match.
 - A typed hash may be abbreviated to four digits, but never so that it's ambiguous. It's rewritten, and followed to its root. A full one that the log lacks is taken as an original, unless a trailer names it too, in which case that hash's own question decides.
 - The map applies to the commits' own hashes too. Commits that end up with the same hash are printed once, with the message of the one that the log lists under that hash, or else of the first.

@@ -34,7 +34,7 @@ If all have a tag, steps 2 and 3 choose among them all. A commit that's listed u
 
 The output has each commit's hash, subject and trailers, in the log's format. Lines that begin with `#` and `Conflicts:` lists at the end of a message are left out, and don't hide the trailers above them. So is a list of conflicts that has only trailers under it, as when you pick a backport that had a conflict: the trailers above and below it make one block.
 
-Give the output to a later run as the log, with another `--out`, to carry on with what you skipped. That run asks again about any hash outside the log, and any backport that you called an original. If you call a commit an original, its block may not look like one without the cherry-pick line. And a list of conflicts that was kept, because prose follows it, may gain a trailer under it. Such an entry gets the header `Trailers: verbatim`, so that a later run keeps all of the block.
+Give the output to a later run as the log, with another `--out`, to carry on with what you skipped. If you call a commit an original, its block may not look like one without the cherry-pick line. And a list of conflicts that was kept, because prose follows it, may gain a trailer under it. Such an entry gets the header `Trailers: verbatim`, so that a later run keeps all of the block.
 
 Only a commit's last cherry-pick line is followed, so an earlier one, as in a squash, may still name a backport or a hash that the log lacks. Unless you gave or confirmed that hash as an original, you're told on standard error, after the unresolved commits and before you're asked to write:
 
@@ -43,6 +43,13 @@ Only a commit's last cherry-pick line is followed, so an earlier one, as in a sq
 Each pair is listed once, in the order of the output. A check asks nothing, and doesn't change the exit code.
 
 It exits with 0 if the file was written, 1 if you didn't agree to that, 2 for an input that it can't use or an output that it refuses, 3 if writing failed, and 130 after Ctrl-C.
+
+## Limits
+
+- No question is asked twice in one run. The written file doesn't record that you confirmed a hash outside the log, or called a backport an original, so a later run on that file asks about those again. If you skip such a hash there, its commits are listed as unresolved.
+- A commit that names only a squash gets the squash's last change, and none of its others.
+- A chain that an answer redirects may keep its old root's line. If D names A and then C, its chain is C, B, A, and you give C another original, D keeps A's line. A is an original, so there's no check for it.
+- Subjects are matched by words, in Chinese and Japanese too. A run without spaces is one word, so changing one character can leave no candidate. You can still type the hash.
 
 ## What's proved
 

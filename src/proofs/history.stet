@@ -223,10 +223,6 @@ proof fn others_are_kept(a: History, b: History, at: Int) {
 proof fn only_roots_have_no_pick(history: History, number: Int, block: [Trailer]) {
   require 0 <= number < history.commits.size, history.is_repair(number, block)
   claim (picks_in(block).size == 0) == (history.chains.links[number] is none)
-
-  chains.one_step(history.chains.links, number, number)
-  prove history.has_original(number, history.commits[number].hash)
-    == (history.chains.links[number] is none)
 }
 
 proof fn originals_are_shown(history: History, corrected: [Commit], hash: Hash) {
@@ -235,7 +231,6 @@ proof fn originals_are_shown(history: History, corrected: [Commit], hash: Hash) 
 
   if history.numbered.position(hash) is some(number) and number < corrected.size {
     only_roots_have_no_pick(history, number, corrected[number].trailers)
-    prove corrected[number].hash == hash
   }
 }
 

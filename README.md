@@ -32,7 +32,7 @@ Without `--upstream`, among the commits that have no cherry-pick trailer and sha
 
 If all have a tag, steps 2 and 3 choose among them all. A commit that's listed under several branches counts under the first, and commits with no branch name count as one branch. You're asked about the others. This is a guess, and it's wrong where the originals' branch isn't exported first.
 
-The output has each commit's hash, subject and trailers, in the log's format. Lines that begin with `#` and `Conflicts:` lists at the end of a message are left out, and don't hide the trailers above them. So is a list of conflicts that has only trailers under it, as when you pick a backport that had a conflict: the trailers above and below it make one block.
+The output has each commit's hash, subject and trailers, in the log's format. Lines that begin with `#` and `Conflicts:` lists at the end of a message are left out, and don't hide the trailers above them. A list of conflicts is also left out if only one paragraph of trailers follows it, as when you pick a backport that had a conflict. The trailers above and below it then make one block.
 
 Give the output to a later run as the log, with another `--out`, to carry on with what you skipped. If you call a commit an original, its block may not look like one without the cherry-pick line. And a list of conflicts that was kept, because prose follows it, may gain a trailer under it. Such an entry gets the header `Trailers: verbatim`, so that a later run keeps all of the block.
 
@@ -53,7 +53,7 @@ It exits with 0 if the file was written, 1 if you didn't agree to that, 2 for an
 
 ## What's proved
 
-The proofs begin with the commits and the map as they were read, and end with the corrected commits that are handed to the formatter. A commit's chain follows only its last cherry-pick line, so an earlier line may still name a backport or a lost hash.
+The proofs begin with the commits and the map as they were read, and end with the corrected commits that are handed to the formatter, and the list of lines to check. A commit's chain follows only its last cherry-pick line, so an earlier line may still name a backport or a lost hash.
 
 **The log and the map**
 - Every commit in the log comes out once, under its newest hash, with the subject and trailers of one of its entries.

@@ -1,10 +1,9 @@
 # Notes
 
 ## Open questions about the spec
-- Which wins where rule 11 and the rule for a list of conflicts further up disagree? The rule for the list does, since it's the more exact. They disagree if the commit that was picked from has one of these just above its list:
-  - A `#` comment. It's left out with the list, but with no list it stays in the backport's block.
-  - A paragraph that git and this tool judge differently, such as a sign-off under much prose. With no list, git decides whether the cherry-pick line joins it.
-  - An earlier list with prose under it. It stays, but with no last list the cherry-pick line makes that prose a block.
+- Where should a note go if the map rewrites a commit, but my branches still have it under its old hash? It goes on the newest hash, as the ticket says. An export that lacks that hash doesn't show the note, so rule 13 only holds once the branches have the rewrite.
+- Does a note on a commit's old hash count if the log lists its newest hash too? It doesn't: a note goes with its entry's message. Otherwise a note that I took back would return from the old hash.
+- Should a hash that only a note gives lengthen another trailer's abbreviation? It does, since a note's lines are like any others. That bends rule 13 if I type a hash outside the log that an unknown abbreviation begins. The next run takes the abbreviation for that hash, even if I skipped it, and asks about it again if I typed two such hashes. Likewise, a hash that only a note gave no longer makes an abbreviation ambiguous once that note is replaced.
 
 ## Rules that must always hold
 1. A commit resolves to the end of its chain: a commit with no trailer of its own.
@@ -16,13 +15,18 @@
 7. Nothing is written until I say yes.
 8. Every line of a commit's trailer block that isn't a cherry-pick line comes out unchanged and in order.
 9. A commit's corrected block is the same with or without a list of conflicts at the end of its message.
-10. A written file, given back as the log, reads as the same trailers.
-11. A backport's corrected block is the same whether or not the commit that it was picked from ended in a list of conflicts.
+10. A written log, given back as the log, reads as the same trailers.
+11. A backport's corrected block is the same whether or not the commit that it was picked from ended in a list of conflicts, unless that commit has one of these just above its list. There the exact rule for a list, further down, wins.
+    - A `#` comment. It's left out with the list, but with no list it stays in the backport's block.
+    - A paragraph that git and this tool judge differently, such as a sign-off under much prose. With no list, git decides whether the cherry-pick line joins it.
+    - An earlier list with prose under it. It stays, but with no last list the cherry-pick line makes that prose a block.
 12. Every cherry-pick line of a resolved commit names a commit with no such line or a hash that I vouched for, or else I'm told to check it.
+13. Once I've run the script and exported again with the notes, a run with the same map and options resolves every commit to the same original, and asks only questions that I skipped.
+14. Running the script does nothing but set those notes, whatever the messages hold.
 
 ## Other rules
 - With `--upstream BRANCH`, every commit with no trailer on another branch is asked about. Without it, only one that repeats another's subject is, by the rule in README.md, so a backport that was reworded goes unnoticed.
-- Writing the trailers out means saving the printed blocks to one file, which is itself a log that the tool can read. No repository is touched.
+- Writing the trailers out means saving the printed blocks to one file, which is itself a log that the tool can read. With `--notes` it means saving the printed script. No repository is touched.
 - Chained and rewritten trailers are asked about last, with the resolved root as the first choice, and they resolve to it if they're skipped.
 - A subject is one line, so one that was wrapped is matched and printed by its first.
 - Only git's own line, `(cherry picked from commit HASH)`, is a cherry-pick trailer. It counts in any paragraph, unless it's indented.
@@ -30,15 +34,21 @@
 - Lines that begin with `#`, and a line that's just `Conflicts:` with any indented lines under it, are left out first if they end the message, in any order and with any blank lines. The message's first line is never left out.
 - A run of such lines is left out further up too, if it has a line that's just `Conflicts:` or `# Conflicts:`, and all that follows it is one paragraph that's a trailer block. The block is then that of the message above the run, followed by that paragraph. Lists are taken from the last up, even in the subject's paragraph. Anywhere else, and in an entry marked `Trailers: verbatim`, they're ordinary lines.
 - If a commit has several cherry-pick trailers, the last is followed. Earlier ones are dropped if, read from the last, they spell out its exported chain with no step missing, or if they name a commit on its chain, or one whose root before any answer is on its chain. Others, as in a squash, are kept, and are rewritten but not followed. So a commit that names only a squash gets its last change, and a chain that an answer redirects may keep its old root's line.
-- A hash outside the log needs no check if I typed it as an original, or confirmed it at its own question. One that I answered with another commit does, and so does an abbreviation of one that only I gave.
+- A hash outside the log needs no check if I typed it as an original, or confirmed it at its own question or in a note. One that I answered with another commit does, and so does an abbreviation of one that only I gave.
 - A trailer that's added goes at the end of the block, and other trailers stay as they are.
 - A hash that trailers name but the log lacks, or an ambiguous abbreviation, is one question, however many commits name it. Abbreviations of such a hash count as the longest of them, and are written as that.
 - A skipped commit with no trailer is the root of its chains. Commits that lead to a cycle or to a skipped unknown hash keep their trailers, and are listed as unresolved. If an answer replaces the last one's hash, it may repeat an earlier line.
-- A cycle's commits are asked about in turn until one is answered. Answering with a commit's own hash makes it an original, and removes its cherry-pick trailers.
+- A cycle's commits are asked about in turn until one is answered. Answering with a commit's own hash makes it an original, and removes its cherry-pick trailers. The choice `o` does the same, on a cycle or for a missing trailer.
 - Subjects are matched by words, in Chinese and Japanese too.
 - Up to seven roots are offered, each with a match of at least 20%. Tags such as `[1.2]`, `BACKPORT:` and `(#123)` don't count. Nor does the order of the words, but among equal matches an original comes first, and then the same subject. Only a subject's first 500 bytes count toward a match.
 - A typed hash may be abbreviated to four digits, but never so that it's ambiguous. It's rewritten, and followed to its root. A full one that the log lacks is taken as an original, unless a trailer names it too, in which case that hash's own question decides.
 - The map applies to the commits' own hashes too. Commits that end up with the same hash are printed once, with the message of the one that the log lists under that hash, or else of the first.
 - In the map, the later of two lines for a hash wins, a new hash of all zeros means no rewrite, and a cycle is refused.
+- If a hash is listed twice and only one entry shows a note, that entry is used.
+- A `picks` note is refused at its first line that doesn't fit. An empty one, or a second one in an entry, is refused at its heading.
+- `(confirmed)` is about the note's last hash after any rewrite. It does nothing if that's in the log or is ambiguous, and the script then sets the note without it.
+- A line that a note replaces lengthens no abbreviation, but one that it made ambiguous stays so. Otherwise an abbreviation that I skipped could resolve by itself in the next run.
+- A commit whose chain passes through a confirmed hash gets no question. One that's chained to a commit whose note says `(original)` is asked about like any chained commit.
+- In the script, a subject has its control characters other than tabs, and any invalid UTF-8, replaced in the file as on the screen.
 - The output can't be one of the inputs. A name that ends in a slash is refused as a folder is, and so is one that can't be looked up at all. A full disk, a folder that I may not write in, or a link to a missing folder is only found out after the questions, when the blocks have been printed.
 - The end of input skips the remaining questions, and writes nothing. In a menu, Ctrl-D stops the run as Ctrl-C does, and the answers aren't printed.

@@ -67,6 +67,7 @@ test "an answer is asked for once, and carried along the chain" with scenarios {
       It has no cherry-pick trailer.
         1) 100% a00000000000 Fix a leak (main)
         2)  47% d00000000000 Fix a crash (main)
+        o) This commit is the original
         s) Skip
         q) Skip all the rest
       Pick one, or type a hash:
@@ -77,11 +78,27 @@ test "an answer is asked for once, and carried along the chain" with scenarios {
 
 test "a bad answer is explained, and the question stays" with scenarios {
   with_files(broken_log(), "", () => {
-    result = run_command("log", input: "9\no\n\nnonsense\n9999\nc000\nD000\n")
+    result = run_command("log", input: "9\nx\n\nnonsense\n9999\nc000\nD000\n")
     expect result.stdout == broken_log(["d"], ["d"]).join("\n")
     for reason in ["4 to 64 hex digits", "No commit in the log begins", "would make a cycle"] {
       expect result.stderr.count(reason) == 1
     }
+  })
+}
+
+test "a commit with no trailer can be called the original, as by typing its hash" with scenarios {
+  with_files(broken_log(), "", () => {
+    result = run_command("log", input: "o\n")
+    expect result == run_command("log", input: "b000\n")
+    expect result.stdout == broken_log().join("\n")
+    expect result.stderr.contains("The original is b00000000000 Fix a leak (v2).")
+  })
+}
+
+test "a chained trailer's question has no choice o" with scenarios {
+  with_files(broken_log(["a"]), "", () => {
+    result = run_command("log", input: "o\n2\n")
+    expect result.stdout == broken_log(["a"], ["d"]).join("\n") and not result.stderr.contains("o)")
   })
 }
 
@@ -640,6 +657,15 @@ test "on a terminal, a typed hash can be recalled and mended" with scenarios {
     app.type_text("y\r")
     expect app.wait_for_exit(1s) == 0
     expect read_file("repaired.log") == broken_log(["a"], ["a"]).join("\n")
+  })
+}
+
+test "on a terminal, the menu offers to call a commit the original" with scenarios {
+  with_files(broken_log(), "", () => {
+    app = start_at_menu()
+    press(app, down.repeat(3) + "\r", "[y/N]")
+    expect app.terminal_output().contains("This commit is the original")
+    expect app.terminal_output().contains("The original is b00000000000")
   })
 }
 

@@ -48,10 +48,10 @@ fn source_of(history: History, question: Question) -> Text {
 
 fn own_label(history: History, question: Question) -> Str? {
   match question.fault {
-    :cycle(_) => "This commit is the original"
+    :cycle(_) | :missing => "This commit is the original"
     :lost(_) if history.is_ambiguous(question.commit) => none
     :lost(_) => "The hash is right, and is the original"
-    :missing | :rewritten(_) | :chained => none
+    :rewritten(_) | :chained => none
   }
 }
 

@@ -1,22 +1,30 @@
 // The exported log, in the default format of `git log`. Corrected trailers are written in the same
 // format, so that a later run can carry on from them.
 import ./hashes { Hash }
+import ./notes { Note }
 
 // Other trailers stay bytes, since a name in an old commit may not be UTF-8.
 pub type Trailer = pick(Hash) | other(List<u8>)
 
-// `branch` is the name that `git log --source` puts after the hash.
-pub data Commit { hash: Hash, branch: Text?, subject: Text, trailers: List<Trailer> }
+pub data Commit {
+  hash: Hash,
+  branch: Text?,  // the name that `git log --source` puts after the hash
+  subject: Text,
+  trailers: List<Trailer>,  // with its note's cherry-pick lines, if it has a note
+  note: notes.Kind? = none,
+}
 
 pub table Problem | message: Str {
   no_commit       | "expected a line that begins with \"commit\""
   bad_hash        | "expected a full hash, of 40 or 64 hex digits"
   stray_line      | "expected a header, or a line of the message indented by four spaces"
+  bad_note        | "expected a note of cherry-pick lines and perhaps (confirmed), or just (original)"
 }
 
 pub data LogError { line_number: Int, problem: Problem }
 
 const indent = "    "
+const note_heading = "Notes (picks):"
 const key_bytes = ascii_set_where(c => c is 'a'..='z' | 'A'..='Z' | '0'..='9' | '-')
 
 // This header says that an entry's last paragraph is its trailer block, whatever it looks like.
@@ -37,7 +45,7 @@ pub fn Commit.picks(self) -> List<Hash> {
   @trailers.filter_map(trailer => if trailer is :pick(hash) { hash } else { none })
 }
 
-type Section = headers | message | notes
+type Section = headers | message | note | other_note
 
 // A commit whose lines are still being read.
 type Entry {
@@ -46,6 +54,8 @@ type Entry {
   section: Section = :headers,
   is_verbatim: Bool = false,
   message: List<[u8]> = [],
+  note: Note? = none,
+  note_line_number: Int = 0,
 }
 
 pub fn parse(contents: [u8]) -> List<Commit> {
@@ -58,11 +68,11 @@ pub fn parse(contents: [u8]) -> List<Commit> {
         if current is some(entry) { commits.push(entry.finish()) }
         current = begin_entry(rest)
       } else if edit current is some(entry) {
-        entry.add_line(line)
+        entry.add_line(line, line_number)
       } else if not line.is_empty() {
         fail Problem.no_commit
       }
-    } catch problem {
+    } catch Problem(problem) {
       fail LogError { line_number, problem }
     }
   }
@@ -82,7 +92,7 @@ fn begin_entry(line: [u8]) -> Entry {
   Entry { hash, branch: none }
 }
 
-fn Entry.add_line(edit self, line: [u8]) {
+fn Entry.add_line(edit self, line: [u8], line_number: Int) {
   from line
 
   if line.is_empty() {
@@ -90,8 +100,16 @@ fn Entry.add_line(edit self, line: [u8]) {
   } else if line.strip_prefix(indent) is some(text) {
     if @section == :headers { @section = :message }
     if @section == :message { @message.push(text) }
+    if @section == :note and edit @note is some(note) {
+      if not note.add_line(text) { fail Problem.bad_note }
+    }
+  } else if line == note_heading {
+    if @note is not none { fail Problem.bad_note }
+    @section = :note
+    @note = Note {}
+    @note_line_number = line_number
   } else if line == "Notes:" or (line.starts_with("Notes (") and line.ends_with("):")) {
-    @section = :notes
+    @section = :other_note
   } else if @section != :headers or not has_key(line) {
     fail Problem.stray_line
   } else if line == verbatim_header {
@@ -120,12 +138,31 @@ fn Entry.finish(self) -> Commit {
   }
 
   for line in added { trailers.push(as_trailer(line)) }
+  if @note is some(note) {
+    if note.is_empty() {
+      fail LogError { line_number: @note_line_number, problem: :bad_note }
+    }
+
+    trailers = replace_picks(trailers, note.picks)
+  }
+
   Commit {
     hash: @hash,
     branch: @branch,
     subject: subject.map(line => line.utf8_lossy()) else "(no subject)",
     trailers,
+    note: @note?.kind,
   }
+}
+
+// Puts these cherry-pick lines where the last one stood, or else at the end, and drops all others.
+fn replace_picks(trailers: [Trailer], picks: [Hash]) -> List<Trailer> {
+  claim picks_in(result) == picks and others_in(result) == others_in(trailers)
+
+  last = trailers.find_last_where(trailer => trailer is :pick(_)) else trailers.size
+  trailers[..last].filter(trailer => trailer is :other(_))
+    + picks.map(hash => Trailer.pick(hash))
+    + trailers[last..].filter(trailer => trailer is :other(_))
 }
 
 fn can_be_subject(line: [u8]) -> Bool { not line.is_empty() and picked_hash(line) is none }

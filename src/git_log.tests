@@ -1,4 +1,4 @@
-import ./samples { entry, full }
+import ./samples { entry, exported, full, noted, pick_line }
 
 fn other(line: Str) -> Trailer { :other(copy line.bytes) }
 
@@ -292,4 +292,75 @@ test "a message of any bytes reads back the same, with or without its cherry-pic
   commit = parse(concat(["commit {full("a")}\n\n    ", message.replace("\n", "\n    ")]))[0]
   original = Commit { ..commit, trailers: commit.trailers.filter(trailer => trailer is :other(_)) }
   expect parse(format([commit, original])) == [commit, original]
+}
+
+test "a note's lines go where the last cherry-pick line stood, or else at the end" {
+  (ann, bo) = ("Signed-off-by: Ann", "Signed-off-by: Bo")
+  note = noted([pick_line("a"), pick_line("b")])
+  (a, b) = (Trailer.pick(full("a")), Trailer.pick(full("b")))
+  piled = exported("c", "", ["Fix", "", pick_line("1"), ann, pick_line("2"), bo])
+  expect parse(piled + note)[0].trailers == [other(ann), a, b, other(bo)]
+  expect parse(exported("c", "", ["Fix", "", ann]) + note)[0].trailers == [other(ann), a, b]
+  expect parse(exported("c", "", []) + note)[0].trailers == [a, b]
+}
+
+test "a note changes only the cherry-pick lines of any message" (lines: List<Line>) {
+  log = exported("c", "v1", lines.map(line => line.text))
+  bare = parse(log)[0]
+  others = bare.trailers.filter(trailer => trailer is :other(_))
+  expect parse(log + noted(["(original)"]))
+    == [Commit { ..bare, trailers: others, note: :original }]
+
+  commit = parse(log + noted([pick_line("a"), "(confirmed)"]))[0]
+  expect commit.trailers.filter(trailer => trailer is :other(_)) == others
+  expect commit.picks() == [full("a")] and commit.note == :confirmed
+}
+
+test "other notes are passed over, before or after the picks note" {
+  log = entry("c", "v1", "Fix", ["b"])
+  unrelated =
+    noted(["(original)", "Anything"], each("Notes:", "Notes (review):", "Notes (a/picks):"))
+  note = noted([pick_line("a")])
+  expect parse(log + unrelated) == parse(log)
+  expect parse(log + unrelated + note + unrelated) == parse(log + note)
+}
+
+table NoteLine | text: Str {
+  blank        | ""
+  picked       | "(cherry picked from commit abcd)"
+  confirmed    | "(confirmed)"
+  original     | "(original)"
+  quoted       | " (original)"
+  signed       | "Signed-off-by: Ann"
+}
+
+fn is_note(lines: [NoteLine]) -> Bool {
+  words = lines.filter(line => line != :blank)
+  picks = if words.last() == NoteLine.confirmed { words[..words.size - 1] } else { words[..] }
+  words == [NoteLine.original] or (not picks.is_empty() and picks.all(line => line == :picked))
+}
+
+test "a note of any other form is refused, at its first line that doesn't fit" {
+  lines = List.filled_by(each(0..=4), _ => each(NoteLine.all))
+
+  // The heading is line 5.
+  text = "\nNotes (picks):\n" + lines.map(line => "    {line.text}\n").join("")
+  log = entry("b", "", "Fix") + text + each("", entry("a", "", "Fix"))
+  if is_note(lines) {
+    expect parse(log)[0].picks().size == lines.count(line => line == :picked)
+    return
+  }
+
+  misfit =
+    List.filled_by(lines.size, i => lines[i] != :blank and not is_note(lines[..i + 1])).find(true)
+  expect parse(log) fails LogError { line_number, problem: :bad_note }
+    and line_number == if misfit is some(at) { 6 + at } else { 5 }
+}
+
+test "a second picks note in one entry is refused" {
+  note = noted([pick_line("a")])
+  expect parse(entry("b", "", "Fix") + note + note) fails LogError {
+    line_number: 8,
+    problem: :bad_note,
+  }
 }

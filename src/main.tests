@@ -5,7 +5,7 @@ import server/scenarios {
   read_file, run_command, write_file,
 }
 import ./model { Draft, Model, Name }
-import ./samples { entry, exported, full, map_of, pick_line, written }
+import ./samples { entry, exported, full, map_of, noted, pick_line, written }
 
 // Runs a test's commands on a machine that has the files "log" and "map".
 fn with_files(entries: [Text], map: Str, scene: fn()) {
@@ -572,6 +572,15 @@ test "a hash outside the log needs no check once I've given or confirmed it" wit
     // To answer that a lost hash is another commit, or to give it for another, doesn't confirm it.
     expect checks_in(run_command("log -u main", input: each("s\n1\n", "{full("f")}\ns\n")).stderr)
       == [lost, given]
+  })
+}
+
+test "a note of another form is refused, with the log's name and line" with scenarios {
+  log = [entry("a", "main", leak), entry("b", "v1", leak) + noted([pick_line("a"), "(original)"])]
+  with_files(log, "", () => {
+    expect run_command("log --upstream main", input: "y\n") == refusal(
+      "log:12: expected a note of cherry-pick lines and perhaps (confirmed), or just (original)"
+    )
   })
 }
 

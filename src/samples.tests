@@ -32,3 +32,8 @@ pub fn written(digits: Str, branch: Str, subject: Str, block: [Str]) -> Text {
   gap = if block.is_empty() { "" } else { "\n" }
   entry(digits, branch, subject) + gap + block.map(line => "    {line}\n").join("")
 }
+
+// Returns a note as git prints it under an entry. Each line is a paragraph, as the script makes it.
+pub fn noted(lines: [Str], heading: Str = "Notes (picks):") -> Text {
+  "\n{heading}\n" + lines.map(line => "    {line}\n").join("    \n")
+}

@@ -16,10 +16,10 @@ pub type History {
   pub readonly stale: Map<Size, Hash>,  // what a trailer said before it was rewritten
   pub readonly exported: Chains,  // the links before any answer
   pub readonly chains: Chains,
+  pub readonly vouched: Set<Size> = Set(),  // the roots that an answer or a note called originals
   names: Names,
-  branches: Set<Text?>,        // in the order that they first appear in the log
-  numbered: Set<Hash>,         // a hash's number is its position
-  vouched: Set<Size> = Set(),  // roots outside the log that the maintainer gave or confirmed
+  branches: Set<Text?>,  // in the order that they first appear in the log
+  numbered: Set<Hash>,   // a hash's number is its position
 }
   claim @commits.size <= @exported.links.size <= @chains.links.size
   claim every root in @vouched { root < @numbered.size }
@@ -40,7 +40,11 @@ pub table Refusal | message: Str {
 
 pub fn History.new(log: [Commit], take map: Rewrites, take upstream: Text? = none) -> History {
   claim identical(result.names.map, old map)
-  claim result.chains.links == result.exported.links and result.vouched.is_empty()
+  claim result.chains.links == result.exported.links
+  claim every root: Size {
+    result.vouched.has(root) == result.is_noted(root, result.commits.size)
+  }
+
   claim listing.come_from(result.names, log, result.commits)
   claim every listed in log {
     result.numbered.position(result.names.current(listed.hash)) is some(number)
@@ -52,7 +56,37 @@ pub fn History.new(log: [Commit], take map: Rewrites, take upstream: Text? = non
   var numbered = found
   chains = link(commits, edit numbered)
   prove every hash in numbered { names.is_current(hash) }
-  History { commits, upstream, stale, exported: chains, chains, names, branches, numbered }
+  var history = History {
+    commits,
+    upstream,
+    stale,
+    exported: chains,
+    chains,
+    names,
+    branches,
+    numbered,
+  }
+
+  history.vouched = history.noted_roots()
+  history
+}
+
+// Returns the commits whose notes say `(original)`, and the hashes that a note can and does
+// confirm.
+fn History.noted_roots(self) -> Set<Size> {
+  claim every root: Size { result.has(root) == @is_noted(root, @commits.size) }
+
+  var roots = Set<Size>()
+  for number, commit in @commits {
+    invariant every root: Size { roots.has(root) == @is_noted(root, number) }
+
+    if commit.note == :original { roots.add(number) }
+    if commit.note == :confirmed and @exported.links[number] is some(source) {
+      if not @is_in_log(source) and not @is_ambiguous(source) { roots.add(source) }
+    }
+  }
+
+  roots
 }
 
 // If there are several trailers, the last names the commit that this one was picked from.

@@ -12,6 +12,15 @@ spec fn are_linked(commits: [Commit], numbered: Set<Hash>, links: [Size?], count
   }
 }
 
+// The note of one of the first `count` commits says that this is an original: it's that commit, or
+// the note's last hash, which the log lacks and which isn't ambiguous.
+pub spec fn History.is_noted(self, root: Size, count: Int) -> Bool {
+  if root < @commits.size { return root < count and @commits[root].note == :original }
+  root < @numbered.size and not @is_ambiguous(root) and any i, commit in @commits {
+    i < count and commit.note == :confirmed and picks_in(commit.trailers).last() == @hash(root)
+  }
+}
+
 // The commit's chain ends at this hash, which is in the log or was vouched for.
 pub spec fn History.has_original(self, number: Int, hash: Hash) -> Bool {
   @numbered.position(hash) is some(root)

@@ -575,6 +575,42 @@ test "a hash outside the log needs no check once I've given or confirmed it" wit
   })
 }
 
+test "without --notes, the blocks have what the notes say" with scenarios {
+  (crash, from_a) = ("lexer: avoid a crash", pick_line("a"))
+  piled = [leak, "", signed, pick_line("9"), pick_line("f"), countersigned]
+  log = [
+    exported("a", "main", [leak, "", signed]) + noted([pick_line("9")], "Notes:"),
+    exported("b", "stable-2", piled) + noted(["(original)"], "Notes (review):") + noted([from_a]),
+    exported("c", "stable-2", [crash, "", signed, pick_line("d")]) + noted(["(original)"]),
+    exported("d", "stable-1", [crash, "", signed, pick_line("c")]),
+    exported("e", "stable-1", [leak, "", signed, countersigned]) + noted([from_a]),
+  ]
+  expect_repair(log, "log --upstream main", "y\n", [
+    written("a", "main", leak, [signed]),
+    written("b", "stable-2", leak, [signed, from_a, countersigned]),
+    written("c", "stable-2", crash, [signed]),
+    written("d", "stable-1", crash, [signed, pick_line("c")]),
+    written("e", "stable-1", leak, [signed, countersigned, from_a]),
+  ])
+}
+
+test "a note's earlier lines are checked, but not a hash that a note confirms" with scenarios {
+  log = [
+    entry("a", "main", leak),
+    entry("b", "v1", leak) + noted([pick_line("f"), pick_line("9"), pick_line("a")]),
+    entry("c", "v1", leak) + noted([pick_line("f"), "(confirmed)"]),
+  ]
+  with_files(log, "", () => {
+    expect run_command("log -u main", input: "y\n").stderr == """
+
+      Check: b00000000000 still names 900000000000
+      Write these trailers to repaired.log? [y/N]
+      Wrote repaired.log.
+
+      """
+  })
+}
+
 test "a note of another form is refused, with the log's name and line" with scenarios {
   log = [entry("a", "main", leak), entry("b", "v1", leak) + noted([pick_line("a"), "(original)"])]
   with_files(log, "", () => {

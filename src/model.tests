@@ -1,6 +1,6 @@
 // A slow model of a session, written from NOTES.md. It keeps hashes as text, walks each chain anew,
 // and shares no code with the program.
-import ./samples { full, written }
+import ./samples { full, noted, written }
 
 // The first five are in the log. "dddd" is ambiguous, and the map rewrites `stale` to `a`.
 pub table Name | digits: Str {
@@ -39,7 +39,17 @@ pub type Branch = main | v1 | v2
 // A piled commit begins with the block of the one that it was picked from, as git makes it.
 pub data Draft { branch: Branch, subject: Subject, block: Block, is_piled: Bool }
 
-type Entry { name: Name, branch: Branch, subject: Subject, block: List<Line> }
+pub type Note = original | picks(earlier: Mention?, last: Mention, is_confirmed: Bool)
+
+// `block` is the message's, but with the note's lines.
+type Entry {
+  name: Name,
+  branch: Branch,
+  subject: Subject,
+  message: List<Line>,
+  note: Note?,
+  block: List<Line>,
+}
 
 pub type Model {
   entries: List<Entry> = [],
@@ -47,22 +57,52 @@ pub type Model {
   exported: Map<Text, Text> = Map(),
   links: Map<Text, Text> = Map(),
   confirmed: Set<Text> = Set(),
+  confirmed_by_notes: Set<Text> = Set(),
 }
 
 fn mentions(block: [Line]) -> List<Mention> {
   block.filter_map(line => if line is :pick(mention) { mention } else { none })
 }
 
-pub fn Model.new(drafts: [Draft], has_upstream: Bool) -> Model {
+fn Note.mentions(self) -> List<Mention> {
+  :picks(earlier, last, _) = self else return []
+  [earlier, last].filter_map(mention => mention)
+}
+
+fn Note.lines(self) -> List<Text> {
+  :picks(_, _, is_confirmed) = self else return ["(original)"]
+  note_lines(@mentions().map(mention => mention.text()), is_confirmed)
+}
+
+fn note_lines(picks: [Text], is_confirmed: Bool) -> List<Text> {
+  var lines = picks.map(hash => "(cherry picked from commit {hash})")
+  if is_confirmed { lines.push("(confirmed)") }
+  lines
+}
+
+fn with_note(message: [Line], note: Note) -> List<Line> {
+  var block = List<Line>(), left = mentions(message).size
+  for line in message {
+    if line is not :pick(_) { block.push(line) } else { left -= 1 }
+    if line is :pick(_) and left == 0 { block.append(note.mentions().map(it => Line.pick(it))) }
+  }
+
+  if mentions(message).is_empty() { block.append(note.mentions().map(it => Line.pick(it))) }
+  block
+}
+
+pub fn Model.new(drafts: [Draft], has_upstream: Bool, notes: [Note?] = []) -> Model {
   var model = Model { has_upstream }
   for i, draft in drafts {
-    var block: List<Line> = copy draft.block
-    if draft.is_piled and mentions(block).last() is some(:whole(source)) {
-      if model.entries.get(Int(source)) is some(entry) { block = entry.block + block }
+    var message: List<Line> = copy draft.block
+    if draft.is_piled and mentions(message).last() is some(:whole(source)) {
+      if model.entries.get(Int(source)) is some(entry) { message = entry.message + message }
     }
 
-    name = in_log[i]
-    model.entries.push(Entry { name, branch: draft.branch, subject: draft.subject, block })
+    note = if i < notes.size { notes[i] } else { none }
+    block = if note is some(it) { with_note(message, it) } else { message }
+    (branch, subject) = (draft.branch, draft.subject)
+    model.entries.push(Entry { name: in_log[i], branch, subject, message, note, block })
   }
 
   for name in in_log {
@@ -70,6 +110,16 @@ pub fn Model.new(drafts: [Draft], has_upstream: Bool) -> Model {
     model.exported[full(name.digits)] = source
   }
 
+  for entry in model.entries {
+    if entry.note == Note.original { model.confirmed.add(full(entry.name.digits)) }
+    some(:picks(_, last, true)) = entry.note else continue
+    hash = model.newest(last.text())
+    if not is_in_log(hash) and model.expansions(hash).size < 2 {
+      model.confirmed_by_notes.add(hash)
+    }
+  }
+
+  model.confirmed.add_all(model.confirmed_by_notes)
   model.links = model.exported
   model
 }
@@ -153,10 +203,10 @@ fn Model.corrected_picks(self, name: Name) -> List<Text?> {
   kept + [source]
 }
 
-fn Entry.printed(self, picks: [Text?]) -> Text {
+fn Entry.printed(self, block: [Line], picks: [Text?]) -> Text {
   var lines = List<Text>(), used = 0
-  is_added = picks.size > mentions(@block).size
-  for line in @block + List.filled(Int(is_added), Line.pick(:whole(:a))) {
+  is_added = picks.size > mentions(block).size
+  for line in block + List.filled(Int(is_added), Line.pick(:whole(:a))) {
     match line {
       :signed => lines.push("Signed-off-by: Ann")
       :reviewed => lines.push("Reviewed-by: Bo")
@@ -170,27 +220,38 @@ fn Entry.printed(self, picks: [Text?]) -> Text {
   written(@name.digits, @branch.name, @subject.text, lines.map(line => line[..]))
 }
 
+fn Entry.exported(self, note: [Text]) -> Text {
+  message = @printed(@message, mentions(@message).map(it => it.text()))
+  if note.is_empty() { message } else { message + noted(note.map(line => line[..])) }
+}
+
 pub fn Model.log(self) -> Text {
-  @entries.map(entry => entry.printed(mentions(entry.block).map(it => it.text()))).join("\n")
+  @entries.map(entry => entry.exported(entry.note?.lines() else [])).join("\n")
 }
 
 pub fn Model.corrected_log(self) -> Text {
-  @entries.map(entry => entry.printed(@corrected_picks(entry.name))).join("\n")
+  @entries.map(entry => entry.printed(entry.block, @corrected_picks(entry.name))).join("\n")
 }
 
 fn Model.is_original(self, entry: Entry) -> Bool {
   if not mentions(entry.block).is_empty() { return false }
+  if entry.note == Note.original { return true }
   if @has_upstream { return entry.branch == :main }
-  sharing =
-    @entries.filter(it => mentions(it.block).is_empty() and it.subject.topic == entry.subject.topic)
+  sharing = @entries.filter(
+    it => mentions(it.block).is_empty()
+      and it.note is none
+      and it.subject.topic == entry.subject.topic
+  )
   untagged = sharing.filter(it => it.subject != :tagged)
   pool = if untagged.is_empty() { sharing } else { untagged }
   branch = @entries.first_where(it => pool.any(other => other.branch == it.branch))?.branch
   pool.last_where(it => it.branch == branch)?.name == entry.name
 }
 
-// A sound commit is an original, or names one by a hash that wasn't rewritten.
+// A sound commit is an original, or names one by a hash that wasn't rewritten, or its chain ends at
+// a hash that a note confirms.
 pub fn Model.is_sound(self, name: Name) -> Bool {
+  if @exported_chain(full(name.digits)).any(hash => @confirmed_by_notes.has(hash)) { return true }
   entry = @entries[Int(name)]
   (:whole(named) | :short(named)) = mentions(entry.block).last() else return @is_original(entry)
   source = @exported[full(name.digits)]

@@ -55,6 +55,7 @@ pub fn Names.is_rewritten(self, hash: Hash) -> Bool { not @current(hash).starts_
 pub spec fn Names.is_update(self, listed: Commit, commit: Commit) -> Bool {
   commit.hash == @current(listed.hash)
     and commit.subject == listed.subject
+    and commit.note == listed.note
     and commit.trailers.size == listed.trailers.size
     and every k in 0..listed.trailers.size {
       match listed.trailers[k] {

@@ -19,19 +19,23 @@ pub data Question { commit: Size, fault: Fault }
 // Returns, for each commit in the log, whether it's taken to be a backport if it has no trailer.
 pub fn find_backports(history: History) -> List<Bool> {
   if history.upstream is not none {
-    return history.commits.map(commit => not history.is_upstream(commit))
+    return history.commits.map(
+      commit => commit.note != :original and not history.is_upstream(commit)
+    )
   }
 
   // Among commits that share a subject, the original is the one with the lowest rank.
   titles = history.commits.map(commit => subjects.untagged(commit.subject))
   var originals = Map<Text, Size>()
-  for number in 0..history.commits.size {
-    if history.exported.links[number] is not none { continue }
+  for number, commit in history.commits {
+    if history.exported.links[number] is not none or commit.note == :original { continue }
     edit original = originals.get_or_insert(titles[number], number)
     if number != original and rank(history, number) < rank(history, original) { original = number }
   }
 
-  List.filled_by(titles.size, number => originals.get(titles[number]) != number)
+  List.filled_by(titles.size, number => {
+    history.commits[number].note != :original and originals.get(titles[number]) != number
+  })
 }
 
 // An original is likeliest to have no backport's tag, then to be on the branch that was exported
@@ -70,7 +74,7 @@ pub fn find(history: History, is_backport: [Bool]) -> List<Question> {
   claim are_distinct(result) and are_apart(history.exported.links, result)
   claim every question in result { question.commit < history.exported.links.size }
 
-  // Every cycle, missing trailer and lost hash is asked about.
+  // Every cycle, missing trailer and lost hash is asked about, but for a hash that a note confirms.
   claim every i in 0..history.exported.links.size {
     not is_on_cycle(history.exported.links, i) or asks_about(result, i)
   }
@@ -93,7 +97,7 @@ pub spec fn is_covered(
 ) -> Bool {
   link = history.exported.links.get(commit) else return false
   if link is some(source) {
-    source < history.commits.size or asks_about(questions, source)
+    source < history.commits.size or history.vouched.has(source) or asks_about(questions, source)
   } else {
     is_backport.get(commit) == false or asks_about(questions, commit)
   }
@@ -153,7 +157,7 @@ fn about_chains(history: History, is_backport: [Bool]) -> List<Question> {
 
     if links[commit] is some(source) {
       if not history.is_in_log(source) {
-        if lost.add(source) {
+        if not history.vouched.has(source) and lost.add(source) {
           questions.push(Question { commit: source, fault: :lost(commit) })
         }
       } else if first_repair(history, is_backport, commit, source) is some(fault) {

@@ -1,6 +1,6 @@
 import ./git_log
 import ./rewrites
-import ./samples { entry, map_of, written }
+import ./samples { entry, full, map_of, noted, pick_line, written }
 
 // Returns each question as the start of its commit's hash and the name of its fault.
 fn asked(entries: [Text], pairs: [(Str, Str)] = [], upstream: Text? = "main") -> Text {
@@ -155,4 +155,31 @@ test "if main is exported first, its commit is never taken for a backport" (
   }
 
   expect not asked(log, upstream: none).contains("a missing")
+}
+
+fn confirming(named: Str) -> Text {
+  noted(["(cherry picked from commit {named})", "(confirmed)"])
+}
+
+test "a lost hash that any note confirms isn't asked about, even after a rewrite" {
+  log = [stable("d", ["c"]), stable("c", ["f"]), stable("e", ["9"])]
+  expect asked(log + [stable("b") + confirming(full("f"))]) == "9 lost"
+  expect asked(log + [stable("b") + confirming("f000")]) == "9 lost"
+  expect asked(log + [stable("b") + confirming(full("1"))], [("1", "f")]) == "9 lost"
+  expect asked(log + [stable("b") + noted([pick_line("f")])]) == "f lost, 9 lost"
+}
+
+test "a note confirms only its last hash, and not one that's in the log or ambiguous" {
+  squash = stable("b") + noted([pick_line("f"), pick_line("9"), "(confirmed)"])
+  expect asked([stable("c", ["f"]), squash]) == "f lost"
+  expect asked([stable("c") + confirming(full("b")), stable("b")]) == "b missing"
+  expect asked([stable("c") + confirming("aaaa"), original("aaaa1"), original("aaaa2")])
+    == "aaaa lost"
+}
+
+test "a commit whose note calls it an original isn't asked about, or part of the guess" {
+  called = stable("b", ["f"]) + noted(["(original)"])
+  expect asked([stable("c", ["b"]), called]) == ""
+  expect asked([stable("d", ["c"]), stable("c", ["b"]), called]) == "d chained"
+  expect asked([stable("d"), stable("c"), called], upstream: none) == "d missing"
 }

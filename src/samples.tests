@@ -1,4 +1,5 @@
 // Helpers that build test inputs from short names.
+import ./git_log { Commit }
 import ./hashes { Hash }
 
 // Returns a full hash that begins with these digits.
@@ -36,4 +37,14 @@ pub fn written(digits: Str, branch: Str, subject: Str, block: [Str]) -> Text {
 // Returns a note as git prints it under an entry. Each line is a paragraph, as the script makes it.
 pub fn noted(lines: [Str], heading: Str = "Notes (picks):") -> Text {
   "\n{heading}\n" + lines.map(line => "    {line}\n").join("    \n")
+}
+
+// Returns all that a written log keeps of the commit. It carries no notes.
+pub fn as_written(commit: Commit) -> Commit {
+  Commit {
+    hash: commit.hash,
+    branch: commit.branch,
+    subject: commit.subject,
+    trailers: commit.trailers,
+  }
 }

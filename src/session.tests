@@ -1,7 +1,7 @@
 import ./git_log
-import ./model { Draft, Line, Mention, Model, Name, in_log }
+import ./model { Draft, Line, Mention, Model, Name, Note, in_log }
 import ./rewrites
-import ./samples { entry, full, map_of }
+import ./samples { as_written, entry, full, map_of }
 
 fn session_of(entries: [Text], pairs: [(Str, Str)] = [], upstream: Text? = "main") -> Session {
   log = git_log.parse(entries.join("\n"))
@@ -83,15 +83,20 @@ type Reply = typed(Mention) | candidate(u8) | own | skip
 type Replies = List<Reply> where it.size <= 12
 
 // Gives the replies to a session and to the model, and then skips the remaining questions.
-fn expect_same_as_model(drafts: [Draft], has_upstream: Bool, replies: [Reply]) {
-  var model = Model.new(drafts, has_upstream), asked = List<Text>(), answered = List<Text>()
+fn expect_same_as_model(
+  drafts: [Draft],
+  has_upstream: Bool,
+  replies: [Reply],
+  notes: [Note?] = [],
+) {
+  var model = Model.new(drafts, has_upstream, notes), asked = List<Text>(), answered = List<Text>()
   upstream: Text? = if has_upstream { "main" } else { none }
   var session = session_of([model.log()], [("e1", "e2"), ("e2", "a")], upstream)
   var turn = 0, was_refused = false
   loop {
     before = session.history.corrected()
     expect git_log.format(before).utf8() == model.corrected_log()
-    expect git_log.parse(git_log.format(before)) == before
+    expect git_log.parse(git_log.format(before)) == before.map(as_written)
     question = session.current() else break
     at = session.history.hash(question.commit)
 
@@ -153,4 +158,8 @@ test "matches the model with any trailers, subjects and abbreviations" (
   replies: Replies,
 ) {
   expect_same_as_model(drafts, each(false, true), replies)
+}
+
+test "matches the model with any notes" (drafts: [Draft; 5], notes: [Note?; 5], replies: Replies) {
+  expect_same_as_model(drafts, each(false, true), replies, notes)
 }

@@ -39,6 +39,7 @@ pub fn merge(log: [Commit], names: Names, upstream: Text?) -> Listing {
   claim are_current(names, result.commits) and come_from(names, log, result.commits)
   claim every listed in log { result.hashes.has(names.current(listed.hash)) }
 
+  noted = find_notes(log)
   var listing = Listing {}
   for at, listed in log {
     invariant listing.hashes.size == listing.commits.size
@@ -46,15 +47,28 @@ pub fn merge(log: [Commit], names: Names, upstream: Text?) -> Listing {
     invariant are_current(names, listing.commits) and come_from(names, log, listing.commits)
     invariant every i in 0..at { listing.hashes.has(names.current(log[i].hash)) }
 
-    listing.add(listed, names, upstream)
+    // A note belongs to a hash, so it counts even if another branch was exported without notes.
+    listing.add(log[noted.get(listed.hash) else at], listed.branch, names, upstream)
   }
 
   listing
 }
 
-fn Listing.add(edit self, listed: Commit, names: Names, upstream: Text?) {
-  @branches.add(listed.branch)
-  commit = names.update(listed)
+// Returns the position of an entry that shows a note, for each hash that has one.
+fn find_notes(log: [Commit]) -> Map<Hash, Size> {
+  claim every hash, at in result { at < log.size and log[at].hash == hash }
+
+  var noted = Map<Hash, Size>()
+  for at, listed in log {
+    if listed.note is not none { noted[listed.hash] = at }
+  }
+
+  noted
+}
+
+fn Listing.add(edit self, listed: Commit, branch: Text?, names: Names, upstream: Text?) {
+  @branches.add(branch)
+  commit = Commit { ..names.update(listed), branch }
   known = @hashes.position(commit.hash)
   number = known else @commits.size
   if known is none {

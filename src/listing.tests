@@ -1,6 +1,6 @@
 import ./git_log
 import ./rewrites
-import ./samples { entry, full, map_of }
+import ./samples { entry, full, map_of, noted }
 
 // The map rewrites `c` and `d` to `a`.
 type Id = a | b | c | d
@@ -33,4 +33,20 @@ test "a commit is kept once, with the message of its newest hash or else of its 
   }
 
   expect merge(log, names, if has_upstream { "main" } else { none }).commits == expected
+}
+
+test "a note counts if any entry of its hash shows it, but not from a hash whose message isn't kept" (
+  entries: List<(Id, Bool)>,
+) {
+  texts = entries.map(((id, is_shown)) => {
+    entry(id.name, "", "Fix") + if is_shown { noted(["(original)"]) } else { "" }
+  })
+
+  log = git_log.parse(texts.join(""))
+  names = Names.new(log, rewrites.parse(map_of([("c", "d"), ("d", "a")])))
+  for commit in merge(log, names, none).commits {
+    ids = entries.map(((id, _)) => id).filter(id => full(newest(id).name) == commit.hash)
+    kept = ids.first_where(id => id == newest(id)) else ids[0]
+    expect (commit.note is not none) == entries.has((kept, true))
+  }
 }

@@ -13,6 +13,11 @@ pub type Reply = candidate(Size) | typed(Text) | own | skip | skip_rest
 // Prints a line. Other people wrote the subjects, so control characters are kept from the terminal.
 pub fn say(line: Str) { io.print_error(printf.replace_control_chars(line)) }
 
+// Returns a line for standard output, where tabs are the only control characters that stay.
+pub fn printable(line: Str) -> Text {
+  line.split('\t').map(printf.replace_control_chars).join("\t")
+}
+
 // The editor keeps the hashes that were typed in this run.
 pub type Dialog { editor: prompt.Input }
 

@@ -10,7 +10,8 @@ pub data Commit {
   hash: Hash,
   branch: Text?,  // the name that `git log --source` puts after the hash
   subject: Text,
-  trailers: List<Trailer>,  // with its note's cherry-pick lines, if it has a note
+  has_subject: Bool = true,  // if not, `subject` is a placeholder
+  trailers: List<Trailer>,   // with its note's cherry-pick lines, if it has a note
   note: notes.Kind? = none,
 }
 
@@ -44,6 +45,9 @@ pub fn Commit.picks(self) -> List<Hash> {
 
   @trailers.filter_map(trailer => if trailer is :pick(hash) { hash } else { none })
 }
+
+// Returns the note that would say just what the commit already does.
+pub fn Commit.as_note(self) -> Note { Note { picks: @picks(), kind: @note else :plain } }
 
 type Section = headers | message | note | other_note
 
@@ -150,6 +154,7 @@ fn Entry.finish(self) -> Commit {
     hash: @hash,
     branch: @branch,
     subject: subject.map(line => line.utf8_lossy()) else "(no subject)",
+    has_subject: subject is not none,
     trailers,
     note: @note?.kind,
   }

@@ -1,4 +1,4 @@
-import ./samples { entry, exported, full, noted, pick_line }
+import ./samples { as_written, entry, exported, full, noted, pick_line }
 
 fn other(line: Str) -> Trailer { :other(copy line.bytes) }
 
@@ -33,7 +33,13 @@ test "reads what git log prints" {
   ]
   expect parse(log.replace("\n", each("\n", "\r\n"))) == [
     Commit { hash: full("b"), branch: "stable", subject: "Fix a leak", trailers },
-    Commit { hash: full("a"), branch: none, subject: "(no subject)", trailers: [] },
+    Commit {
+      hash: full("a"),
+      branch: none,
+      subject: "(no subject)",
+      has_subject: false,
+      trailers: [],
+    },
   ]
 }
 
@@ -245,7 +251,7 @@ test "any message has the trailers that a slow model finds" (first: Line, rest: 
 }
 
 test "what's written reads back the same" (lines: List<Line>) {
-  commit = with_message(lines.map(line => line.text))
+  commit = as_written(with_message(lines.map(line => line.text)))
   expect parse(format([commit, commit])) == [commit, commit]
 }
 
@@ -256,7 +262,7 @@ test "any block reads back the same, whatever a correction left of it" (lines: L
 }
 
 test "only a block that wouldn't be recognized is marked as verbatim" (lines: List<Line>) {
-  commit = with_message(lines.map(line => line.text))
+  commit = as_written(with_message(lines.map(line => line.text)))
   log = commit.format()
   expect log.contains("Trailers:") == (parse(log.replace("Trailers: verbatim\n", "")) != [commit])
   expect not log.contains("Trailers:") or lines.count(line => line.begins_list()) > 1
@@ -289,7 +295,8 @@ test "a message of any bytes reads back the same, with or without its cherry-pic
     :new_paragraph => ['\n', '\n']
   })
 
-  commit = parse(concat(["commit {full("a")}\n\n    ", message.replace("\n", "\n    ")]))[0]
+  log = concat(["commit {full("a")}\n\n    ", message.replace("\n", "\n    ")])
+  commit = as_written(parse(log)[0])
   original = Commit { ..commit, trailers: commit.trailers.filter(trailer => trailer is :other(_)) }
   expect parse(format([commit, original])) == [commit, original]
 }

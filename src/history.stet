@@ -8,6 +8,7 @@ import ./git_log { Commit, Trailer, others_in, picks_in }
 import ./hashes { Hash }
 import ./listing { Listing }
 import ./names { Names }
+import ./notes { Note }
 import ./rewrites { Rewrites }
 
 pub type History {
@@ -17,6 +18,7 @@ pub type History {
   pub readonly exported: Chains,  // the links before any answer
   pub readonly chains: Chains,
   pub readonly vouched: Set<Size> = Set(),  // the roots that an answer or a note called originals
+  outdated: Set<Size>,  // the commits that need a note even if their chains are sound
   names: Names,
   branches: Set<Text?>,  // in the order that they first appear in the log
   numbered: Set<Hash>,   // a hash's number is its position
@@ -52,7 +54,8 @@ pub fn History.new(log: [Commit], take map: Rewrites, take upstream: Text? = non
   }
 
   names = Names.new(log, map)
-  Listing { commits, hashes: found, stale, branches } = take listing.merge(log, names, upstream)
+  Listing { commits, hashes: found, stale, outdated, branches } =
+    take listing.merge(log, names, upstream)
   var numbered = found
   chains = link(commits, edit numbered)
   prove every hash in numbered { names.is_current(hash) }
@@ -60,6 +63,7 @@ pub fn History.new(log: [Commit], take map: Rewrites, take upstream: Text? = non
     commits,
     upstream,
     stale,
+    outdated,
     exported: chains,
     chains,
     names,
@@ -357,4 +361,22 @@ pub fn History.lines_to_check(self, corrected: [Commit]) -> Set<(Size, Hash)> {
 fn History.is_original(self, hash: Hash) -> Bool {
   number = @numbered.position(hash) else return false
   @chains.links[number] is none and (@is_in_log(number) or @vouched.has(number))
+}
+
+// Returns the note to set on each commit, or none if the log already says all that it would.
+pub fn History.notes_to_set(self, corrected: [Commit]) -> List<Note?> {
+  proved require @are_repairs(corrected)
+  claim result.size == corrected.size
+
+  ends = @chains.ends()
+  List.filled_by(corrected.size, number => {
+    note = Note { picks: corrected[number].picks(), kind: @note_kind(number, ends[number]) }
+    if @outdated.has(number) or note != @commits[number].as_note() { note } else { none }
+  })
+}
+
+fn History.note_kind(self, number: Size, end: End) -> notes.Kind {
+  root = @trusted_root(end) else return :plain
+  if not @is_in_log(root) { return :confirmed }
+  if root == number and @vouched.has(number) { :original } else { :plain }
 }

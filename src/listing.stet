@@ -8,7 +8,9 @@ pub data Listing {
   commits: List<Commit> = [],
   hashes: Set<Hash> = Set(),       // those of the commits, in the same order
   stale: Map<Size, Hash> = Map(),  // what a trailer said before it was rewritten
-  branches: Set<Text?> = Set(),    // in the order that they first appear in the log
+  // those with an old or short hash in a line, or a note on an old one
+  outdated: Set<Size> = Set(),
+  branches: Set<Text?> = Set(),  // in the order that they first appear in the log
 }
 
 pub spec fn are_numbered(commits: [Commit], hashes: Set<Hash>) -> Bool {
@@ -80,6 +82,10 @@ fn Listing.add(edit self, listed: Commit, branch: Text?, names: Names, upstream:
   if known is not none and commit.hash != listed.hash { return }
 
   @commits[number] = Commit { ..commit, branch: @commits[number].branch }
+  @outdated.swap_remove(number)
+  is_note_left_behind = listed.note is not none and commit.hash != listed.hash
+  if is_note_left_behind or commit.trailers != listed.trailers { @outdated.add(number) }
+
   @stale.swap_remove(number)
   if listed.picks().last() is some(named) and names.is_rewritten(named) { @stale[number] = named }
 }

@@ -1,10 +1,10 @@
-// pick-repair LOG [MAP] [--upstream BRANCH] [--out FILE]
+// pick-repair LOG [MAP] [--upstream BRANCH] [--notes] [--out FILE]
 //
 // Reads an exported log and a rewrite map, asks about the broken trailers, and prints each commit's
-// corrected ones. It writes those to a file if the maintainer agrees.
+// corrected ones, or a script that sets them as git notes. It writes that to a file if the
+// maintainer agrees.
 import cli
 import io
-import printf
 import screen_io
 import system
 import unix { FileInfo }
@@ -13,6 +13,7 @@ import ./git_log { Commit }
 import ./hashes { Hash }
 import ./history { History }
 import ./rewrites { Rewrites }
+import ./script
 import ./session { Session }
 import ./walk
 
@@ -20,8 +21,15 @@ import ./walk
 claim never uses files except [files.read, io.save]
 claim before io.save(_, _) { last dialog.confirm returned true }
 claim before io.save(_, contents) { print_log(contents) returned _ }
-claim before io.save(_, contents) { last git_log.format returned log and log == contents }
+
+claim before io.save(_, contents) {
+  (last git_log.format returned log and log == contents)
+    or (last script.format returned text and text == contents)
+}
+
 claim before git_log.format(commits) { last History.corrected returned all and all == commits }
+claim before script.format(commits, _) { last History.corrected returned all and all == commits }
+claim before script.format(_, wanted) { last History.notes_to_set returned all and all == wanted }
 
 // The maintainer hears what's left to check before being asked to write.
 claim before dialog.confirm(_) { walk.report_checks returned _ }
@@ -38,11 +46,16 @@ data Options {
   log: cli.File,    // the output of git log
   map: cli.File?,   // the rewrite map, with "OLD NEW" on each line
   upstream: Text?,  // the branch with the originals, in a log from git log --source
-  out: cli.File?,   // where to write the trailers (default: repaired.log)
+  notes: Bool,      // print a shell script that sets git notes, in place of the trailers
+  out: cli.File?,   // where to write (default: repaired.log, or repaired.sh with --notes)
 }
 
 Options is cli.Cli {
-  log as "LOG", map as "MAP", upstream as "-u --upstream BRANCH", out as "-o --out FILE"
+  log as "LOG",
+  map as "MAP",
+  upstream as "-u --upstream BRANCH",
+  notes as "--notes",
+  out as "-o --out FILE"
 }
 
 // The ways that a run can fail. Each one holds the message for the user.
@@ -73,9 +86,7 @@ fn read_map(file: cli.File) -> Rewrites {
 // Other people wrote the messages, so their control characters are kept from the terminal.
 fn print_log(log: [u8]) {
   io.with_stdout(add => {
-    for line in log.utf8_lossy().lines() {
-      add(line.split('\t').map(printf.replace_control_chars).join("\t") + "\n")
-    }
+    for line in log.utf8_lossy().lines() { add(dialog.printable(line) + "\n") }
   }) catch e {
     fail Failure.write_failed("the output is incomplete: {e}")
   }
@@ -112,22 +123,30 @@ fn misplacement(out: Path, out_name: Str) -> system.FsError? {
   if reason is :missing | :not_folder { reason } else { none }
 }
 
-// Returns the corrected log, and the lines in it to check. The commits are freed before it's
-// printed.
-fn correct(history: History) -> (List<u8>, Set<(Size, Hash)>) {
+// Returns the corrected log or the script, and the lines to check. The commits are freed before
+// it's printed.
+fn correct(history: History, as_notes: Bool) -> (List<u8>, Set<(Size, Hash)>) {
   commits = history.corrected()
-  (git_log.format(commits), history.lines_to_check(commits))
+  output = if as_notes {
+    script.format(commits, history.notes_to_set(commits))
+  } else {
+    git_log.format(commits)
+  }
+
+  (output, history.lines_to_check(commits))
 }
 
 // Returns true if the trailers were written.
 fn run(options: Options) -> Bool {
-  out: Path = if options.out is some(file) { file.path() } else { "repaired.log" }
-  out_name = options.out?.text() else "repaired.log"
+  default_out: Path = if options.notes { "repaired.sh" } else { "repaired.log" }
+  default_name = if options.notes { "repaired.sh" } else { "repaired.log" }
+  out: Path = if options.out is some(file) { file.path() } else { default_out }
+  out_name = options.out?.text() else default_name
   var session = Session.new(read_history(options))
   check_output(out, out_name, options)
   walk.ask_all(edit session)
 
-  (corrected, checks) = correct(session.history)
+  (corrected, checks) = correct(session.history, options.notes)
   print_log(corrected)
   walk.report_unresolved(session.history)
   walk.report_checks(session.history, checks)

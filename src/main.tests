@@ -265,6 +265,9 @@ fn expect_repair(log: [Text], args: Str, input: Str, expected: [Text]) {
 }
 
 const leak = "parser: fix a leak"
+const crash = "lexer: avoid a crash"
+const race = "net: close a race"
+const release = "Release 2.0.1"
 const reviewed = "Reviewed-by: Bo <bo@example.com>"
 const signed = "Signed-off-by: Ann <ann@example.com>"
 
@@ -444,7 +447,6 @@ test "with no upstream branch, the backport is asked about, and not the original
 }
 
 test "a backport's tag counts for more than the order of the branches" with scenarios {
-  crash = "lexer: fix a crash"
   log = [
     exported("9", "main", ["Start"]),
     exported("b", "stable-2", ["[2.x] {leak}"]),
@@ -576,7 +578,7 @@ test "a hash outside the log needs no check once I've given or confirmed it" wit
 }
 
 test "without --notes, the blocks have what the notes say" with scenarios {
-  (crash, from_a) = ("lexer: avoid a crash", pick_line("a"))
+  from_a = pick_line("a")
   piled = [leak, "", signed, pick_line("9"), pick_line("f"), countersigned]
   log = [
     exported("a", "main", [leak, "", signed]) + noted([pick_line("9")], "Notes:"),
@@ -617,6 +619,146 @@ test "a note of another form is refused, with the log's name and line" with scen
     expect run_command("log --upstream main", input: "y\n") == refusal(
       "log:12: expected a note of cherry-pick lines and perhaps (confirmed), or just (original)"
     )
+  })
+}
+
+fn sets(digits: Str, lines: [Str], subject: Str) -> Text {
+  messages = lines.map(line => " -m '{line}'").join("")
+  "git notes --ref=picks add -f{messages} {full(digits)} # {subject}\n"
+}
+
+// Expects a run to print a script of these lines, and to write just what it printed.
+fn expect_script(log: [Text], map: Str, args: Str, input: Str, lines: [Text]) {
+  with_files(log, map, () => {
+    result = run_command("log map --notes {args}", input: input)
+    expect result.stdout == "set -e\n" + lines.join("")
+    expect result.exit_code == 0 and read_file("repaired.sh") == result.stdout
+    expect result.stderr.ends_with("Wrote repaired.sh.\n") and read_file("repaired.log") is none
+  })
+}
+
+test "the script sets a note on each commit whose cherry-pick lines changed" with scenarios {
+  log = [
+    exported("a", "main", [leak, "", signed]),
+    exported("b", "main", [crash, "", signed]),
+    exported("c", "main", [race, "", signed]),
+    exported("1", "stable-2", [leak, "", signed]),
+    exported("2", "stable-2", [crash, "", signed, pick_line("9")]),
+    exported("3", "stable-2", [race, "", signed, pick_line("c")]),
+    exported("4", "stable-1", [leak, "", signed, pick_line("1")]),
+    exported("5", "stable-1", [race, "", signed, pick_line("c"), pick_line("3")]),
+  ]
+  expect_script(log, map_of([("9", "b")]), "-u main", "1\nq\ny\n", [
+    sets("1", [pick_line("a")], leak),
+    sets("2", [pick_line("b")], crash),
+    sets("4", [pick_line("a")], leak),
+    sets("5", [pick_line("c")], race),
+  ])
+}
+
+test "the script keeps what I called an original or confirmed, and not what I skipped"
+    with scenarios {
+  hostile = `don't run $(touch x); ` + "`id` \\"
+  log = [
+    exported("a", "main", [leak, "", signed]),
+    exported("b", "stable", [release]),
+    exported("c", "stable", [hostile, "", signed, pick_line("f")]),
+    exported("d", "stable", [crash, "", signed]),
+  ]
+  expect_script(log, "", "-u main", "s\no\no\ny\n", [
+    sets("b", ["(original)"], release),
+    sets("c", [pick_line("f"), "(confirmed)"], hostile),
+  ])
+}
+
+test "a commit that has its note gets no line, and a confirmation reaches other commits"
+    with scenarios {
+  lost = [crash, "", signed, pick_line("f")]
+  log = [
+    exported("a", "main", [leak, "", signed]),
+    exported("b", "stable-2", [release]) + noted(["(original)"]),
+    exported("c", "stable-2", lost) + noted([pick_line("f"), "(confirmed)"]),
+    exported("d", "stable-2", [leak, "", signed]) + noted([pick_line("a")]),
+    exported("e", "stable-1", lost),
+  ]
+  expect_script(log, "", "-u main", "y\n", [sets("e", [pick_line("f"), "(confirmed)"], crash)])
+}
+
+test "a note is set again if its hash is lost or rewritten, or its commit is" with scenarios {
+  log = [
+    exported("a", "main", [leak, "", signed]),
+    exported("b", "main", [crash, "", signed]),
+    exported("c", "stable", [leak, "", signed]) + noted([pick_line("f")]),
+    exported("d", "stable", [crash, "", signed]) + noted([pick_line("9")]),
+    exported("e", "stable", [release]) + noted(["(original)"]),
+  ]
+  expect_script(log, map_of([("9", "b"), ("e", "1")]), "-u main", "1\nq\ny\n", [
+    sets("c", [pick_line("a")], leak),
+    sets("d", [pick_line("b")], crash),
+    sets("1", ["(original)"], release),
+  ])
+}
+
+test "a lengthened hash and an unresolved commit's answer get notes too" with scenarios {
+  both = "Fix the parser and the lexer"
+  log = [
+    exported("a", "main", [leak, "", signed]),
+    exported("b", "main", [crash, "", signed]),
+    exported("c", "stable-2", [
+      both,
+      "",
+      "(cherry picked from commit a00000000000)",
+      pick_line("b"),
+    ]),
+    exported("d", "stable-2", [race, "", signed, pick_line("f")]),
+    exported("e", "stable-1", [race, "", signed]),
+  ]
+  with_files(log, "", () => {
+    result = run_command("log -u main --notes", input: "{full("d")}\ns\nn\n")
+    expect result.stdout
+      == "set -e\n"
+        + sets("c", [pick_line("a"), pick_line("b")], both)
+        + sets("e", [pick_line("d")], race)
+    expect result.stderr.contains("Unresolved: e00000000000")
+    expect result.exit_code == 1 and read_file("repaired.sh") is none
+  })
+}
+
+test "with nothing to set, the script is one line" with scenarios {
+  (bump, called) = ("Bump the version", noted(["(original)"]))
+  log = [
+    exported("a", "stable-2", [bump]) + called,
+    exported("b", "stable-1", [bump]),
+    exported("c", "stable-0", [bump]) + called,
+  ]
+  expect_script(log, "", "", "y\n", [])
+}
+
+test "with no subject, a line ends at the hash" with scenarios {
+  log = [
+    exported("a", "main", [leak]),
+    exported("b", "v1", []),
+    exported("c", "v1", ["(no subject)"]),
+  ]
+  expect_script(log, "", "-u main", "o\no\ny\n", [
+    "git notes --ref=picks add -f -m '(original)' {full("b")}\n",
+    sets("c", ["(original)"], "(no subject)"),
+  ])
+}
+
+test "a subject's control characters are replaced in the script's file too" with scenarios {
+  log = [entry("a", "main", leak), entry("b", "v1", "a\rb\u{0}c\u{1b}d\u{2028}e\tf")]
+  expect_script(log, "", "-u main", "o\ny\n", [
+    sets("b", ["(original)"], "a\u{fffd}b\u{fffd}c\u{fffd}d\u{fffd}e\tf"),
+  ])
+}
+
+test "the script's output is checked as the log's is" with scenarios {
+  with_files(broken_log(), "", () => {
+    expect run_command("log --notes -o log")
+      == refusal("the output would replace an input; choose another file with --out")
+    write_file("repaired.sh/earlier.txt", "earlier work")
+    expect run_command("log --notes") == refusal("repaired.sh: it's a folder")
   })
 }
 

@@ -39,7 +39,8 @@ pub fn noted(lines: [Str], heading: Str = "Notes (picks):") -> Text {
   "\n{heading}\n" + lines.map(line => "    {line}\n").join("    \n")
 }
 
-// Returns all that a written log keeps of the commit. It carries no notes.
+// Returns all that a written log keeps of the commit. It carries no notes, and its
+// placeholder for a missing subject reads as a subject.
 pub fn as_written(commit: Commit) -> Commit {
   Commit {
     hash: commit.hash,

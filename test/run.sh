@@ -24,6 +24,10 @@ echo y | expect_exit 0 "$PROGRAM" in
 diff expected out
 diff expected repaired.log
 
+echo y | expect_exit 0 "$PROGRAM" in --notes
+echo 'set -e' | diff - out
+diff out repaired.sh
+
 expect_exit 2 "$PROGRAM" missing
 expect_text err 'no such file or folder'
 

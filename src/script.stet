@@ -1,0 +1,34 @@
+// The shell script that puts the repairs into the repository as notes.
+import ./dialog
+import ./git_log { Commit }
+import ./hashes { Hash }
+import ./notes { Note }
+
+// `wanted` has the note to set on each commit, or none to leave it alone.
+pub fn format(commits: [Commit], wanted: [Note?]) -> List<u8> {
+  require wanted.size == commits.size
+
+  var out = copy "set -e\n".bytes
+  for number, commit in commits {
+    note = wanted[number] else continue
+    out.extend(command(commit.hash, note))
+    out.extend(comment(commit))
+    out.push('\n')
+  }
+
+  out
+}
+
+// A note's lines have only hex digits and fixed words, so none needs escaping.
+fn command(hash: Hash, note: Note) -> Text {
+  var text = "git notes --ref=picks add -f"
+  for pick in note.picks { text.add(" -m '{hashes.trailer_line(pick)}'") }
+  if note.kind.last_line is some(line) { text.add(" -m '{line}'") }
+  "{text} {hash}"
+}
+
+// The subject is the only part of a message that reaches the script. A shell takes nothing in a
+// comment as special but the end of the line, even after a backslash.
+fn comment(commit: Commit) -> Text {
+  if commit.has_subject { " # {dialog.printable(commit.subject)}" } else { "" }
+}

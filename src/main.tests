@@ -4,7 +4,7 @@ import server/scenarios {
   CommandResult, HostProcess, becomes_true, start_command, check_all_or_nothing, main_host,
   read_file, run_command, write_file,
 }
-import ./model { Draft, Model, Name }
+import ./model { Draft, Model, Name, Note }
 import ./samples { entry, exported, full, map_of, noted, pick_line, written }
 
 // Runs a test's commands on a machine that has the files "log" and "map".
@@ -801,6 +801,21 @@ test "each line of a resolved commit names an original, or I'm told once to chec
     // The checks come together, after what's unresolved and just before the last question.
     expect printed.size == 5 and checks_in(result.stderr).size == expected.size
     expect result.stderr.contains((expected + ["Write these trailers"]).join("\n"))
+  })
+}
+
+test "questions, reports and exit codes are the same with --notes" (
+  drafts: [Draft; 5],
+  notes: [Note?; 5],
+  replies: [Reply; 6],
+) with scenarios {
+  with_files([Model.new(drafts, false, notes).log()], map_of([("e1", "a")]), () => {
+    input = replies.map(reply => reply.line()).join("") + each("", "q\ny\n")
+    plain = run_command("log map -o a.out", input: input)
+    result = run_command("log map -o b.out --notes", input: input)
+    expect result.stderr.replace("b.out", "a.out") == plain.stderr
+    expect result.exit_code == plain.exit_code
+    expect read_file("b.out") == if result.exit_code == 0 { result.stdout } else { none }
   })
 }
 

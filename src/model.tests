@@ -233,6 +233,41 @@ pub fn Model.corrected_log(self) -> Text {
   @entries.map(entry => entry.printed(entry.block, @corrected_picks(entry.name))).join("\n")
 }
 
+// Returns the lines of the note that the script sets on the commit, if it sets one.
+fn Model.new_note(self, entry: Entry) -> List<Text>? {
+  hash = full(entry.name.digits)
+  picks = @corrected_picks(entry.name).filter_map(pick => pick)
+  is_original = @confirmed.has(hash)
+  is_confirmed =
+    root_in(@links, hash) is some(root) and not is_in_log(root) and @confirmed.has(root)
+  note: List<Text> = if is_original { ["(original)"] } else { note_lines(picks, is_confirmed) }
+  is_changed = picks != mentions(entry.block).map(mention => mention.text())
+  is_needed = is_changed or is_original or is_confirmed or entry.note is not none
+  if is_needed and entry.note?.lines() != note { note } else { none }
+}
+
+pub fn Model.script(self) -> Text {
+  var script = "set -e\n"
+  for entry in @entries {
+    messages = (@new_note(entry) else continue).map(line => "-m '{line}'").join(" ")
+    hash = full(entry.name.digits)
+    script.add("git notes --ref=picks add -f {messages} {hash} # {entry.subject.text}\n")
+  }
+
+  script
+}
+
+// Returns the log as git would export it after running this script.
+pub fn Model.log_after(self, script: Str) -> Text {
+  @entries
+    .map(entry => {
+      line = script.lines().last_where(it => it.contains("' {full(entry.name.digits)} #"))
+        else return entry.exported(entry.note?.lines() else [])
+      entry.exported(line.split('\'').filter(part => part.starts_with("(")).map(part => Text(part)))
+    })
+    .join("\n")
+}
+
 fn Model.is_original(self, entry: Entry) -> Bool {
   if not mentions(entry.block).is_empty() { return false }
   if entry.note == Note.original { return true }

@@ -2,6 +2,7 @@ import ./git_log
 import ./model { Draft, Line, Mention, Model, Name, Note, in_log }
 import ./rewrites
 import ./samples { as_written, entry, full, map_of }
+import ./script
 
 fn session_of(entries: [Text], pairs: [(Str, Str)] = [], upstream: Text? = "main") -> Session {
   log = git_log.parse(entries.join("\n"))
@@ -82,6 +83,34 @@ test "an original with the same subject but for its tags is the first choice" (
 type Reply = typed(Mention) | candidate(u8) | own | skip
 type Replies = List<Reply> where it.size <= 12
 
+fn Session.script(self) -> Text {
+  commits = @history.corrected()
+  script.format(commits, @history.notes_to_set(commits)).utf8_lossy()
+}
+
+fn Session.originals(self) -> List<Hash?> {
+  ends = @history.chains.ends()[..@history.commits.size]
+  ends.map(end => @history.trusted_root(end).map(root => @history.hash(root)))
+}
+
+// `next` is a run on the log as it's exported after the script.
+fn expect_decisions_kept(first: Session, skipped: [Text], next: Session) {
+  for question in next.questions { expect skipped.has(next.history.hash(question.commit)) }
+  ends = first.history.chains.ends()
+  for i, original in first.originals() {
+    // An unknown abbreviation comes to stand for a hash that I typed, as NOTES.md says.
+    if ends[i] is :root(root) and first.history.hash(root) is "f000" | "9000" {
+      typed = full(first.history.hash(root))
+      if first.originals().has(typed) {
+        expect next.originals()[i] == typed
+        continue
+      }
+    }
+
+    expect next.originals()[i] == original
+  }
+}
+
 // Gives the replies to a session and to the model, and then skips the remaining questions.
 fn expect_same_as_model(
   drafts: [Draft],
@@ -91,12 +120,21 @@ fn expect_same_as_model(
 ) {
   var model = Model.new(drafts, has_upstream, notes), asked = List<Text>(), answered = List<Text>()
   upstream: Text? = if has_upstream { "main" } else { none }
-  var session = session_of([model.log()], [("e1", "e2"), ("e2", "a")], upstream)
+  pairs: List<(Str, Str)> = [("e1", "e2"), ("e2", "a")]
+  var session = session_of([model.log()], pairs, upstream)
   var turn = 0, was_refused = false
   loop {
     before = session.history.corrected()
     expect git_log.format(before).utf8() == model.corrected_log()
     expect git_log.parse(git_log.format(before)) == before.map(as_written)
+    expect session.script() == model.script()
+
+    // The maintainer may stop here, which skips the rest.
+    skipped = session.questions
+      .map(it => Text(session.history.hash(it.commit)))
+      .filter(hash => not model.chain(hash).any(step => answered.has(step)))
+    next = session_of([model.log_after(session.script())], pairs, upstream)
+    expect_decisions_kept(session, skipped, next)
     question = session.current() else break
     at = session.history.hash(question.commit)
 

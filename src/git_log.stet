@@ -13,6 +13,7 @@ pub data Commit {
   has_subject: Bool = true,  // if not, `subject` is a placeholder
   trailers: List<Trailer>,   // with its note's cherry-pick lines, if it has a note
   note: notes.Kind? = none,
+  replaced: List<Hash> = [],  // what the message's cherry-pick lines named, if it has a note
 }
 
 pub table Problem | message: Str {
@@ -142,21 +143,24 @@ fn Entry.finish(self) -> Commit {
   }
 
   for line in added { trailers.push(as_trailer(line)) }
-  if @note is some(note) {
-    if note.is_empty() {
-      fail LogError { line_number: @note_line_number, problem: :bad_note }
-    }
-
-    trailers = replace_picks(trailers, note.picks)
-  }
-
-  Commit {
+  commit = Commit {
     hash: @hash,
     branch: @branch,
     subject: subject.map(line => line.utf8_lossy()) else "(no subject)",
     has_subject: subject is not none,
     trailers,
-    note: @note?.kind,
+  }
+
+  note = @note else return commit
+  if note.is_empty() {
+    fail LogError { line_number: @note_line_number, problem: :bad_note }
+  }
+
+  Commit {
+    ..commit,
+    trailers: replace_picks(commit.trailers, note.picks),
+    note: note.kind,
+    replaced: commit.picks(),
   }
 }
 

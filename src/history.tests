@@ -1,4 +1,4 @@
-import ./samples { entry, full, map_of }
+import ./samples { entry, full, map_of, noted, pick_line }
 
 fn history_of(entries: [Text], pairs: [(Str, Str)] = []) -> History {
   History.new(git_log.parse(entries.join("\n")), rewrites.parse(map_of(pairs)))
@@ -51,6 +51,14 @@ test "an abbreviation of two lost hashes stands for neither" {
   )
   expect history.summary() == "a>f123 b>f1234 c>f123567 d>f123567"
   expect history.is_ambiguous(4) and not history.is_ambiguous(5)
+}
+
+test "a note's hash lengthens an abbreviation, and one that it replaces doesn't" {
+  short = commit("c") + "\n    (cherry picked from commit f123)"
+  expect history_of([short, commit("b") + noted([pick_line("f1234")])]).summary()
+    == "c>f1234 b>f1234"
+  expect history_of([short, commit("b", ["f1234"]) + noted([pick_line("e")])]).summary()
+    == "c>f123 b>e"
 }
 
 test "trailers that pile up along a chain become one, but a squash keeps its other change" {

@@ -3,37 +3,56 @@ import ./git_log { Commit, Trailer }
 import ./hashes { Hash }
 import ./rewrites { Rewrites }
 
-// `known` has every hash in the log and the map, sorted, but for the abbreviations of others there.
-pub type Names { known: List<Hash>, pub readonly map: Rewrites }
+// `known` has every hash in the log and the map, and `replaced` those in the lines that notes
+// replace. Both are as `longest` returns them.
+pub type Names { known: List<Hash>, replaced: List<Hash>, pub readonly map: Rewrites }
 
 pub fn Names.new(log: [Commit], take map: Rewrites) -> Names {
   claim identical(result.map, old map)
 
-  var known = map.steps.keys() + map.steps.values()
+  var known = map.steps.keys() + map.steps.values(), replaced = List<Hash>()
   for commit in log {
     known.push(commit.hash)
     known.append(commit.picks())
+    replaced.extend(commit.replaced)
   }
 
-  known.sort()
-  known.dedup()
+  Names { known: longest(known), replaced: longest(replaced), map }
+}
+
+// Returns the hashes sorted, each once, but for the abbreviations of others among them.
+fn longest(take all: List<Hash>) -> List<Hash> {
+  all.sort()
+  all.dedup()
 
   // An abbreviation sorts just before the hashes that it may stand for.
   var shortened = Set<Hash>()
-  for i in 1..known.size {
-    hash = known[i - 1]
-    if not hashes.is_full(hash) and known[i].starts_with(hash) { shortened.add(hash) }
+  for i in 1..all.size {
+    hash = all[i - 1]
+    if not hashes.is_full(hash) and all[i].starts_with(hash) { shortened.add(hash) }
   }
 
-  known.retain(hash => not shortened.has(hash))
-  Names { known, map }
+  all.retain(hash => not shortened.has(hash))
+  all
+}
+
+fn first_two_with_start(sorted: [Hash], start: Hash) -> List<Hash> {
+  first = sorted.partition_point(name => name < start)
+  sorted[first..].first_items(2).filter(name => name.starts_with(start))
 }
 
 // Returns the hashes that this may stand for, stopping at two. Each is as long as it's known.
 pub fn Names.expansions(self, hash: Hash) -> List<Hash> {
   if hashes.is_full(hash) { return [hash] }
-  first = @known.partition_point(name => name < hash)
-  @known[first..].first_items(2).filter(name => name.starts_with(hash))
+  found = first_two_with_start(@known, hash)
+
+  // Setting a note mustn't settle an ambiguous abbreviation that nobody has answered.
+  rivals = first_two_with_start(@replaced, hash)
+  if not rivals.is_empty() and longest(found + rivals) is [first, second, ..] {
+    return [first, second]
+  }
+
+  found
 }
 
 // The map has no rewrite for this hash.
@@ -46,7 +65,7 @@ pub fn Names.current(self, hash: Hash) -> Hash {
   claim if hashes.is_full(hash) { result == @map.apply(hash) }
   claim @is_current(result)
 
-  if @expansions(hash) is [longest] { @map.apply(longest) } else { hash }
+  if @expansions(hash) is [only] { @map.apply(only) } else { hash }
 }
 
 pub fn Names.is_rewritten(self, hash: Hash) -> Bool { not @current(hash).starts_with(hash) }

@@ -1,7 +1,7 @@
 import ./git_log
 import ./model { Draft, Line, Mention, Model, Name, Note, in_log }
 import ./rewrites
-import ./samples { as_written, entry, full, map_of }
+import ./samples { as_written, entry, full, map_of, noted, pick_line }
 import ./script
 
 fn session_of(entries: [Text], pairs: [(Str, Str)] = [], upstream: Text? = "main") -> Session {
@@ -200,4 +200,19 @@ test "matches the model with any trailers, subjects and abbreviations" (
 
 test "matches the model with any notes" (drafts: [Draft; 5], notes: [Note?; 5], replies: Replies) {
   expect_same_as_model(drafts, each(false, true), replies, notes)
+}
+
+test "an ambiguous abbreviation that I skipped stays so when a note replaces one of its hashes" {
+  log: List<Text> = [
+    entry("aaaa1", "main", "Docs"),
+    entry("d", "main", "Fix"),
+    entry("c", "v1", "Fix") + "\n    (cherry picked from commit aaaa)\n",
+    entry("b", "v1", "Fix", ["aaaa2"]),
+  ]
+  var first = session_of(log)
+  _ = first.answer(full("d"))
+  next = session_of(log + [noted([pick_line("d")])])
+  expect first.script().contains("-m '{pick_line("d")}' {full("b")}")
+  expect next.questions.size == 1 and next.originals()[2] is none
+  expect_decisions_kept(first, ["aaaa"], next)
 }

@@ -21,6 +21,18 @@ printf 'd%039d\n1\ny\n' 0 | "$PROGRAM" log map --upstream main > out 2> err
 test "$(grep -c "(cherry picked from commit $(printf 'a%039d' 0))" repaired.log)" = 200001
 test "$(grep -c 'Pick one' err)" = 2
 
+# The same answers as notes, which the next run reads, and has nothing to ask or to set.
+printf 'd%039d\n1\ny\n' 0 | "$PROGRAM" log map --upstream main --notes > out 2> err
+test "$(grep -c '^git notes' repaired.sh)" = 200001
+awk -F "'" 'NR == FNR { if (NF > 1) { split($3, rest, " "); notes[rest[1]] = $2 }; next }
+  function finish() { if (hash in notes) printf "\nNotes (picks):\n    %s\n", notes[hash] }
+  /^commit / { finish(); hash = substr($0, 8, 40) }
+  { print }
+  END { finish() }' repaired.sh log > noted
+echo y | "$PROGRAM" noted map --upstream main --notes > out 2> err
+test "$(cat out)" = "set -e"
+test "$(grep -c 'Pick one' err)" = 0
+
 # One message has 100,000 lists of conflicts with trailers under them, and one has as many with prose.
 awk -v n=100000 'BEGIN {
   for (commit = 1; commit <= 2; commit++) {

@@ -15,6 +15,8 @@ pub fn say(line: Str) { io.print_error(printf.replace_control_chars(line)) }
 
 // Returns a line for standard output, where tabs are the only control characters that stay.
 pub fn printable(line: Str) -> Text {
+  claim every byte in result.bytes { byte >= ' ' or byte == '\t' }
+
   line.split('\t').map(printf.replace_control_chars).join("\t")
 }
 

@@ -48,6 +48,7 @@ pub fn History.new(log: [Commit], take map: Rewrites, take upstream: Text? = non
   }
 
   claim listing.come_from(result.names, log, result.commits)
+  claim listing.are_shown(result.names, log, result.commits, result.outdated)
   claim every listed in log {
     result.numbered.position(result.names.current(listed.hash)) is some(number)
       and number < result.commits.size
@@ -161,6 +162,12 @@ pub fn History.answer(edit self, at: Size, original: Hash) {
   }
 
   claim every i in 0..old @numbered.size { i == at or @chains.links[i] == (old @chains.links)[i] }
+
+  // A commit in the log only comes to be called an original by an answer with its own hash.
+  claim every i in 0..@commits.size {
+    @vouched.has(i)
+      == ((old @vouched).has(i) or (succeeds and i == at and @names.current(original) == @hash(i)))
+  }
 
   // The commits whose chains pass through the answered one get the answer's original.
   claim if succeeds {
@@ -368,6 +375,15 @@ pub fn History.notes_to_set(self, corrected: [Commit]) -> List<Note?> {
   proved require @are_repairs(corrected)
   claim result.size == corrected.size
 
+  // Each commit gets the right note, unless it's already as good as that in the log.
+  claim every i, wanted in result {
+    if wanted is some(note) {
+      @is_right_note(i, corrected[i], note) and (@outdated.has(i) or note != @commits[i].as_note())
+    } else {
+      @is_right_note(i, corrected[i], @commits[i].as_note()) and not @outdated.has(i)
+    }
+  }
+
   ends = @chains.ends()
   List.filled_by(corrected.size, number => {
     note = Note { picks: corrected[number].picks(), kind: @note_kind(number, ends[number]) }
@@ -375,8 +391,29 @@ pub fn History.notes_to_set(self, corrected: [Commit]) -> List<Note?> {
   })
 }
 
+// A right note can't send the next run to another original, or contradict itself.
+pub proof fn note_keeps_original(
+  history: History,
+  number: Size,
+  commit: Commit,
+  note: Note,
+  original: Hash,
+) {
+  require number < history.commits.size, history.is_repair(number, commit.trailers)
+  require history.is_right_note(number, commit, note), history.has_original(number, original)
+  claim if original == history.commits[number].hash {
+    note.picks.size == 0 and note.kind != :confirmed
+  } else {
+    note.picks.last() == original and note.kind != :original
+  }
+}
+
 fn History.note_kind(self, number: Size, end: End) -> notes.Kind {
+  proved require number < @commits.size and is_end(@chains.links, number, end)
+  claim @is_right_kind(number, result)
+
   root = @trusted_root(end) else return :plain
+  prove @has_original(number, @hash(root))
   if not @is_in_log(root) { return :confirmed }
   if root == number and @vouched.has(number) { :original } else { :plain }
 }

@@ -50,6 +50,18 @@ pub spec fn History.needs_check(self, corrected: [Commit], number: Int, hash: Ha
     and not @is_shown_as_original(corrected, hash)
 }
 
+pub spec fn History.is_right_note(self, number: Size, corrected: Commit, note: Note) -> Bool {
+  note.picks == picks_in(corrected.trailers) and @is_right_kind(number, note.kind)
+}
+
+// A note says `(original)` for a commit that was called one, and `(confirmed)` for one that's
+// resolved to a hash outside the log.
+pub spec fn History.is_right_kind(self, number: Size, kind: notes.Kind) -> Bool {
+  is_called_original = @vouched.has(number) and chains.is_root(@chains.links, number)
+  is_from_outside = any root in @commits.size..@numbered.size { @has_original(number, @hash(root)) }
+  (kind == :original) == is_called_original and (kind == :confirmed) == is_from_outside
+}
+
 // All that a maintainer relies on in a commit's corrected block.
 pub spec fn History.is_repair(self, number: Int, block: [Trailer]) -> Bool {
   opaque

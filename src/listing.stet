@@ -30,6 +30,19 @@ pub spec fn come_from(names: Names, log: [Commit], commits: [Commit]) -> Bool {
   }
 }
 
+// The log shows each commit that isn't outdated with just these lines, and any note under this
+// hash.
+pub spec fn are_shown(names: Names, log: [Commit], commits: [Commit], outdated: Set<Size>) -> Bool {
+  every i, commit in commits {
+    outdated.has(i) or any listed in log {
+      listed.trailers == commit.trailers
+        and listed.note == commit.note
+        and names.current(listed.hash) == commit.hash
+        and (listed.note is none or listed.hash == commit.hash)
+    }
+  }
+}
+
 pub fn is_on_branch(commit: Commit, wanted: Text?) -> Bool {
   wanted is some(name)
     and commit.branch is some(branch)
@@ -39,6 +52,7 @@ pub fn is_on_branch(commit: Commit, wanted: Text?) -> Bool {
 pub fn merge(log: [Commit], names: Names, upstream: Text?) -> Listing {
   claim result.hashes.size == result.commits.size and are_numbered(result.commits, result.hashes)
   claim are_current(names, result.commits) and come_from(names, log, result.commits)
+  claim are_shown(names, log, result.commits, result.outdated)
   claim every listed in log { result.hashes.has(names.current(listed.hash)) }
 
   noted = find_notes(log)
@@ -47,6 +61,7 @@ pub fn merge(log: [Commit], names: Names, upstream: Text?) -> Listing {
     invariant listing.hashes.size == listing.commits.size
     invariant are_numbered(listing.commits, listing.hashes)
     invariant are_current(names, listing.commits) and come_from(names, log, listing.commits)
+    invariant are_shown(names, log, listing.commits, listing.outdated)
     invariant every i in 0..at { listing.hashes.has(names.current(log[i].hash)) }
 
     // A note belongs to a hash, so it counts even if another branch was exported without notes.

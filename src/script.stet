@@ -30,5 +30,8 @@ fn command(hash: Hash, note: Note) -> Text {
 // The subject is the only part of a message that reaches the script. A shell takes nothing in a
 // comment as special but the end of the line, even after a backslash.
 fn comment(commit: Commit) -> Text {
+  claim result.is_empty() or result.starts_with(" # ")
+  claim every byte in result.bytes { byte >= ' ' or byte == '\t' }
+
   if commit.has_subject { " # {dialog.printable(commit.subject)}" } else { "" }
 }

@@ -44,7 +44,7 @@
 - A typed hash may be abbreviated to four digits, but never so that it's ambiguous. It's rewritten, and followed to its root. A full one that the log lacks is taken as an original, unless a trailer names it too, in which case that hash's own question decides.
 - The map applies to the commits' own hashes too. Commits that end up with the same hash are printed once, with the message of the one that the log lists under that hash, or else of the first.
 - In the map, the later of two lines for a hash wins, a new hash of all zeros means no rewrite, and a cycle is refused.
-- If a hash is listed twice and only one entry shows a note, that entry is used.
+- If a hash is listed twice and only one entry shows a note, that entry is used. If both do, the later one is.
 - A `picks` note is refused at its first line that doesn't fit. An empty one, or a second one in an entry, is refused at its heading.
 - `(confirmed)` is about the note's last hash after any rewrite. It does nothing if that's in the log or is ambiguous, and the script then sets the note without it.
 - A line that a note replaces lengthens no abbreviation, but one that it made ambiguous stays so. Otherwise an abbreviation that I skipped could resolve by itself in the next run.

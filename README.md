@@ -1,6 +1,6 @@
 # pick-repair
 
-Repairs `(cherry picked from commit …)` trailers that are missing, point at another backport, or name a hash that was since rewritten. It asks about each broken one, offers the likely originals by subject, and carries your answer to every commit that was picked from that one. Then it prints every commit's corrected trailer block, and asks before it writes them to a file. It never touches your repository.
+Repairs `(cherry picked from commit …)` trailers that are missing, point at another backport, or name a hash that was since rewritten. It asks about each broken one, offers the likely originals by subject, and carries your answer to every commit that was picked from that one. Then it prints every commit's corrected trailer block, and asks before it writes them to a file. With `--notes`, that file is a script that puts the repairs into your repository as git notes. The tool itself never touches your repository.
 
 ## Running it
 
@@ -9,7 +9,7 @@ Build it, and try the example:
     stet build
     tmp/main example/history.log example/rewrites.map --upstream main
 
-Pick an original from the menu, type a hash, or skip. With no terminal it reads the answers as lines: a number, a hash, `s` to skip or `q` to skip the rest, and then `y` to write.
+Pick an original from the menu, type a hash, or skip. With no terminal it reads the answers as lines: a number, a hash, `o`, `s` to skip or `q` to skip the rest, and then `y` to write. `o` says that a commit with no trailer or on a cycle is the original, as a release commit is, or that a hash outside the log is right.
 
     printf '1\nq\ny\n' | tmp/main example/history.log example/rewrites.map --upstream main
 
@@ -19,12 +19,13 @@ To export your own log:
 
 | Argument | |
 |-|-|
-| `LOG` | What `git log` prints by default, with full hashes. |
+| `LOG` | What `git log` prints by default, with full hashes. Notes from `--notes=picks` are read, and others are passed over. |
 | `MAP` | Optional. Two full hashes on each line, `OLD NEW`, as in git-filter-repo's `commit-map`. |
 | `-u`, `--upstream BRANCH` | The branch that has the originals. Any other commit with no trailer is asked about. This needs a log made with `--source`. Without it, a commit with no trailer is only asked about if it repeats another's subject, as below. |
-| `-o`, `--out FILE` | Where to write. The default is `repaired.log`. If it's a folder, or its folder doesn't exist or isn't one, it's refused before the first question. |
+| `--notes` | Print and write a shell script that sets git notes, in place of the blocks. |
+| `-o`, `--out FILE` | Where to write. The default is `repaired.log`, or `repaired.sh` with `--notes`. If it's a folder, or its folder doesn't exist or isn't one, it's refused before the first question. |
 
-Without `--upstream`, among the commits that have no cherry-pick trailer and share a subject, the original is:
+Without `--upstream`, among the commits that have no cherry-pick trailer or `(original)` note, and share a subject, the original is:
 
 1. one without a backport's tag, such as `[1.2]` or `BACKPORT:`;
 2. among those, one on the branch that first appears earliest in the log;
@@ -44,16 +45,54 @@ Each pair is listed once, in the order of the output. A check asks nothing, and 
 
 It exits with 0 if the file was written, 1 if you didn't agree to that, 2 for an input that it can't use or an output that it refuses, 3 if writing failed, and 130 after Ctrl-C.
 
+## Keeping your answers in the repository
+
+Git notes add the repairs to published commits without rewriting them, and the next export carries your answers. In your repository, with the built tool on your path as `pick-repair`:
+
+1. Export with the notes. Until there are some, git warns that the ref is invalid, which is harmless.
+
+       for branch in main stable-2 stable-1; do
+         git log --source --no-merges --notes=picks "$branch"
+       done > history.log
+
+2. Answer the questions, and agree to write the script.
+
+       pick-repair history.log rewrites.map --upstream main --notes
+
+3. Run it.
+
+       sh repaired.sh
+
+4. Export again, as in step 1. With the same map and options, the next run resolves each commit to the same original, and asks only what you skipped. Limits has two exceptions.
+
+After `set -e`, the script has one line for each note to set:
+
+    git notes --ref=picks add -f -m '(cherry picked from commit HASH)' COMMIT # SUBJECT
+
+A note has the commit's corrected cherry-pick lines, and then `(confirmed)` if its original is outside the log. Or it's just `(original)`, if you called the commit one. A commit gets no line if its message or its note already says just that.
+
+With or without `--notes`, a note's cherry-pick lines replace the message's. They go where the last one stood, or else at the end of the block. `(confirmed)` answers the question about the note's last hash, for every commit that names it. A `picks` note of any other form is refused, with its line.
+
+To take a note back, remove it and export again:
+
+    git notes --ref=picks remove COMMIT
+
+An answer that carried along a chain is in each of those commits' notes, so remove them too. A hash stays confirmed while any note confirms it.
+
+`--notes` needs a log from git. A log that this tool wrote carries no notes, and its repairs look as if they were in the messages, so the script would leave them out.
+
 ## Limits
 
-- No question is asked twice in one run. The written file doesn't record that you confirmed a hash outside the log, or called a backport an original, so a later run on that file asks about those again. If you skip such a hash there, its commits are listed as unresolved.
+- No question is asked twice in one run. Unlike notes, a written log doesn't record that you confirmed a hash outside the log, or called a backport an original, so a later run on that file asks about those again. If you skip such a hash there, its commits are listed as unresolved.
+- A note is set on a commit's newest hash. While your branches still have the old one, the export doesn't show that note, and its question comes back.
+- A note's hashes count toward what an abbreviation stands for. So if you type a hash outside the log, the next run takes an unknown abbreviation of it for that hash, even one that you skipped, or for ambiguous if it begins two of them.
 - A commit that names only a squash gets the squash's last change, and none of its others.
 - A chain that an answer redirects may keep its old root's line. If D names A and then C, its chain is C, B, A, and you give C another original, D keeps A's line. A is an original, so there's no check for it.
 - Subjects are matched by words, in Chinese and Japanese too. A run without spaces is one word, so changing one character can leave no candidate. You can still type the hash.
 
 ## What's proved
 
-The proofs begin with the commits and the map as they were read, and end with the corrected commits that are handed to the formatter, and the list of lines to check. A commit's chain follows only its last cherry-pick line, so an earlier line may still name a backport or a lost hash.
+The proofs begin with the commits and the map as they were read, and end with the corrected commits and the notes that are handed to the formatter, and the list of lines to check. A commit's chain follows only its last cherry-pick line, so an earlier line may still name a backport or a lost hash.
 
 **The log and the map**
 - Every commit in the log comes out once, under its newest hash, with the subject and trailers of one of its entries.
@@ -64,7 +103,7 @@ The proofs begin with the commits and the map as they were read, and end with th
 - The lists of cycles are real cycles, in the order of their trailers. Every commit on a cycle is in one, once.
 
 **Corrected blocks**
-- If a commit's chain ends at an original, its last cherry-pick line names that original, and the original has no such line. A hash outside the log only counts as an original once you've given or confirmed it.
+- If a commit's chain ends at an original, its last cherry-pick line names that original, and the original has no such line. A hash outside the log only counts as an original once you've given or confirmed it, in this run or in a note.
 - Such a commit has no earlier cherry-pick line that names a commit on its chain.
 - An earlier line is only dropped if it names a commit on the chain, before or after your answers, or one whose exported chain ends on it. So a squash keeps its other changes, unless you call it an original.
 - An unresolved commit keeps its earlier lines, and its last one names a commit on its chain.
@@ -80,14 +119,24 @@ The proofs begin with the commits and the map as they were read, and end with th
 - An answer gives its original to every commit whose chain passes through the answered one. Every other commit's corrected entry stays exactly as it was.
 - An answer is refused if and only if it's an ambiguous or unknown abbreviation, or would make a cycle. A refused answer changes nothing.
 - In one run, no commit is asked about twice, and none is asked about after an answer has carried to it.
-- The list of questions has every commit on a cycle, every backport with no trailer, and every hash that a last trailer names but the log lacks.
+- The list of questions has every commit on a cycle, every backport with no trailer, and every hash that a last trailer names but the log lacks, unless a note confirms it.
+
+**Notes**
+- A note's cherry-pick lines replace all of the message's, and the block's other lines stay in order.
+- Before any answer, what counts as your decision is exactly each `(original)`, and the last hash of each `(confirmed)` note if the log lacks it and it isn't ambiguous. A commit only comes to be called an original by an answer with its own hash.
+- A note to set has exactly the corrected block's cherry-pick lines. It says `(original)` if and only if the commit was called one, and `(confirmed)` if and only if it's resolved to a hash outside the log. If it's resolved to another commit, the last line names that one.
+- A commit is only left without a note to set if one of its entries in the log already says all of that, in its message or in a note under its newest hash.
+- A subject reaches the script only after ` # `, with no line break and no byte below a space but a tab.
 
 **Writing**
-- Nothing is written but the corrected commits, and only after they've been printed and the confirmation has returned yes. With no terminal, that takes a line that says `y` or `yes`.
+- Nothing is written but the corrected commits or the script of their notes, and only after that's been printed and the confirmation has returned yes. With no terminal, that takes a line that says `y` or `yes`.
 
 ## What's only tested
 
 - Reading the log and the map, and formatting the output. Generated messages test that a trailer block is read whole and in order, that lists of conflicts at the end or along a chain change nothing, that the block is the one that a slow model finds, and that whatever is written reads back. One script resolves a real conflict, compares the trailers with git's own, and picks that backport again.
+- Which notes are refused, where their lines go in the block, and that a commit with an `(original)` note isn't asked about.
+- The text of the script, and that it has no line that isn't needed. It's compared with a slow model, and generated messages test that nothing else of theirs reaches it.
+- The round trip. After every reply of a generated session, the script is applied to the log, and a new run has to give the same originals and ask only what was skipped. One script does it with real git, and with messages that try to escape.
 - What an abbreviation stands for, and whether it's ambiguous. The proofs take that as given.
 - Which commits count as backports, and which entry's message and branch are kept for a commit that's listed twice. Each is tested against a model of its rule.
 - That chained and rewritten trailers are asked about, that the walk reaches every question, and which other piled trailers are dropped.
@@ -95,6 +144,6 @@ The proofs begin with the commits and the map as they were read, and end with th
 - Which outputs are refused. Generated paths test that each is either written, or refused before any question with nothing created.
 - The ranking, the menus, and the wording of the reports, including the printed cycles and what's unresolved. The printed checks and their order are compared with the printed blocks, on generated logs and replies.
 
-Whole sessions are compared with a slow model after every reply, on logs of five commits with piled trailers, squashes, other trailers, abbreviations and several subjects, with and without an upstream. Scripts run the built tool on a real repository, and on chains that are 100,000 long.
+Whole sessions are compared with a slow model after every reply, on logs of five commits with piled trailers, squashes, other trailers, abbreviations, notes and several subjects, with and without an upstream. Scripts run the built tool on a real repository, and on chains that are 100,000 long.
 
-A log of 1.1 million commits with a million rewrites took 7 seconds and 1.5 GB, and a quarter of a second more for each question.
+A log of 1.1 million commits with a million rewrites took 12 to 15 seconds and 1.9 GB, with or without notes. Each question adds about a quarter of a second.

@@ -122,11 +122,11 @@ The proofs begin with the commits and the map as they were read, and end with th
 - The list of questions has every commit on a cycle, every backport with no trailer, and every hash that a last trailer names but the log lacks, unless a note confirms it.
 
 **Notes**
-- A note's cherry-pick lines replace all of the message's, and the block's other lines stay in order.
+- Putting a note's cherry-pick lines in a block leaves no others there, and keeps the rest of the block in order.
 - Before any answer, what counts as your decision is exactly each `(original)`, and the last hash of each `(confirmed)` note if the log lacks it and it isn't ambiguous. A commit only comes to be called an original by an answer with its own hash.
 - A note to set has exactly the corrected block's cherry-pick lines. It says `(original)` if and only if the commit was called one, and `(confirmed)` if and only if it's resolved to a hash outside the log. If it's resolved to another commit, the last line names that one.
 - A commit is only left without a note to set if one of its entries in the log already says all of that, in its message or in a note under its newest hash.
-- A subject reaches the script only after ` # `, with no line break and no byte below a space but a tab.
+- The comment that's made of a subject begins with ` # `, and has no line break and no other byte below a space but a tab.
 
 **Writing**
 - Nothing is written but the corrected commits or the script of their notes, and only after that's been printed and the confirmation has returned yes. With no terminal, that takes a line that says `y` or `yes`.
@@ -134,7 +134,7 @@ The proofs begin with the commits and the map as they were read, and end with th
 ## What's only tested
 
 - Reading the log and the map, and formatting the output. Generated messages test that a trailer block is read whole and in order, that lists of conflicts at the end or along a chain change nothing, that the block is the one that a slow model finds, and that whatever is written reads back. One script resolves a real conflict, compares the trailers with git's own, and picks that backport again.
-- Which notes are refused, where their lines go in the block, and that a commit with an `(original)` note isn't asked about.
+- Reading notes and refusing bad ones, where their lines go in the block, and that a commit with an `(original)` note isn't asked about.
 - The text of the script, and that it has no line that isn't needed. It's compared with a slow model, and generated messages test that nothing else of theirs reaches it.
 - The round trip. After every reply of a generated session, the script is applied to the log, and a new run has to give the same originals and ask only what was skipped. One script does it with real git, and with messages that try to escape.
 - What an abbreviation stands for, and whether it's ambiguous. The proofs take that as given.
@@ -146,4 +146,4 @@ The proofs begin with the commits and the map as they were read, and end with th
 
 Whole sessions are compared with a slow model after every reply, on logs of five commits with piled trailers, squashes, other trailers, abbreviations, notes and several subjects, with and without an upstream. Scripts run the built tool on a real repository, and on chains that are 100,000 long.
 
-A log of 1.1 million commits with a million rewrites took 12 to 15 seconds and 1.9 GB, with or without notes. Each question adds about a quarter of a second.
+A log of 1.1 million commits with a million rewrites took 12 to 15 seconds and 1.9 GB, with or without notes. Each question adds about a third of a second.

@@ -1,9 +1,7 @@
 # Notes
 
 ## Open questions about the spec
-- Where should a note go if the map rewrites a commit, but my branches still have it under its old hash? It goes on the newest hash, as the ticket says. An export that lacks that hash doesn't show the note, so rule 13 only holds once the branches have the rewrite.
-- Does a note on a commit's old hash count if the log lists its newest hash too? It doesn't: a note goes with its entry's message. Otherwise a note that I took back would return from the old hash.
-- Should a hash that only a note gives lengthen another trailer's abbreviation? It does, since a note's lines are like any others. That bends rule 13 if I type a hash outside the log that an unknown abbreviation begins. The next run takes the abbreviation for that hash, even if I skipped it, and asks about it again if I typed two such hashes. Likewise, a hash that only a note gave no longer makes an abbreviation ambiguous once that note is replaced.
+- Should an upstream line count in a revert? A stable branch's revert may say `This reverts commit X which is`, wrapped so that the next line is just `commit Y upstream.` That line counts, as the ticket says, so the revert resolves to Y, with no question if Y is an original in the log. An `(original)` note that I add by hand overrides it.
 
 ## Rules that must always hold
 1. A commit resolves to the end of its chain: a commit with no trailer of its own.
@@ -21,8 +19,11 @@
     - A paragraph that git and this tool judge differently, such as a sign-off under much prose. With no list, git decides whether the cherry-pick line joins it.
     - An earlier list with prose under it. It stays, but with no last list the cherry-pick line makes that prose a block.
 12. Every cherry-pick line of a resolved commit names a commit with no such line or a hash that I vouched for, or else I'm told to check it.
-13. Once I've run the script and exported again with the notes, a run with the same map and options resolves every commit to the same original, and asks only questions that I skipped.
+13. Once I've run the script and exported again with the notes, a run with the same map and options resolves every commit to the same original, and asks only questions that I skipped. That has two limits.
+    - A note goes on a commit's newest hash, and an export that lacks that hash doesn't show it. So if the map rewrites a commit, this only holds for it once my branches have the rewrite.
+    - A note's hashes count toward what an abbreviation stands for. If I type a hash outside the log that an unknown abbreviation begins, the next run takes the abbreviation for that hash, even if I skipped it, and asks about it again if I typed two such hashes. Likewise, a hash that only a note gave no longer makes an abbreviation ambiguous once that note is replaced.
 14. Running the script does nothing but set those notes, whatever the messages hold.
+15. A commit whose upstream line counts resolves to the same original as it would with a cherry-pick line for that hash.
 
 ## Other rules
 - With `--upstream BRANCH`, every commit with no trailer on another branch is asked about. Without it, only one that repeats another's subject is, by the rule in README.md, so a backport that was reworded goes unnoticed.
@@ -30,6 +31,9 @@
 - Chained and rewritten trailers are asked about last, with the resolved root as the first choice, and they resolve to it if they're skipped.
 - A subject is one line, so one that was wrapped is matched and printed by its first.
 - Only git's own line, `(cherry picked from commit HASH)`, is a cherry-pick trailer. It counts in any paragraph, unless it's indented.
+- An upstream line is a whole line of the form `commit HASH upstream.`, with or without the full stop, or `[ Upstream commit HASH ]`. The first one that isn't the subject or indented counts, unless the message has a cherry-pick line. The commit is then read as if its trailer block ended in a cherry-pick line for that hash, which a note replaces like any other.
+- An upstream line doesn't make its paragraph a trailer block. One that's in a block stays there as it is, by rule 8, even if its hash is rewritten or answered.
+- No upstream line counts in an entry like those that this tool writes, with no `Author:` header and nothing but a subject and a trailer block. Otherwise a commit that I called an original would get its cherry-pick line back, against rule 10.
 - The trailer block is the message's last paragraph, unless that's the subject's. It needs a sign-off or a cherry-pick line, or else only `Key: value` lines and their indented continuations. So a message that ends in prose has none. Unlike in git, a key can't have a space before its colon.
 - Lines that begin with `#`, and a line that's just `Conflicts:` with any indented lines under it, are left out first if they end the message, in any order and with any blank lines. The message's first line is never left out.
 - A run of such lines is left out further up too, if it has a line that's just `Conflicts:` or `# Conflicts:`, and all that follows it is one paragraph that's a trailer block. The block is then that of the message above the run, followed by that paragraph. Lists are taken from the last up, even in the subject's paragraph. Anywhere else, and in an entry marked `Trailers: verbatim`, they're ordinary lines.
@@ -44,6 +48,9 @@
 - A typed hash may be abbreviated to four digits, but never so that it's ambiguous. It's rewritten, and followed to its root. A full one that the log lacks is taken as an original, unless a trailer names it too, in which case that hash's own question decides.
 - The map applies to the commits' own hashes too. Commits that end up with the same hash are printed once, with the message of the one that the log lists under that hash, or else of the first.
 - In the map, the later of two lines for a hash wins, a new hash of all zeros means no rewrite, and a cycle is refused.
+- A note goes on a commit's newest hash, even if my branches still have the old one.
+- A note on a commit's old hash doesn't count if the log lists its newest hash too, since a note goes with its entry's message. Otherwise a note that I took back would return from the old hash.
+- A hash that only a note gives lengthens another trailer's abbreviation, since a note's lines are like any others.
 - If a hash is listed twice and only one entry shows a note, that entry is used. If both do, the later one is.
 - A `picks` note is refused at its first line that doesn't fit. An empty one, or a second one in an entry, is refused at its heading.
 - `(confirmed)` is about the note's last hash after any rewrite. It does nothing if that's in the log or is ambiguous, and the script then sets the note without it.

@@ -1,4 +1,4 @@
-// Commit hashes, and the trailer line that names one.
+// Commit hashes, and the lines of a message that name one.
 
 // A hash or, as git allows, an abbreviation of at least four digits.
 pub type Hash = Text where 4 <= it.size <= 64 and it.bytes.all(c => c is '0'..='9' | 'a'..='f')
@@ -27,6 +27,17 @@ pub fn trailer_line(hash: Hash) -> Text { "{trailer_start}{hash}{trailer_end}" }
 pub fn parse_trailer(line: Str) -> Hash? {
   rest = try line.strip_prefix(trailer_start)
   parse(try rest.strip_suffix(trailer_end))
+}
+
+// Returns the hash in a line with which a Linux stable branch names a backport's source, or none if
+// it's any other line.
+pub fn parse_upstream(line: Str) -> Hash? {
+  if line.strip_prefix("commit ") is some(rest) {
+    return parse(try (rest.strip_suffix(" upstream.") else rest.strip_suffix(" upstream")))
+  }
+
+  rest = try line.strip_prefix("[ Upstream commit ")
+  parse(try rest.strip_suffix(" ]"))
 }
 
 pub proof fn trailer_reads_back(hash: Hash) {

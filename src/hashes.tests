@@ -23,3 +23,34 @@ test "a line that only looks like a trailer isn't one" {
   )
   expect parse_trailer(line) is none
 }
+
+test "an upstream line has one of two forms, and its hash is as in a trailer" {
+  hash: Text = each("abc", "abcd", "ABC123", "abcg", "", "f".repeat(64), "f".repeat(65))
+  line = each("commit {hash} upstream.", "commit {hash} upstream", "[ Upstream commit {hash} ]")
+  expect parse_upstream(line) == parse_trailer("(cherry picked from commit {hash})")
+}
+
+test "a line that's spelled or spaced otherwise isn't an upstream line" {
+  line = each(
+    "Commit abcd upstream.",
+    "commit abcd Upstream.",
+    "commit  abcd upstream.",
+    "commit abcd  upstream.",
+    "commit abcd upstream..",
+    "commit abcd upstream. See there.",
+    "commit abcd",
+    "commit upstream.",
+    "commit abcd ]",
+    " commit abcd upstream.",
+    "This reverts commit abcd upstream.",
+    "[Upstream commit abcd]",
+    "[ Upstream commit abcd]",
+    "[ upstream commit abcd ]",
+    "[ Upstream commit abcd ].",
+    "[ Upstream commit abcd upstream.",
+    "[ Upstream commit abcd ef01 ]",
+    "[ Upstream commit ]",
+    "\t[ Upstream commit abcd ]",
+  )
+  expect parse_upstream(line) is none
+}

@@ -58,6 +58,7 @@ type Entry {
   branch: Text?,
   section: Section = :headers,
   is_verbatim: Bool = false,
+  has_author: Bool = false,
   message: List<[u8]> = [],
   note: Note? = none,
   note_line_number: Int = 0,
@@ -119,6 +120,8 @@ fn Entry.add_line(edit self, line: [u8], line_number: Int) {
     fail Problem.stray_line
   } else if line == verbatim_header {
     @is_verbatim = true
+  } else if line.starts_with("Author:") {
+    @has_author = true
   }
 }
 
@@ -143,6 +146,7 @@ fn Entry.finish(self) -> Commit {
   }
 
   for line in added { trailers.push(as_trailer(line)) }
+  if not @looks_written(trailers) { add_upstream_pick(edit trailers, @message) }
   commit = Commit {
     hash: @hash,
     branch: @branch,
@@ -161,6 +165,23 @@ fn Entry.finish(self) -> Commit {
     trailers: replace_picks(commit.trailers, note.picks),
     note: note.kind,
     replaced: commit.picks(),
+  }
+}
+
+// Returns true if this tool may have written the entry. Its block has to read back as it is, even
+// if it has an upstream line and the commit was called an original.
+fn Entry.looks_written(self, trailers: [Trailer]) -> Bool {
+  not @has_author and @message.count(line => not line.is_empty()) == 1 + trailers.size
+}
+
+// If there's no cherry-pick line, the first upstream line under the subject stands for one.
+fn add_upstream_pick(edit trailers: List<Trailer>, message: [[u8]]) {
+  if trailers.any(trailer => trailer is :pick(_)) { return }
+  for index, line in message {
+    if index > 0 and upstream_hash(line) is some(hash) {
+      trailers.push(:pick(hash))
+      return
+    }
   }
 }
 
@@ -236,6 +257,7 @@ fn find_leftovers(message: [[u8]]) -> List<Leftovers> {
 }
 
 fn picked_hash(line: [u8]) -> Hash? { hashes.parse_trailer(try line.utf8()) }
+fn upstream_hash(line: [u8]) -> Hash? { hashes.parse_upstream(try line.utf8()) }
 
 // Returns true for a line such as "Acked-by: Ann".
 fn has_key(line: [u8]) -> Bool {

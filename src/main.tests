@@ -5,7 +5,9 @@ import server/scenarios {
   read_file, run_command, write_file,
 }
 import ./model { Draft, Model, Name, Note }
-import ./samples { entry, exported, full, map_of, noted, pick_line, written }
+import ./samples {
+  bracketed_line, entry, exported, full, map_of, noted, pick_line, upstream_line, written,
+}
 
 // Runs a test's commands on a machine that has the files "log" and "map".
 fn with_files(entries: [Text], map: Str, scene: fn()) {
@@ -759,6 +761,168 @@ test "the script's output is checked as the log's is" with scenarios {
       == refusal("the output would replace an input; choose another file with --out")
     write_file("repaired.sh/earlier.txt", "earlier work")
     expect run_command("log --notes") == refusal("repaired.sh: it's a folder")
+  })
+}
+
+// Returns a message as Linux has them, with each of these lines as a paragraph under the subject.
+fn kernel_entry(digits: Str, branch: Str, subject: Str, lines: [Str] = []) -> Text {
+  var message: List<Str> = [subject, ""]
+  for line in lines { message.extend([line, ""]) }
+  exported(digits, branch, message + ["Some words about it.", "", signed, countersigned])
+}
+
+fn kernel_block(digits: Str, branch: Str, subject: Str, original: Str? = none) -> Text {
+  picks: List<Text> = if original is some(it) { [pick_line(it)] } else { [] }
+  written(digits, branch, subject, [signed, countersigned] + picks.map(line => line[..]))
+}
+
+test "a backport with an upstream line isn't asked about, and gets git's usual line"
+    with scenarios {
+  log = [
+    kernel_entry("a", "main", leak),
+    kernel_entry("b", "main", crash),
+    kernel_entry("c", "main", race),
+    kernel_entry("1", "stable-2", leak, [upstream_line("a")]),
+    kernel_entry("2", "stable-2", crash, [bracketed_line("b")]),
+    kernel_entry("3", "stable-2", race, ["commit {full("c")} upstream"]),
+  ]
+  expect_repair(log, each("log --upstream main", "log"), "y\n", [
+    kernel_block("a", "main", leak),
+    kernel_block("b", "main", crash),
+    kernel_block("c", "main", race),
+    kernel_block("1", "stable-2", leak, "a"),
+    kernel_block("2", "stable-2", crash, "b"),
+    kernel_block("3", "stable-2", race, "c"),
+  ])
+}
+
+test "an upstream line's hash is rewritten, lengthened and followed" with scenarios {
+  log = [
+    kernel_entry("a", "main", leak),
+    kernel_entry("b", "main", crash),
+    kernel_entry("1", "stable-2", leak, [upstream_line("9")]),
+    kernel_entry("2", "stable-2", crash, ["[ Upstream commit b00000000000 ]"]),
+    kernel_entry("3", "stable-1", leak, [bracketed_line("1")]),
+  ]
+  expected = [
+    kernel_block("a", "main", leak),
+    kernel_block("b", "main", crash),
+    kernel_block("1", "stable-2", leak, "a"),
+    kernel_block("2", "stable-2", crash, "b"),
+    kernel_block("3", "stable-1", leak, "a"),
+  ]
+  with_files(log, map_of([("9", "a")]), () => {
+    result = run_command("log map --upstream main", input: "q\ny\n")
+    expect result.stdout == expected.join("\n")
+    expect result.exit_code == 0 and read_file("repaired.log") == result.stdout
+  })
+}
+
+test "a lost hash is one question, whichever kinds of line name it" with scenarios {
+  log = [
+    kernel_entry("a", "main", leak),
+    kernel_entry("1", "stable-3", leak, [upstream_line("f")]),
+    kernel_entry("2", "stable-2", leak, [bracketed_line("f")]),
+    kernel_entry("3", "stable-1", leak) + "    {pick_line("f")}\n",
+  ]
+  expected = [
+    kernel_block("a", "main", leak),
+    kernel_block("1", "stable-3", leak, "a"),
+    kernel_block("2", "stable-2", leak, "a"),
+    kernel_block("3", "stable-1", leak, "a"),
+  ]
+  with_files(log, "", () => {
+    result = run_command("log --upstream main", input: "1\ny\n")
+    expect result.stdout == expected.join("\n")
+    expect result.stderr.contains("[1/1] f00000000000 (not in the log)")
+    expect result.exit_code == 0 and read_file("repaired.log") == result.stdout
+  })
+}
+
+test "the first upstream line counts, unless there's a cherry-pick line" with scenarios {
+  block: List<Str> = [signed, pick_line("b"), countersigned]
+  log = [
+    kernel_entry("a", "main", leak),
+    kernel_entry("b", "main", crash),
+    kernel_entry("1", "stable-2", leak, [bracketed_line("a"), upstream_line("b")]),
+    exported("2", "stable-2", [crash, "", upstream_line("a"), "", "Some words.", ""] + block),
+  ]
+  expect_repair(log, "log --upstream main", "y\n", [
+    kernel_block("a", "main", leak),
+    kernel_block("b", "main", crash),
+    kernel_block("1", "stable-2", leak, "a"),
+    written("2", "stable-2", crash, block),
+  ])
+}
+
+test "a line that's indented, is the subject or has another form is prose" with scenarios {
+  log = [
+    kernel_entry("a", "main", leak),
+    kernel_entry("1", "stable-2", leak, [
+      "  {upstream_line("a")}",
+      "This reverts {upstream_line("a")}",
+      "[Upstream commit {full("a")}]",
+      "commit abc upstream.",
+      "Commit {full("a")} upstream.",
+    ]),
+    kernel_entry("2", "stable-2", upstream_line("a")),
+  ]
+  expected = [
+    kernel_block("a", "main", leak),
+    kernel_block("1", "stable-2", leak),
+    kernel_block("2", "stable-2", upstream_line("a")),
+  ]
+  with_files(log, "", () => {
+    result = run_command("log --upstream main", input: "q\ny\n")
+    expect result.stdout == expected.join("\n")
+    expect result.stderr.contains("[1/2]") and result.stderr.contains("no cherry-pick trailer")
+    expect result.exit_code == 0 and read_file("repaired.log") == result.stdout
+  })
+}
+
+test "an upstream line counts amid prose, and doesn't make prose a block" with scenarios {
+  log = [
+    exported("1", "stable-2", [leak, "", bracketed_line("a"), "", "Some words."]),
+    exported("2", "stable-2", [crash, "", "Some words.", upstream_line("b"), "More.", "", signed]),
+    kernel_entry("a", "main", leak),
+    kernel_entry("b", "main", crash),
+  ]
+  expect_repair(log, "log", "y\n", [
+    entry("1", "stable-2", leak, ["a"]),
+    written("2", "stable-2", crash, [signed, pick_line("b")]),
+    kernel_block("a", "main", leak),
+    kernel_block("b", "main", crash),
+  ])
+}
+
+test "an upstream line with the full, newest hash of an original needs no note" with scenarios {
+  quirk = "vendor: add a quirk"
+  log = [
+    kernel_entry("a", "main", leak),
+    kernel_entry("b", "main", crash),
+    kernel_entry("c", "main", race),
+    kernel_entry("1", "stable-2", leak, [upstream_line("a")]),
+    kernel_entry("2", "stable-2", crash, [bracketed_line("9")]),
+    kernel_entry("3", "stable-2", race, ["commit c00000000000 upstream."]),
+    kernel_entry("4", "stable-2", quirk, [bracketed_line("f")]),
+  ]
+  expect_script(log, map_of([("9", "b")]), "--upstream main", "o\nq\ny\n", [
+    sets("2", [pick_line("b")], crash),
+    sets("3", [pick_line("c")], race),
+    sets("4", [pick_line("f"), "(confirmed)"], quirk),
+  ])
+}
+
+test "a block with an upstream line reads back after its commit is called an original"
+    with scenarios {
+  block: List<Str> = [upstream_line("a"), signed]
+  with_files([exported("a", "main", [leak, ""] + block)], "", () => {
+    first = run_command("log", input: "o\ny\n")
+    expect first.exit_code == 0 and first.stdout == written("a", "main", leak, block)
+    expect run_command("repaired.log -o again", input: "y\n") == CommandResult {
+      stdout: first.stdout,
+      stderr: "\nWrite these trailers to again? [y/N]\nWrote again.\n",
+    }
   })
 }
 

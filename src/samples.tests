@@ -21,6 +21,10 @@ pub fn entry(digits: Str, branch: Str, subject: Str, picks: [Str] = []) -> Text 
 
 pub fn pick_line(digits: Str) -> Text { "(cherry picked from commit {full(digits)})" }
 
+// These are the two forms of an upstream line.
+pub fn upstream_line(digits: Str) -> Text { "commit {full(digits)} upstream." }
+pub fn bracketed_line(digits: Str) -> Text { "[ Upstream commit {full(digits)} ]" }
+
 // Returns an entry as git prints it, with these lines as its message.
 pub fn exported(digits: Str, branch: Str, message: [Str]) -> Text {
   source = if branch.is_empty() { "" } else { "\t{branch}" }

@@ -1,10 +1,8 @@
-import ./samples { as_written, entry, exported, full, noted, pick_line }
+import ./samples { as_written, entry, exported, full, noted, pick_line, written }
 
 fn other(line: Str) -> Trailer { :other(copy line.bytes) }
 
-fn with_message(lines: [Str]) -> Commit {
-  parse("commit {full("a")}\n\n" + lines.map(line => "    {line}\n").join(""))[0]
-}
+fn with_message(lines: [Str]) -> Commit { parse(exported("a", "", lines))[0] }
 
 test "reads what git log prints" {
   log = """
@@ -79,6 +77,12 @@ test "a block reads back after a cherry-pick line is added under its list of con
   expect commit.trailers.size == 4 and parse(commit.format()) == [commit]
 }
 
+test "a block reads back after an upstream line adds a cherry-pick line under its list of conflicts" {
+  commit =
+    with_message(["Fix", "commit abcd upstream.", "", "Signed-off-by: Ann", "# Conflicts:", " a.c"])
+  expect commit.trailers.size == 4 and parse(commit.format()) == [commit]
+}
+
 test "a verbatim entry keeps its list of conflicts" {
   log = "commit {full("a")}\nTrailers: verbatim\n\n    Fix\n\n    # Conflicts:\n    Fixes: one\n"
   expect parse(log)[0].trailers == [other("# Conflicts:"), other("Fixes: one")]
@@ -117,6 +121,9 @@ table Line  | text: Str {
   heading   | "Conflicts:"
   commented | "# Conflicts:"
   remark    | "Conflicts: none"
+  upstream  | "commit 1111 upstream."
+  bracketed | "[ Upstream commit 2222 ]"
+  nested    | " commit 3333 upstream."
 }
 
 fn Line.begins_list(self) -> Bool { self is :heading | :commented }
@@ -146,6 +153,13 @@ fn as_trailers(lines: [Line]) -> List<Trailer> {
   lines.map(line => if line == :picked { Trailer.pick("abcd") } else { other(line.text) })
 }
 
+// Returns the cherry-pick line that the message's upstream lines stand for, if any does.
+fn upstream_pick(message: [Line]) -> List<Trailer> {
+  if message.has(Line.picked) { return [] }
+  first = message[1..].first_where(line => line is :upstream | :bracketed) else return []
+  [:pick(if first == :upstream { "1111" } else { "2222" })]
+}
+
 test "a block is read whole and in order, whatever git left after it" (
   body: List<Line>,
   start: List<Line>,
@@ -162,7 +176,8 @@ test "a block is read whole and in order, whatever git left after it" (
   lines = [Line.comment] + body + gap + [Line.blank] + block
   commit = with_leftovers(lines.map(line => line.text), leftovers)
   expect commit.subject == Line.comment.text
-  expect commit.trailers == as_trailers(body.filter(line => line == :picked) + block)
+  expect commit.trailers
+    == as_trailers(body.filter(line => line == :picked) + block) + upstream_pick(lines)
 }
 
 test "any message reads the same with or without what git left after it" (
@@ -212,16 +227,16 @@ fn is_leftover(message: [Line], at: Int) -> Bool {
   if at == 0 { return false }
   if message[at] is :blank | :comment | :heading | :commented { return true }
   above = message[1..at].last_where(
-    line => line is not (:blank | :comment | :commented | :indented | :quoted)
+    line => line is not (:blank | :comment | :commented | :indented | :quoted | :nested)
   )
-  message[at] is :indented | :quoted and above == Line.heading
+  message[at] is :indented | :quoted | :nested and above == Line.heading
 }
 
 fn is_block(lines: [Line]) -> Bool {
   if lines.has(Line.blank) { return false }
   if lines.has(Line.signed) or lines.has(Line.picked) { return true }
   lines[0] is :keyed | :heading | :remark
-    and lines.all(line => line is :keyed | :heading | :remark | :indented | :quoted)
+    and lines.all(line => line is :keyed | :heading | :remark | :indented | :quoted | :nested)
 }
 
 fn model_trailers(message: [Line]) -> List<Line> {
@@ -247,7 +262,30 @@ fn model_trailers(message: [Line]) -> List<Line> {
 test "any message has the trailers that a slow model finds" (first: Line, rest: List<Line>) {
   message = [if first == :blank { Line.prose } else { first }] + rest
   expect with_message(message.map(line => line.text)).trailers
-    == as_trailers(model_trailers(message))
+    == as_trailers(model_trailers(message)) + upstream_pick(message)
+}
+
+test "an upstream line names what a cherry-pick line in its place would" (
+  above: List<Line>,
+  below: List<Line>,
+) {
+  start = ["Fix"]
+    + above.filter(line => line is not (:picked | :upstream | :bracketed)).map(line => line.text)
+  end = below.filter(line => line != :picked).map(line => line.text)
+  line = each("commit ABCD upstream.", "commit abcd upstream", "[ Upstream commit abcd ]\r")
+  expect with_message(start + [line] + end).picks()
+    == with_message(start + [Line.picked.text] + end).picks()
+}
+
+test "an upstream line in a block stays, and only counts if this tool can't have written the entry" {
+  (line, signed) = (Line.upstream.text, Line.signed.text)
+  block: List<Trailer> = [other(line), other(signed)]
+  expect with_message(["Fix", "", line, signed]).trailers == block + [Trailer.pick("1111")]
+  expect parse(written("a", "", "Fix", [line, signed]))[0].trailers == block
+
+  // These have no author either, but they have more than a subject and a block.
+  expect parse(written("a", "", "Fix", [line]))[0].picks() == ["1111"]
+  expect parse(written("a", "", "Fix", [line, "", signed]))[0].picks() == ["1111"]
 }
 
 test "what's written reads back the same" (lines: List<Line>) {
@@ -265,7 +303,11 @@ test "only a block that wouldn't be recognized is marked as verbatim" (lines: Li
   commit = as_written(with_message(lines.map(line => line.text)))
   log = commit.format()
   expect log.contains("Trailers:") == (parse(log.replace("Trailers: verbatim\n", "")) != [commit])
-  expect not log.contains("Trailers:") or lines.count(line => line.begins_list()) > 1
+
+  // A list that's kept gains a trailer from under a later list, or from an upstream line.
+  lists = lines.count(line => line.begins_list())
+  has_gained_pick = not lines.has(Line.picked) and not commit.picks().is_empty()
+  expect not log.contains("Trailers:") or lists > 1 or (lists == 1 and has_gained_pick)
 
   remark = Commit { hash: full("a"), branch: none, subject: "Fix", trailers: [other("[ bo ]")] }
   expect remark.format()
@@ -295,7 +337,8 @@ test "a message of any bytes reads back the same, with or without its cherry-pic
     :new_paragraph => ['\n', '\n']
   })
 
-  log = concat(["commit {full("a")}\n\n    ", message.replace("\n", "\n    ")])
+  author = each("", "Author: Ann\n")
+  log = concat(["commit {full("a")}\n{author}\n    ", message.replace("\n", "\n    ")])
   commit = as_written(parse(log)[0])
   original = Commit { ..commit, trailers: commit.trailers.filter(trailer => trailer is :other(_)) }
   expect parse(format([commit, original])) == [commit, original]

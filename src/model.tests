@@ -1,6 +1,6 @@
 // A slow model of a session, written from NOTES.md. It keeps hashes as text, walks each chain anew,
 // and shares no code with the program.
-import ./samples { full, noted, written }
+import ./samples { exported, full, noted, written }
 
 // The first five are in the log. "dddd" is ambiguous, and the map rewrites `stale` to `a`.
 pub table Name | digits: Str {
@@ -41,11 +41,13 @@ pub data Draft { branch: Branch, subject: Subject, block: Block, is_piled: Bool 
 
 pub type Note = original | picks(earlier: Mention?, last: Mention, is_confirmed: Bool)
 
-// `block` is the message's, but with the note's lines.
+// `block` is the message's, but with the line that an upstream line stands for, or the note's
+// lines.
 type Entry {
   name: Name,
   branch: Branch,
   subject: Subject,
+  upstream_line: Mention?,  // in a paragraph above the block
   message: List<Line>,
   note: Note?,
   block: List<Line>,
@@ -91,7 +93,12 @@ fn with_note(message: [Line], note: Note) -> List<Line> {
   block
 }
 
-pub fn Model.new(drafts: [Draft], has_upstream: Bool, notes: [Note?] = []) -> Model {
+pub fn Model.new(
+  drafts: [Draft],
+  has_upstream: Bool,
+  notes: [Note?] = [],
+  upstream_lines: [Mention?] = [],
+) -> Model {
   var model = Model { has_upstream }
   for i, draft in drafts {
     var message: List<Line> = copy draft.block
@@ -100,9 +107,12 @@ pub fn Model.new(drafts: [Draft], has_upstream: Bool, notes: [Note?] = []) -> Mo
     }
 
     note = if i < notes.size { notes[i] } else { none }
-    block = if note is some(it) { with_note(message, it) } else { message }
-    (branch, subject) = (draft.branch, draft.subject)
-    model.entries.push(Entry { name: in_log[i], branch, subject, message, note, block })
+    upstream_line = if i < upstream_lines.size { upstream_lines[i] } else { none }
+    var block = message
+    if upstream_line is some(named) and mentions(message).is_empty() { block.push(:pick(named)) }
+    if note is some(it) { block = with_note(block, it) }
+    (name, branch, subject) = (in_log[i], draft.branch, draft.subject)
+    model.entries.push(Entry { name, branch, subject, upstream_line, message, note, block })
   }
 
   for name in in_log {
@@ -203,7 +213,7 @@ fn Model.corrected_picks(self, name: Name) -> List<Text?> {
   kept + [source]
 }
 
-fn Entry.printed(self, block: [Line], picks: [Text?]) -> Text {
+fn block_lines(block: [Line], picks: [Text?]) -> List<Text> {
   var lines = List<Text>(), used = 0
   is_added = picks.size > mentions(block).size
   for line in block + List.filled(Int(is_added), Line.pick(:whole(:a))) {
@@ -217,11 +227,19 @@ fn Entry.printed(self, block: [Line], picks: [Text?]) -> Text {
     }
   }
 
+  lines
+}
+
+fn Entry.printed(self, picks: [Text?]) -> Text {
+  lines = block_lines(@block, picks)
   written(@name.digits, @branch.name, @subject.text, lines.map(line => line[..]))
 }
 
 fn Entry.exported(self, note: [Text]) -> Text {
-  message = @printed(@message, mentions(@message).map(it => it.text()))
+  var lines: List<Text> = [@subject.text, ""]
+  if @upstream_line is some(named) { lines.append(["commit {named.text()} upstream.", ""]) }
+  lines.append(block_lines(@message, mentions(@message).map(it => it.text())))
+  message = exported(@name.digits, @branch.name, lines.map(line => line[..]))
   if note.is_empty() { message } else { message + noted(note.map(line => line[..])) }
 }
 
@@ -230,7 +248,7 @@ pub fn Model.log(self) -> Text {
 }
 
 pub fn Model.corrected_log(self) -> Text {
-  @entries.map(entry => entry.printed(entry.block, @corrected_picks(entry.name))).join("\n")
+  @entries.map(entry => entry.printed(@corrected_picks(entry.name))).join("\n")
 }
 
 // Returns the lines of the note that the script sets on the commit, if it sets one.

@@ -117,8 +117,10 @@ fn expect_same_as_model(
   has_upstream: Bool,
   replies: [Reply],
   notes: [Note?] = [],
+  upstream_lines: [Mention?] = [],
 ) {
-  var model = Model.new(drafts, has_upstream, notes), asked = List<Text>(), answered = List<Text>()
+  var model = Model.new(drafts, has_upstream, notes, upstream_lines)
+  var asked = List<Text>(), answered = List<Text>()
   upstream: Text? = if has_upstream { "main" } else { none }
   pairs: List<(Str, Str)> = [("e1", "e2"), ("e2", "a")]
   var session = session_of([model.log()], pairs, upstream)
@@ -200,6 +202,15 @@ test "matches the model with any trailers, subjects and abbreviations" (
 
 test "matches the model with any notes" (drafts: [Draft; 5], notes: [Note?; 5], replies: Replies) {
   expect_same_as_model(drafts, each(false, true), replies, notes)
+}
+
+test "matches the model with any upstream lines" (
+  drafts: [Draft; 5],
+  notes: [Note?; 5],
+  upstream_lines: [Mention?; 5],
+  replies: Replies,
+) {
+  expect_same_as_model(drafts, each(false, true), replies, notes[..each(0, 5)], upstream_lines)
 }
 
 test "an ambiguous abbreviation that I skipped stays so when a note replaces one of its hashes" {

@@ -52,3 +52,14 @@ awk -v n=100000 'BEGIN {
 }' > squash
 echo y | "$PROGRAM" squash > out 2> err
 test "$(grep -c '^Check: b00000000000 still names f' err)" = 100000
+
+# A chain of 100,000 upstream lines, and a message with as many more under its first.
+awk -v n=100000 'BEGIN {
+  entry = "commit b%039d\nAuthor: Ann\n\n    Fix %d\n\n"
+  printf entry, 0, 0
+  for (i = 1; i <= n; i++) printf entry "    commit b%039d upstream.\n\n", i, i, i - 1
+  for (i = 1; i <= n; i++) printf "    [ Upstream commit f%039d ]\n", i
+}' > kernel
+printf 's\ny\n' | "$PROGRAM" kernel > out 2> err
+test "$(grep -c "(cherry picked from commit $(printf 'b%039d' 0))" out)" = 100000
+test "$(grep -c 'Pick one' err)" = 1

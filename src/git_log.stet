@@ -174,8 +174,27 @@ fn Entry.looks_written(self, trailers: [Trailer]) -> Bool {
   not @has_author and @message.count(line => not line.is_empty()) == 1 + trailers.size
 }
 
+spec fn has_no_upstream_line(message: [[u8]], end: Int) -> Bool {
+  every at, line in message { at == 0 or at >= end or upstream_hash(line) is none }
+}
+
 // If there's no cherry-pick line, the first upstream line under the subject stands for one.
 fn add_upstream_pick(edit trailers: List<Trailer>, message: [[u8]]) {
+  claim every at in 1..message.size {
+    if picks_in(old trailers).size == 0
+        and has_no_upstream_line(message, at)
+        and upstream_hash(message[at]) is some(hash) {
+      trailers == old trailers + [Trailer.pick(hash)]
+    }
+  }
+
+  // No cherry-pick line is overruled or made up, and no other line is lost or moved.
+  claim if picks_in(old trailers).size > 0 or has_no_upstream_line(message, message.size) {
+    trailers == old trailers
+  }
+
+  claim others_in(trailers) == others_in(old trailers)
+
   if trailers.any(trailer => trailer is :pick(_)) { return }
   for index, line in message {
     if index > 0 and upstream_hash(line) is some(hash) {

@@ -44,3 +44,13 @@ pub proof fn trailer_reads_back(hash: Hash) {
   claim parse_trailer(trailer_line(hash)) == hash
   claim not trailer_line(hash).has('\n')
 }
+
+// Each form names just what a cherry-pick line would, whatever stands in the place of the hash.
+pub proof fn upstream_reads_as_trailer(text: Str) {
+  require text.size <= Size.max_items() - 28  // Each line has to fit in a string.
+
+  spec named = parse_trailer("(cherry picked from commit {text})")
+  claim parse_upstream("commit {text} upstream.") == named
+  claim parse_upstream("commit {text} upstream") == named
+  claim parse_upstream("[ Upstream commit {text} ]") == named
+}

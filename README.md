@@ -45,6 +45,19 @@ Each pair is listed once, in the order of the output. A check asks nothing, and 
 
 It exits with 0 if the file was written, 1 if you didn't agree to that, 2 for an input that it can't use or an output that it refuses, 3 if writing failed, and 130 after Ctrl-C.
 
+## Upstream lines
+
+Linux stable branches name a backport's source in the text of its message, in one of two forms:
+
+    commit HASH upstream.
+    [ Upstream commit HASH ]
+
+The whole line has to be spelled and spaced like that, though the full stop may be missing and the hash may be abbreviated. It counts anywhere in the message, unless it's the subject or is indented. If there are several, the first counts, and if the message has a cherry-pick line, none does.
+
+The commit is then read as if its trailer block ended in a cherry-pick line for that hash, with or without `--upstream`. The hash is rewritten, followed and asked about like any other, and the corrected block has git's usual line. A commit that already gives the full, newest hash of an original in the log needs no note.
+
+In a log that this tool wrote, an upstream line that was kept in a trailer block doesn't count again. Such an entry is known by having no `Author:` header, and only a subject and a block.
+
 ## Keeping your answers in the repository
 
 Git notes add the repairs to published commits without rewriting them, and the next export carries your answers. In your repository, with the built tool on your path as `pick-repair`:
@@ -85,18 +98,23 @@ An answer that carried along a chain is in each of those commits' notes, so remo
 
 - No question is asked twice in one run. Unlike notes, a written log doesn't record that you confirmed a hash outside the log, or called a backport an original, so a later run on that file asks about those again. If you skip such a hash there, its commits are listed as unresolved.
 - A note is set on a commit's newest hash. While your branches still have the old one, the export doesn't show that note, and its question comes back.
-- A note's hashes count toward what an abbreviation stands for. So if you type a hash outside the log, the next run takes an unknown abbreviation of it for that hash, even one that you skipped, or for ambiguous if it begins two of them.
+- A note's hashes count toward what an abbreviation stands for. So if you type a hash outside the log, the next run takes an unknown abbreviation of it for that hash, even one that you skipped, or for ambiguous if it begins two of them. A hash that only a note gave stops making an abbreviation ambiguous once that note is replaced.
+- A revert whose text is wrapped so that a line is just `commit HASH upstream.` is taken for a backport of that hash. To override that, run `git notes --ref=picks add -m '(original)' COMMIT`.
 - A commit that names only a squash gets the squash's last change, and none of its others.
 - A chain that an answer redirects may keep its old root's line. If D names A and then C, its chain is C, B, A, and you give C another original, D keeps A's line. A is an original, so there's no check for it.
 - Subjects are matched by words, in Chinese and Japanese too. A run without spaces is one word, so changing one character can leave no candidate. You can still type the hash.
 
 ## What's proved
 
-The proofs begin with the commits and the map as they were read, and end with the corrected commits and the notes that are handed to the formatter, and the list of lines to check. A commit's chain follows only its last cherry-pick line, so an earlier line may still name a backport or a lost hash.
+Apart from those about upstream lines, the proofs begin with the commits and the map as they were read, and end with the corrected commits and the notes that are handed to the formatter, and the list of lines to check. A commit's chain follows only its last cherry-pick line, so an earlier line may still name a backport or a lost hash.
 
 **The log and the map**
 - Every commit in the log comes out once, under its newest hash, with the subject and trailers of one of its entries.
 - A rewrite map is refused if and only if it has a cycle, and the hash that's named is on one. Otherwise a full hash is replaced by what its rewrites lead to, and no corrected trailer has a full hash with a rewrite left.
+
+**Upstream lines**
+- Each form, with or without the full stop, names just the hash that a cherry-pick line would.
+- Given a message and its trailers, the first upstream line after the message's first line adds one cherry-pick line for its hash, at the end. If there's no such line, or there's a cherry-pick line already, the trailers stay as they are.
 
 **Chains**
 - Following a chain always ends. It gives the chain's root whenever there is one, and otherwise says that it's a cycle.
@@ -134,6 +152,7 @@ The proofs begin with the commits and the map as they were read, and end with th
 ## What's only tested
 
 - Reading the log and the map, and formatting the output. Generated messages test that a trailer block is read whole and in order, that lists of conflicts at the end or along a chain change nothing, that the block is the one that a slow model finds, and that whatever is written reads back. One script resolves a real conflict, compares the trailers with git's own, and picks that backport again.
+- That no other line is taken for an upstream line, that those in a written log don't count, and that the right message and trailers reach the proved code. Generated messages compare them with a slow model, and with a cherry-pick line in their place. One script follows them in a real repository.
 - Reading notes and refusing bad ones, where their lines go in the block, and that a commit with an `(original)` note isn't asked about.
 - The text of the script, and that it has no line that isn't needed. It's compared with a slow model, and generated messages test that nothing else of theirs reaches it.
 - The round trip. After every reply of a generated session, the script is applied to the log, and a new run has to give the same originals and ask only what was skipped. One script does it with real git, and with messages that try to escape.
@@ -144,6 +163,6 @@ The proofs begin with the commits and the map as they were read, and end with th
 - Which outputs are refused. Generated paths test that each is either written, or refused before any question with nothing created.
 - The ranking, the menus, and the wording of the reports, including the printed cycles and what's unresolved. The printed checks and their order are compared with the printed blocks, on generated logs and replies.
 
-Whole sessions are compared with a slow model after every reply, on logs of five commits with piled trailers, squashes, other trailers, abbreviations, notes and several subjects, with and without an upstream. Scripts run the built tool on a real repository, and on chains that are 100,000 long.
+Whole sessions are compared with a slow model after every reply, on logs of five commits with piled trailers, squashes, other trailers, abbreviations, upstream lines, notes and several subjects, with and without an upstream. Scripts run the built tool on a real repository, and on chains that are 100,000 long.
 
 A log of 1.1 million commits with a million rewrites took 12 to 15 seconds and 1.9 GB, with or without notes. Each question adds about a third of a second.

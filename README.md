@@ -113,7 +113,7 @@ Apart from those about upstream lines, the proofs begin with the commits and the
 - A rewrite map is refused if and only if it has a cycle, and the hash that's named is on one. Otherwise a full hash is replaced by what its rewrites lead to, and no corrected trailer has a full hash with a rewrite left.
 
 **Upstream lines**
-- Each form, with or without the full stop, names just the hash that a cherry-pick line would.
+- Both forms, and the first without its full stop, name just the hash that a cherry-pick line would.
 - Given a message and its trailers, the first upstream line after the message's first line adds one cherry-pick line for its hash, at the end. If there's no such line, or there's a cherry-pick line already, the trailers stay as they are.
 
 **Chains**

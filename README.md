@@ -106,45 +106,48 @@ An answer that carried along a chain is in each of those commits' notes, so remo
 
 ## What's proved
 
-Apart from those about upstream lines, the proofs begin with the commits and the map as they were read, and end with the corrected commits and the notes that are handed to the formatter, and the list of lines to check. A commit's chain follows only its last cherry-pick line, so an earlier line may still name a backport or a lost hash.
+The proofs cover working out the repairs. Reading the files and formatting the output are only tested, apart from the small pieces named below.
+
+A commit's chain follows only its last cherry-pick line, so an earlier line may still name a backport or a lost hash. An original is any commit with no such line, even a backport that you skipped. A hash outside the log only counts as one once you've given or confirmed it, in this run or in a note.
 
 **The log and the map**
-- Every commit in the log comes out once, under its newest hash, with the subject and trailers of one of its entries.
+- Every commit in the log comes out once, under its newest hash, with the subject and trailers of one of its entries. So if the map joins two commits, only one's trailers are kept.
 - A rewrite map is refused if and only if it has a cycle, and the hash that's named is on one. Otherwise a full hash is replaced by what its rewrites lead to, and no corrected trailer has a full hash with a rewrite left.
 
 **Upstream lines**
 - Both forms, and the first without its full stop, name just the hash that a cherry-pick line would.
-- Given a message and its trailers, the first upstream line after the message's first line adds one cherry-pick line for its hash, at the end. If there's no such line, or there's a cherry-pick line already, the trailers stay as they are.
+- The first upstream line that's found under a message's first line adds one cherry-pick line for its hash, at the end of the block. If none is found, or there's a cherry-pick line already, the block stays as it is. Finding them in the log is only tested.
 
 **Chains**
 - Following a chain always ends. It gives the chain's root whenever there is one, and otherwise says that it's a cycle.
 - The lists of cycles are real cycles, in the order of their trailers. Every commit on a cycle is in one, once.
 
 **Corrected blocks**
-- If a commit's chain ends at an original, its last cherry-pick line names that original, and the original has no such line. A hash outside the log only counts as an original once you've given or confirmed it, in this run or in a note.
+- If a commit's chain ends at an original, its last cherry-pick line names that original, and the original has no such line.
 - Such a commit has no earlier cherry-pick line that names a commit on its chain.
-- An earlier line is only dropped if it names a commit on the chain, before or after your answers, or one whose exported chain ends on it. So a squash keeps its other changes, unless you call it an original.
+- An earlier line is only dropped if it names a commit on the chain, before or after your answers, or a backport whose own chain, as exported, ends on it. So a squash keeps the cherry-pick lines of its other changes, unless you call it an original. That doesn't hold for upstream lines, since only the first is read.
 - An unresolved commit keeps its earlier lines, and its last one names a commit on its chain.
 - All other lines of a block come out unchanged and in order.
 - Working out the blocks always ends, and can't crash unless memory runs out.
 - A cherry-pick line that's written parses back to the same hash.
 
 **Checks**
-- A commit and a hash are on the list to check if and only if the commit is resolved, its corrected block names the hash, and that is neither a commit whose own block has no cherry-pick line nor an outside hash that you gave or confirmed as an original.
+- The list to check has every cherry-pick line of a resolved commit that doesn't name an original, and nothing else.
 - That list goes to the code that prints it before you're asked to write.
 
 **Answers and questions**
 - An answer gives its original to every commit whose chain passes through the answered one. Every other commit's corrected entry stays exactly as it was.
 - An answer is refused if and only if it's an ambiguous or unknown abbreviation, or would make a cycle. A refused answer changes nothing.
 - In one run, no commit is asked about twice, and none is asked about after an answer has carried to it.
-- The list of questions has every commit on a cycle, every backport with no trailer, and every hash that a last trailer names but the log lacks, unless a note confirms it.
+- The list of questions has every commit on a cycle, every commit with no trailer that's taken for a backport, and every hash that a last trailer names but the log lacks, unless a note confirms it.
 
 **Notes**
 - Putting a note's cherry-pick lines in a block leaves no others there, and keeps the rest of the block in order.
-- Before any answer, what counts as your decision is exactly each `(original)`, and the last hash of each `(confirmed)` note if the log lacks it and it isn't ambiguous. A commit only comes to be called an original by an answer with its own hash.
+- A `(confirmed)` note confirms just its last hash, and only if the log lacks that and it isn't ambiguous.
+- A commit counts as one that you called an original if and only if its note says `(original)`, or you answered with its own hash.
 - A note to set has exactly the corrected block's cherry-pick lines. It says `(original)` if and only if the commit was called one, and `(confirmed)` if and only if it's resolved to a hash outside the log. If it's resolved to another commit, the last line names that one.
 - A commit is only left without a note to set if one of its entries in the log already says all of that, in its message or in a note under its newest hash.
-- The comment that's made of a subject begins with ` # `, and has no line break and no other byte below a space but a tab.
+- A subject is made into a shell comment of one line, for the script. That the script does nothing but set the notes is only tested.
 
 **Writing**
 - Nothing is written but the corrected commits or the script of their notes, and only after that's been printed and the confirmation has returned yes. With no terminal, that takes a line that says `y` or `yes`.
@@ -156,10 +159,10 @@ Apart from those about upstream lines, the proofs begin with the commits and the
 - Reading notes and refusing bad ones, where their lines go in the block, and that a commit with an `(original)` note isn't asked about.
 - The text of the script, and that it has no line that isn't needed. It's compared with a slow model, and generated messages test that nothing else of theirs reaches it.
 - The round trip. After every reply of a generated session, the script is applied to the log, and a new run has to give the same originals and ask only what was skipped. One script does it with real git, and with messages that try to escape.
-- What an abbreviation stands for, and whether it's ambiguous. The proofs take that as given.
+- What an abbreviation stands for, and whether it's ambiguous. The proofs take that as given. In a run on a written log, an abbreviation that you skipped can come to stand for another commit, with no question (see REVIEWS.md).
 - Which commits count as backports, and which entry's message and branch are kept for a commit that's listed twice. Each is tested against a model of its rule.
 - That chained and rewritten trailers are asked about, that the walk reaches every question, and which other piled trailers are dropped.
-- Passing the files, the options and your replies to the proved code, and printing the blocks. What's printed has control characters and invalid UTF-8 replaced, and the file doesn't.
+- Passing the files, the options and your replies to the proved code, and printing the blocks. What's printed has control characters and invalid UTF-8 replaced, and the trailers in a written log don't.
 - Which outputs are refused. Generated paths test that each is either written, or refused before any question with nothing created.
 - The ranking, the menus, and the wording of the reports, including the printed cycles and what's unresolved. The printed checks and their order are compared with the printed blocks, on generated logs and replies.
 

@@ -43,3 +43,43 @@ Each of these follows README.md, NOTES.md or a ticket, so none is a bug. I saw e
 - Outputs that are links to the input, a pipe and devices, an empty log, a log through a pipe, and a log cut short in a message, which is read as far as it goes.
 - The menus in a terminal, with filtering, Esc, Ctrl-C and a window of four rows.
 - A log the size of the kernel's: 2.8 GB, with 1.2 million originals and 50,000 backports on two stable branches. It took 15 seconds and 4.4 GB, and about 0.2 seconds more for each question.
+
+## 2027-01-07, second review, at 3c281b4
+The code is as it was, so the bug and the gaps above still stand. I looked at what's offered, and at a repository that keeps changing between runs. I found one small bug, in a question. No block that I saw broke a rule.
+
+### Bug: "No commit has a similar subject" when one has the very same subject
+Pad each hash with zeros, to 40 digits.
+
+| Commit | Branch | Subject | Its cherry-pick line names |
+|-|-|-|-|
+| `a…` | main | parser: plug a hole | |
+| `b…` | s2 | Fix memory leak | `a…` |
+| `c…` | s1 | Fix memory leak | |
+
+    printf 'o\ny\n' | tmp/main history.log --upstream main --notes
+
+**The right answer.** `b…` has exactly the subject of `c…`, so the question mustn't say that no commit has a similar one. NOTES.md lets the menu hold only roots, but that doesn't make the sentence true. Whether `a…` should be offered through `b…` is for the owner.
+
+**What it did.** It printed "No commit has a similar subject.", and its only choices were to call `c…` the original or to skip. If you believe it and choose `o`, the script notes the backport as `(original)`, and it's never asked about again.
+
+It says the same in two other cases:
+- Neither `b…` nor `c…` has a trailer. The question about `c…` offers `b…` at 100%. Type the hash of `a…`, and the next question says that no commit has a subject like that of `b…`.
+- The commit with the same subject is on main, and was itself picked from a confirmed hash outside the log.
+
+### For the owner to decide
+None of these goes against SPEC.md, README.md or NOTES.md. I saw each one.
+1. **A rebase that copies a commit turns a right trailer into a wrong one.** I backported main's A with `git rebase --onto`, and took the map from git's post-rewrite hook. The log had both A and its copy, but the copy was shown as being on main, A was left out, and another branch's line for A was changed to the copy. An amend that I undid with `git reset` likewise gave a note that names the abandoned commit. Each is asked about as an ordinary rewrite, and skipping accepts it. Nothing says that the old hash is still on main.
+2. **A line that a note replaced comes back in later picks.** B names a lost hash, I answer A, and run the script. Then I pick B with `-x`, which copies B's message and not its note. The new commit's note names both the lost hash and A, with a check, though it names just A if it's there in the first run. If B's old line named the wrong original, and I corrected that by a note of my own, the new commit names both originals with no check.
+3. **A note silently overrules a message that was corrected later.** With `notes.rewriteRef` set, I amended a noted commit to name another original. Git copied the note, and the block still named the old one.
+4. **The real original can be crowded out of the menu, with no sign that there are more.** `[1.x] Update translations (#1) (#31)` was offered `(#9)` down to `(#3)`, all at 100%, and not `(#1)`. With eight backports that lack trailers and differ a little from their original, all seven choices were other backports, even with `--upstream`.
+5. **With `2> file`, a terminal gets menus without their questions.** That's the natural way to keep the checks. The menus move to standard output and still take answers, but only the file says which commit each is about.
+6. **The default output follows a link.** With `repaired.log` a link to another file, that file was replaced, and the question doesn't name its target. README.md has you run the tool inside a repository, where someone else may have committed such a link.
+7. **Another comment character hides sign-offs.** With `core.commentChar` set to `;`, a backport that ends in `; Conflicts:` lost its sign-off, which git itself still lists as a trailer.
+8. **Without `--upstream`, a backport goes unnoticed if the only other commit with its subject has a trailer,** as with `c…` above.
+
+### What else I tried
+- Real repositories, one of them SHA-256, with amends, rebases and new picks between rounds of notes. `git merge --squash` indents its cherry-pick lines, so they're ignored, as NOTES.md says. Git's export turns a tab in a trailer into spaces.
+- A terminal with standard output or standard error redirected or piped, the history of typed hashes, a hash typed into the menu, and Ctrl-D.
+- About thirty command lines, most with odd names for the output. Also a closed or full standard output, a closed standard error, and standard output sent to the output file.
+- Accented branch names and trailers, Chinese subjects, a revert, and repeated subjects on main.
+- A log of 6 GB, with 1.2 million originals and six stable branches. It took 23 seconds and 8.3 GB, with six questions.

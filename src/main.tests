@@ -926,6 +926,52 @@ test "a block with an upstream line reads back after its commit is called an ori
   })
 }
 
+test "a stable revert isn't taken for a backport of the fix that it removes" with scenarios {
+  revert = "Revert \"{leak}\""
+  wrapped = "This reverts commit {full("b")} which is"
+  log = [
+    kernel_entry("a", "main", leak),
+    exported("c", "stable-1", [
+      revert,
+      "",
+      wrapped,
+      upstream_line("a"),
+      "",
+      "It broke.",
+      "",
+      signed,
+    ]),
+    kernel_entry("b", "stable-1", leak, [upstream_line("a")]),
+  ]
+  expect_script(log, "", "--upstream main", "o\ny\n", [sets("c", ["(original)"], revert)])
+  with_files(log, "", () => {
+    expect run_command("log --upstream main").stderr.contains("It has no cherry-pick trailer.")
+  })
+}
+
+test "in a revert, only an upstream line above what it reverts counts, or a cherry-pick line"
+    with scenarios {
+  (undo_leak, undo_crash) = ("Revert \"{leak}\"", "Revert \"{crash}\"")
+  reverts = "This reverts commit {full("a")}."
+  quoting = ["This reverts commit {full("f")}.", "Its message began:", bracketed_line("b")]
+  log = [
+    kernel_entry("c", "main", undo_leak, [reverts]),
+    kernel_entry("a", "main", leak),
+    kernel_entry("b", "main", crash),
+    kernel_entry("1", "stable-2", undo_leak, [upstream_line("c"), reverts]),
+    kernel_entry("2", "stable-2", undo_crash, quoting.map(line => line[..])),
+    kernel_entry("3", "stable-1", undo_leak, [reverts]) + "    {pick_line("c")}\n",
+  ]
+  expect_repair(log, "log", "y\n", [
+    kernel_block("c", "main", undo_leak),
+    kernel_block("a", "main", leak),
+    kernel_block("b", "main", crash),
+    kernel_block("1", "stable-2", undo_leak, "c"),
+    kernel_block("2", "stable-2", undo_crash),
+    kernel_block("3", "stable-1", undo_leak, "c"),
+  ])
+}
+
 type Reply = first | own | skip | typed(Name)
 
 fn Reply.line(self) -> Text {

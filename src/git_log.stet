@@ -178,11 +178,16 @@ spec fn has_no_upstream_line(message: [[u8]], end: Int) -> Bool {
   every at, line in message { at == 0 or at >= end or upstream_hash(line) is none }
 }
 
+spec fn has_no_revert_line(message: [[u8]], end: Int) -> Bool {
+  every at, line in message { at >= end or not line.starts_with("This reverts commit") }
+}
+
 // If there's no cherry-pick line, the first upstream line under the subject stands for one.
 fn add_upstream_pick(edit trailers: List<Trailer>, message: [[u8]]) {
   claim every at in 1..message.size {
     if picks_in(old trailers).size == 0
         and has_no_upstream_line(message, at)
+        and has_no_revert_line(message, at)
         and upstream_hash(message[at]) is some(hash) {
       trailers == old trailers + [Trailer.pick(hash)]
     }
@@ -194,6 +199,13 @@ fn add_upstream_pick(edit trailers: List<Trailer>, message: [[u8]]) {
   }
 
   claim others_in(trailers) == others_in(old trailers)
+
+  // A commit never gets its original from what it says about a commit that it reverts.
+  claim trailers == old trailers or any at in 1..message.size {
+    has_no_revert_line(message, at)
+      and upstream_hash(message[at]) is some(hash)
+      and trailers == old trailers + [Trailer.pick(hash)]
+  }
 
   if trailers.any(trailer => trailer is :pick(_)) { return }
   for index, line in message {

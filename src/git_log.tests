@@ -124,6 +124,8 @@ table Line  | text: Str {
   upstream  | "commit 1111 upstream."
   bracketed | "[ Upstream commit 2222 ]"
   nested    | " commit 3333 upstream."
+  reverting | "This reverts commit 4444 which is"
+  recalling | "It said: This reverts commit 4444."
 }
 
 fn Line.begins_list(self) -> Bool { self is :heading | :commented }
@@ -156,8 +158,9 @@ fn as_trailers(lines: [Line]) -> List<Trailer> {
 // Returns the cherry-pick line that the message's upstream lines stand for, if any does.
 fn upstream_pick(message: [Line]) -> List<Trailer> {
   if message.has(Line.picked) { return [] }
-  first = message[1..].first_where(line => line is :upstream | :bracketed) else return []
-  [:pick(if first == :upstream { "1111" } else { "2222" })]
+  at = message[1..].find_where(line => line is :upstream | :bracketed) else return []
+  if message[..at + 1].has(Line.reverting) { return [] }
+  [:pick(if message[at + 1] == :upstream { "1111" } else { "2222" })]
 }
 
 test "a block is read whole and in order, whatever git left after it" (
@@ -270,11 +273,24 @@ test "an upstream line names what a cherry-pick line in its place would" (
   below: List<Line>,
 ) {
   start = ["Fix"]
-    + above.filter(line => line is not (:picked | :upstream | :bracketed)).map(line => line.text)
+    + above
+      .filter(line => line is not (:picked | :upstream | :bracketed | :reverting))
+      .map(line => line.text)
   end = below.filter(line => line != :picked).map(line => line.text)
   line = each("commit ABCD upstream.", "commit abcd upstream", "[ Upstream commit abcd ]\r")
   expect with_message(start + [line] + end).picks()
     == with_message(start + [Line.picked.text] + end).picks()
+}
+
+test "only a cherry-pick line names an original below the line that says what's reverted" (
+  above: List<Line>,
+  below: List<Line>,
+) {
+  reverts = each("This reverts commit", "This reverts commit abcd.", "This reverts commits 1 and 2")
+  start = above.map(line => line.text) + [reverts]
+  picked = below.filter(line => line == :picked)
+  expect with_message(start + below.map(line => line.text)).picks()
+    == with_message(start + picked.map(line => line.text)).picks()
 }
 
 test "an upstream line in a block stays, and only counts if this tool can't have written the entry" {

@@ -1,7 +1,7 @@
 # Notes
 
 ## Open questions about the spec
-- Should an upstream line count in a revert? A stable branch's revert may say `This reverts commit X which is`, wrapped so that the next line is just `commit Y upstream.` That line counts, as the ticket says, so the revert resolves to Y, with no question if Y is an original in the log. An `(original)` note that I add by hand overrides it.
+None.
 
 ## Rules that must always hold
 1. A commit resolves to the end of its chain: a commit with no trailer of its own.
@@ -31,7 +31,7 @@
 - Chained and rewritten trailers are asked about last, with the resolved root as the first choice, and they resolve to it if they're skipped.
 - A subject is one line, so one that was wrapped is matched and printed by its first.
 - Only git's own line, `(cherry picked from commit HASH)`, is a cherry-pick trailer. It counts in any paragraph, unless it's indented.
-- An upstream line is a whole line of the form `commit HASH upstream.`, with or without the full stop, or `[ Upstream commit HASH ]`. The first one that isn't the subject or indented counts, unless the message has a cherry-pick line. The commit is then read as if its trailer block ended in a cherry-pick line for that hash, which a note replaces like any other.
+- An upstream line is a whole line of the form `commit HASH upstream.`, with or without the full stop, or `[ Upstream commit HASH ]`. The first one that isn't the subject or indented counts, unless the message has a cherry-pick line, or it's anywhere below a line that begins `This reverts commit`, even the subject. The commit is then read as if its trailer block ended in a cherry-pick line for that hash, which a note replaces like any other.
 - An upstream line doesn't make its paragraph a trailer block. One that's in a block stays there as it is, by rule 8, even if its hash is rewritten or answered.
 - No upstream line counts in an entry like those that this tool writes, with no `Author:` header and nothing but a subject and a trailer block. Otherwise a commit that I called an original would get its cherry-pick line back, against rule 10.
 - The trailer block is the message's last paragraph, unless that's the subject's. It needs a sign-off or a cherry-pick line, or else only `Key: value` lines and their indented continuations. So a message that ends in prose has none. Unlike in git, a key can't have a space before its colon.

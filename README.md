@@ -52,7 +52,7 @@ Linux stable branches name a backport's source in the text of its message, in on
     commit HASH upstream.
     [ Upstream commit HASH ]
 
-The whole line has to be spelled and spaced like that, though the full stop may be missing and the hash may be abbreviated. It counts anywhere in the message, unless it's the subject or is indented. If there are several, the first counts, and if the message has a cherry-pick line, none does.
+The whole line has to be spelled and spaced like that, though the full stop may be missing and the hash may be abbreviated. It counts anywhere in the message, unless it's the subject, is indented, or is below a line that begins `This reverts commit`. If there are several, the first counts, and if the message has a cherry-pick line, none does.
 
 The commit is then read as if its trailer block ended in a cherry-pick line for that hash, with or without `--upstream`. The hash is rewritten, followed and asked about like any other, and the corrected block has git's usual line. A commit that already gives the full, newest hash of an original in the log needs no note.
 
@@ -99,7 +99,6 @@ An answer that carried along a chain is in each of those commits' notes, so remo
 - No question is asked twice in one run. Unlike notes, a written log doesn't record that you confirmed a hash outside the log, or called a backport an original, so a later run on that file asks about those again. If you skip such a hash there, its commits are listed as unresolved.
 - A note is set on a commit's newest hash. While your branches still have the old one, the export doesn't show that note, and its question comes back.
 - A note's hashes count toward what an abbreviation stands for. So if you type a hash outside the log, the next run takes an unknown abbreviation of it for that hash, even one that you skipped, or for ambiguous if it begins two of them. A hash that only a note gave stops making an abbreviation ambiguous once that note is replaced.
-- A revert whose text is wrapped so that a line is just `commit HASH upstream.` is taken for a backport of that hash. To override that, run `git notes --ref=picks add -m '(original)' COMMIT`.
 - A commit that names only a squash gets the squash's last change, and none of its others.
 - A chain that an answer redirects may keep its old root's line. If D names A and then C, its chain is C, B, A, and you give C another original, D keeps A's line. A is an original, so there's no check for it.
 - Subjects are matched by words, in Chinese and Japanese too. A run without spaces is one word, so changing one character can leave no candidate. You can still type the hash.
@@ -116,7 +115,7 @@ A commit's chain follows only its last cherry-pick line, so an earlier line may 
 
 **Upstream lines**
 - Both forms, and the first without its full stop, name just the hash that a cherry-pick line would.
-- The first upstream line that's found under a message's first line adds one cherry-pick line for its hash, at the end of the block. If none is found, or there's a cherry-pick line already, the block stays as it is. Finding them in the log is only tested.
+- The first upstream line that's found under a message's first line adds one cherry-pick line for its hash, at the end of the block. If none is found, if it's below a line that begins `This reverts commit`, or if there's a cherry-pick line already, the block stays as it is. Finding them in the log is only tested.
 
 **Chains**
 - Following a chain always ends. It gives the chain's root whenever there is one, and otherwise says that it's a cycle.

@@ -182,7 +182,8 @@ spec fn has_no_revert_line(message: [[u8]], end: Int) -> Bool {
   every at, line in message { at >= end or not line.starts_with("This reverts commit") }
 }
 
-// If there's no cherry-pick line, the first upstream line under the subject stands for one.
+// If there's no cherry-pick line, the first upstream line under the subject stands for one. Below a
+// revert's line, it would name the source of the commit that's reverted.
 fn add_upstream_pick(edit trailers: List<Trailer>, message: [[u8]]) {
   claim every at in 1..message.size {
     if picks_in(old trailers).size == 0
@@ -209,6 +210,7 @@ fn add_upstream_pick(edit trailers: List<Trailer>, message: [[u8]]) {
 
   if trailers.any(trailer => trailer is :pick(_)) { return }
   for index, line in message {
+    if line.starts_with("This reverts commit") { return }
     if index > 0 and upstream_hash(line) is some(hash) {
       trailers.push(:pick(hash))
       return

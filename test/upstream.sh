@@ -31,20 +31,21 @@ leak=$(change 'parser: fix a leak')
 git checkout -q stable
 backport=$(change "parser: fix a leak\n\ncommit $leak upstream.\n\nSome words.")
 chained=$(change "parser: fix a leak\n\n[ Upstream commit $(echo "$backport" | cut -c 1-12) ]")
-revert=$(change "Revert it\n\nThis reverts commit $backport which is\ncommit $leak upstream.")
 
-# Neither a quoted line nor one in another kind of note counts.
+# No line counts that's below what's reverted, is quoted, or is in another kind of note.
+revert=$(change "Revert it\n\nThis reverts commit $backport which is\ncommit $leak upstream.")
 quoting=$(change "Say where it came from\n\n\tcommit $leak upstream.")
 git notes --ref=review add -m "commit $leak upstream." "$quoting"
 
 export_log
-printf 'o\ns\ny\n' | repair --out ../first.log
-test "$(grep -c "(cherry picked from commit $leak)" ../first.log)" = 3
-grep -q "^\[1/2\] $(echo "$quoting" | cut -c 1-12)" ../err
+printf 'o\no\ns\ny\n' | repair --out ../first.log
+test "$(grep -c "(cherry picked from commit $leak)" ../first.log)" = 2
+grep -q "^\[1/3\] $(echo "$revert" | cut -c 1-12)" ../err
+grep -q "^\[2/3\] $(echo "$quoting" | cut -c 1-12)" ../err
 
-printf 'o\ns\ny\n' | repair --notes --out ../repaired.sh
+printf 'o\no\ns\ny\n' | repair --notes --out ../repaired.sh
 sh ../repaired.sh
-test "$(git notes --ref=picks list | wc -l)" -eq 2
+test "$(git notes --ref=picks list | wc -l)" -eq 3
 test "$(git notes --ref=picks show "$chained")" = "(cherry picked from commit $leak)"
 
 # The next run has the same blocks, and nothing to ask.
@@ -52,7 +53,7 @@ export_log
 echo y | repair --out ../second.log
 cmp ../first.log ../second.log
 
-git notes --ref=picks add -m '(original)' "$revert"
+git notes --ref=picks add -m '(original)' "$backport"
 export_log
 echo y | repair --out ../third.log
-test "$(grep -c 'cherry picked' ../third.log)" = 2
+test "$(grep -c 'cherry picked' ../third.log)" = 1

@@ -764,6 +764,51 @@ test "the script's output is checked as the log's is" with scenarios {
   })
 }
 
+// Returns an entry whose message has a sign-off, and then a cherry-pick line for each of these.
+fn picked_entry(digits: Str, branch: Str, subject: Str, picks: [Str] = []) -> Text {
+  lines = picks.map(pick_line)
+  exported(digits, branch, [subject, "", signed] + lines.map(line => line[..]))
+}
+
+fn picked_block(digits: Str, branch: Str, subject: Str, picks: [Str] = []) -> Text {
+  lines = picks.map(pick_line)
+  written(digits, branch, subject, [signed] + lines.map(line => line[..]))
+}
+
+test "a lost hash that a note replaced doesn't come back in a later pick" with scenarios {
+  log = [
+    picked_entry("a", "main", leak),
+    picked_entry("b", "stable-2", leak, ["f"]) + noted([pick_line("a")]),
+    picked_entry("c", "stable-1", leak, ["f", "b"]),
+  ]
+  expect_script(log, "", "--upstream main", "q\ny\n", [sets("c", [pick_line("a")], leak)])
+}
+
+test "a wrong original that a note replaced doesn't come back, and a squash's other change stays"
+    with scenarios {
+  both = "net: fix a leak and a race"
+  log = [
+    picked_entry("a", "main", leak),
+    picked_entry("d", "main", crash),
+    picked_entry("e", "main", race),
+    picked_entry("1", "stable-3", leak, ["d"]) + noted([pick_line("a")]),
+    picked_entry("2", "stable-3", both, ["e", "f"]) + noted([pick_line("e"), pick_line("a")]),
+    picked_entry("3", "stable-2", leak, ["d", "1"]),
+    picked_entry("4", "stable-2", both, ["e", "f", "2"]),
+    picked_entry("5", "stable-1", leak, ["d", "1"]) + "    {countersigned}\n    {pick_line("3")}\n",
+  ]
+  expect_repair(log, "log --upstream main", "q\ny\n", [
+    picked_block("a", "main", leak),
+    picked_block("d", "main", crash),
+    picked_block("e", "main", race),
+    picked_block("1", "stable-3", leak, ["a"]),
+    picked_block("2", "stable-3", both, ["e", "a"]),
+    picked_block("3", "stable-2", leak, ["a"]),
+    picked_block("4", "stable-2", both, ["e", "a"]),
+    written("5", "stable-1", leak, [signed, countersigned, pick_line("a")]),
+  ])
+}
+
 // Returns a message as Linux has them, with each of these lines as a paragraph under the subject.
 fn kernel_entry(digits: Str, branch: Str, subject: Str, lines: [Str] = []) -> Text {
   var message: List<Str> = [subject, ""]

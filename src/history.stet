@@ -9,6 +9,7 @@ import ./hashes { Hash }
 import ./listing { Listing }
 import ./names { Names }
 import ./notes { Note }
+import ./removals
 import ./rewrites { Rewrites }
 
 pub type History {

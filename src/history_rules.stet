@@ -85,8 +85,8 @@ pub spec fn History.are_repairs(self, corrected: [Commit]) -> Bool {
 }
 
 // An original has no cherry-pick line, and any other commit's last one names its original. The
-// earlier lines are its own. None names a commit on its chain, and none is lost that names another
-// change.
+// earlier lines are its own. None names a commit on its chain or a hash that a note took away from
+// one, and none is lost that names another change.
 pub spec fn History.are_resolved(self, number: Int, original: Hash, picks: [Hash]) -> Bool {
   commit = @commits.get(number) else return false
   if commit.hash == original { return picks.size == 0 }
@@ -94,7 +94,13 @@ pub spec fn History.are_resolved(self, number: Int, original: Hash, picks: [Hash
   picks.last() == original
     and every hash in all_but_last(picks) { earlier.has(hash) and hash != original }
     and every hash in all_but_last(picks) { not @is_on_chain(number, hash) }
+    and every hash in all_but_last(picks) { not @is_removed(number, hash) }
     and every hash in earlier { picks.has(hash) or @is_redundant(number, original, hash) }
+}
+
+// A note took the hash away from a commit on the chain that this one was exported with.
+pub spec fn History.is_removed(self, number: Int, hash: Hash) -> Bool {
+  removals.is_removed_along(@commits, @exported.links, number, hash)
 }
 
 pub spec fn History.is_on_chain(self, number: Int, hash: Hash) -> Bool {
@@ -109,9 +115,11 @@ pub spec fn History.joins_chain(self, number: Int, hash: Hash) -> Bool {
   }
 }
 
-// The hash is on the chain that the commit was exported with, or joins the one that it has now.
+// The hash is on the chain that the commit was exported with, was taken away from that chain by a
+// note, or joins the chain that the commit has now.
 pub spec fn History.is_redundant(self, number: Int, original: Hash, hash: Hash) -> Bool {
   hash == original
+    or @is_removed(number, hash)
     or @joins_chain(number, hash)
     or (@numbered.position(hash) is some(named) and passes_through(@exported.links, number, named))
 }

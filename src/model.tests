@@ -49,6 +49,7 @@ type Entry {
   subject: Subject,
   upstream_line: Mention?,  // in a paragraph above the block
   message: List<Line>,
+  named: List<Mention>,  // by the message, with its upstream line if that counts
   note: Note?,
   block: List<Line>,
 }
@@ -109,10 +110,11 @@ pub fn Model.new(
     note = if i < notes.size { notes[i] } else { none }
     upstream_line = if i < upstream_lines.size { upstream_lines[i] } else { none }
     var block = message
-    if upstream_line is some(named) and mentions(message).is_empty() { block.push(:pick(named)) }
+    if upstream_line is some(it) and mentions(message).is_empty() { block.push(:pick(it)) }
+    named = mentions(block)
     if note is some(it) { block = with_note(block, it) }
     (name, branch, subject) = (in_log[i], draft.branch, draft.subject)
-    model.entries.push(Entry { name, branch, subject, upstream_line, message, note, block })
+    model.entries.push(Entry { name, branch, subject, upstream_line, message, named, note, block })
   }
 
   for name in in_log {
@@ -185,6 +187,13 @@ pub fn Model.answer(edit self, at: Str, typed: Str) -> Text? {
   none
 }
 
+fn Model.note_takes_away(self, commit: Str, hash: Str) -> Bool {
+  entry = @entries.first_where(it => full(it.name.digits) == commit) else return false
+  note = entry.note else return false
+  entry.named.any(it => @newest(it.text()) == hash)
+    and not note.mentions().any(it => @newest(it.text()) == hash)
+}
+
 // Returns what each of the commit's cherry-pick lines should name, or none where it's dropped, and
 // then the line that's added, if there's one.
 fn Model.corrected_picks(self, name: Name) -> List<Text?> {
@@ -201,7 +210,8 @@ fn Model.corrected_picks(self, name: Name) -> List<Text?> {
 
     kept: List<Text?> = earlier.map(pick => {
       joins = @chain(hash).any(step => step == pick or root_in(@exported, pick) == step)
-      if spelled.has(pick) or joins { return none }
+      is_removed = @exported_chain(hash)[1..].any(step => @note_takes_away(step, pick))
+      if spelled.has(pick) or joins or is_removed { return none }
       pick
     })
 

@@ -204,6 +204,21 @@ test "matches the model with any notes" (drafts: [Draft; 5], notes: [Note?; 5], 
   expect_same_as_model(drafts, each(false, true), replies, notes)
 }
 
+// Each commit was picked from the one before it, and may add a line of its own.
+test "matches the model with notes along a chain of picks" (
+  own_lines: [Mention?; 5],
+  notes: [Note?; 5],
+  replies: Replies,
+) {
+  drafts = List.filled_by(5, i => {
+    source: Mention? = if i > 0 { :whole(in_log[i - 1]) } else { none }
+    block = [own_lines[i], source].filter_map(named => named.map(it => Line.pick(it)))
+    Draft { branch: :v1, subject: :fix, block, is_piled: true }
+  })
+
+  expect_same_as_model(drafts, false, replies, notes[..each(1, 3, 5)])
+}
+
 test "matches the model with any upstream lines" (
   drafts: [Draft; 5],
   notes: [Note?; 5],
@@ -211,6 +226,23 @@ test "matches the model with any upstream lines" (
   replies: Replies,
 ) {
   expect_same_as_model(drafts, each(false, true), replies, notes[..each(0, 5)], upstream_lines)
+}
+
+test "a new pick of a resolved commit names nothing that the commit's own block doesn't" (
+  drafts: [Draft; 5],
+  notes: [Note?; 5],
+) {
+  log = Model.new(drafts, false, notes).log()
+  source = each(0..5)
+
+  // Git copies the message, whatever the note says.
+  listed = git_log.parse(log)[source]
+  copied = (if listed.note is none { listed.picks() } else { listed.replaced }) + [listed.hash]
+  lines = copied.map(hash => "    (cherry picked from commit {hash})\n").join("")
+  session = session_of([log, entry("7", "v1", "Fix"), lines], [("e1", "a")])
+  original = session.originals()[source] else return
+  blocks = session.history.corrected()
+  expect blocks[5].picks().all(hash => hash == original or blocks[source].picks().has(hash))
 }
 
 test "an ambiguous abbreviation that I skipped stays so when a note replaces one of its hashes" {

@@ -37,7 +37,8 @@ None.
 - The trailer block is the message's last paragraph, unless that's the subject's. It needs a sign-off or a cherry-pick line, or else only `Key: value` lines and their indented continuations. So a message that ends in prose has none. Unlike in git, a key can't have a space before its colon.
 - Lines that begin with `#`, and a line that's just `Conflicts:` with any indented lines under it, are left out first if they end the message, in any order and with any blank lines. The message's first line is never left out.
 - A run of such lines is left out further up too, if it has a line that's just `Conflicts:` or `# Conflicts:`, and all that follows it is one paragraph that's a trailer block. The block is then that of the message above the run, followed by that paragraph. Lists are taken from the last up, even in the subject's paragraph. Anywhere else, and in an entry marked `Trailers: verbatim`, they're ordinary lines.
-- If a commit has several cherry-pick trailers, the last is followed. Earlier ones are dropped if, read from the last, they spell out its exported chain with no step missing, or if they name a commit on its chain, or one whose root before any answer is on its chain. Others, as in a squash, are kept, and are rewritten but not followed. So a commit that names only a squash gets its last change, and a chain that an answer redirects may keep its old root's line.
+- If a commit has several cherry-pick trailers, the last is followed. Earlier ones are dropped if, read from the last, they spell out its exported chain with no step missing, or if they name a commit on its chain, or one whose root before any answer is on its chain. So is one whose hash a note took away from another commit on its exported chain. Others, as in a squash, are kept, and are rewritten but not followed. So a commit that names only a squash gets its last change, and a chain that an answer redirects may keep its old root's line.
+- A note takes a hash away if its commit's message names it, by a cherry-pick line or an upstream line that counts, and the note doesn't. The hashes are compared after rewrites. One such note on the chain is enough, even if another keeps the line.
 - A hash outside the log needs no check if I typed it as an original, or confirmed it at its own question or in a note. One that I answered with another commit does, and so does an abbreviation of one that only I gave.
 - A trailer that's added goes at the end of the block, and other trailers stay as they are.
 - A hash that trailers name but the log lacks, or an ambiguous abbreviation, is one question, however many commits name it. Abbreviations of such a hash count as the longest of them, and are written as that.

@@ -86,6 +86,8 @@ A note has the commit's corrected cherry-pick lines, and then `(confirmed)` if i
 
 With or without `--notes`, a note's cherry-pick lines replace the message's. They go where the last one stood, or else at the end of the block. `(confirmed)` answers the question about the note's last hash, for every commit that names it. A `picks` note of any other form is refused, with its line.
 
+`git cherry-pick -x` copies a message without its note, so a later pick has the lines that the note took away. They're dropped from it once it's resolved. A line that the note kept, as in a squash, stays.
+
 To take a note back, remove it and export again:
 
     git notes --ref=picks remove COMMIT
@@ -123,8 +125,8 @@ A commit's chain follows only its last cherry-pick line, so an earlier line may 
 
 **Corrected blocks**
 - If a commit's chain ends at an original, its last cherry-pick line names that original, and the original has no such line.
-- Such a commit has no earlier cherry-pick line that names a commit on its chain.
-- An earlier line is only dropped if it names a commit on the chain, before or after your answers, or a backport whose own chain, as exported, ends on it. So a squash keeps the cherry-pick lines of its other changes, unless you call it an original. That doesn't hold for upstream lines, since only the first is read.
+- Such a commit has no earlier cherry-pick line that names a commit on its chain, or a hash that a note took away from a commit on its chain as exported. Hashes are compared after rewrites.
+- An earlier line is only dropped if it names a commit on the chain, before or after your answers, a backport whose own chain, as exported, ends on it, or a hash that a note took away as above. So a squash keeps the cherry-pick lines of its other changes, unless you call it an original. That doesn't hold for upstream lines, since only the first is read.
 - An unresolved commit keeps its earlier lines, and its last one names a commit on its chain.
 - All other lines of a block come out unchanged and in order.
 - Working out the blocks always ends, and can't crash unless memory runs out.
@@ -155,7 +157,7 @@ A commit's chain follows only its last cherry-pick line, so an earlier line may 
 
 - Reading the log and the map, and formatting the output. Generated messages test that a trailer block is read whole and in order, that lists of conflicts at the end or along a chain change nothing, that the block is the one that a slow model finds, and that whatever is written reads back. One script resolves a real conflict, compares the trailers with git's own, and picks that backport again.
 - That no other line is taken for an upstream line, that those in a written log don't count, and that the right message and trailers reach the proved code. Generated messages compare them with a slow model, and with a cherry-pick line in their place. One script follows them in a real repository.
-- Reading notes and refusing bad ones, where their lines go in the block, and that a commit with an `(original)` note isn't asked about.
+- Reading notes and refusing bad ones, which lines they replace, where their lines go in the block, and that a commit with an `(original)` note isn't asked about.
 - The text of the script, and that it has no line that isn't needed. It's compared with a slow model, and generated messages test that nothing else of theirs reaches it.
 - The round trip. After every reply of a generated session, the script is applied to the log, and a new run has to give the same originals and ask only what was skipped. One script does it with real git, and with messages that try to escape.
 - What an abbreviation stands for, and whether it's ambiguous. The proofs take that as given. In a run on a written log, an abbreviation that you skipped can come to stand for another commit, with no question (see REVIEWS.md).

@@ -267,6 +267,60 @@ pub fn Chains.reaches(self, start: Size, at: Size) -> Bool {
   true
 }
 
+// Returns the commits that the chain from `start` passes through, even if it's endless.
+pub fn Chains.chain_from(self, start: Size) -> Set<Size> {
+  require start < @links.size
+  claim terminates
+  claim every at: Size { result.has(at) == passes_through(@links, start, at) }
+
+  proof one_step(@links, start, start)
+  var passed = Set.of([start]), here = start
+  spec var is_passed = @links.map(_ => false)
+  while @links[here] is some(next) and not passed.has(next) {
+    invariant passed.has(start) and passed.has(here)
+    invariant every at in passed {
+      at < @links.size
+        and passes_through(@links, start, at)
+        and (at == here or is_linked_among(@links, passed, at))
+    }
+
+    invariant is_passed.size == @links.size
+      and every at in 0..@links.size { not is_passed[at] or passed.has(Size(at)) }
+    decreases is_passed.count(it => not it)
+
+    proof one_further(@links, here)
+    spec is_passed = is_passed.with_item_at(next, true)
+    passed.add(next)
+    here = next
+  }
+
+  proof stays_among(@links, passed, start)
+  passed
+}
+
+// Returns, for each commit, those that are linked to it.
+pub fn Chains.linked_to(self) -> List<List<Size>> {
+  claim result.size == @links.size
+  claim every at in 0..@links.size {
+    every other: Size {
+      result[at].has(other) == (other < @links.size and @links[other] is some(next) and next == at)
+    }
+  }
+
+  var linked = List.filled(@links.size, List<Size>())
+  for commit, link in @links {
+    invariant linked.size == @links.size and every at in 0..@links.size {
+      every other: Size {
+        linked[at].has(other) == (other < commit and @links[other] is some(next) and next == at)
+      }
+    }
+
+    if link is some(next) { linked[next].push(commit) }
+  }
+
+  linked
+}
+
 // Records that `at` was picked from `original`, or, if they're the same, that it's a root. Returns
 // false for an answer that would make a cycle.
 pub fn Chains.answer(edit self, at: Size, original: Size) -> Bool {

@@ -20,6 +20,7 @@ pub type History {
   pub readonly chains: Chains,
   pub readonly vouched: Set<Size> = Set(),  // the roots that an answer or a note called originals
   outdated: Set<Size>,  // the commits that need a note even if their chains are sound
+  removed: Set<(Size, Hash)>,  // each commit's lines that a note took away further along its chain
   names: Names,
   branches: Set<Text?>,  // in the order that they first appear in the log
   numbered: Set<Hash>,   // a hash's number is its position
@@ -29,6 +30,7 @@ pub type History {
   claim @chains.links.size == @numbered.size and listing.are_numbered(@commits, @numbered)
   claim are_linked(@commits, @numbered, @exported.links, @commits.size)
   claim listing.are_current(@names, @commits)
+  claim removals.are_found(@commits, @exported.links, @removed)
   claim every hash in @numbered { @names.is_current(hash) }
 
   // Only answers link the hashes outside the log, and they never make a cycle.
@@ -61,11 +63,13 @@ pub fn History.new(log: [Commit], take map: Rewrites, take upstream: Text? = non
   var numbered = found
   chains = link(commits, edit numbered)
   prove every hash in numbered { names.is_current(hash) }
+  removed = removals.find(commits, chains)
   var history = History {
     commits,
     upstream,
     stale,
     outdated,
+    removed,
     exported: chains,
     chains,
     names,
@@ -270,9 +274,9 @@ fn History.nearest_source(self, number: Size) -> Size {
   source
 }
 
-// Returns the hashes in the commit's trailers that only repeat its chain. Any other is kept, since
-// a squashed commit names several changes. It takes other chains as they were exported, so that an
-// answer about one of them has no effect here.
+// Returns the hashes in the commit's trailers that only repeat its chain, or what a note took away
+// from it. Any other is kept, since a squashed commit names several changes. It takes other chains
+// as they were exported, so that an answer about one of them has no effect here.
 fn History.repeats(self, number: Size, root: Size, ends: [End], exported_ends: [End]) -> Set<Hash> {
   proved require number < @commits.size and root < @numbered.size
   proved require resolves_to(@chains.links, number, root)
@@ -282,7 +286,7 @@ fn History.repeats(self, number: Size, root: Size, ends: [End], exported_ends: [
   claim every hash: Hash { result.has(hash) == @is_repeat(number, root, hash) }
   claim every hash in result { @is_redundant(number, @hash(root), hash) }
   claim every hash in picks_in(@commits[number].trailers) {
-    result.has(hash) or not @is_on_chain(number, hash)
+    result.has(hash) or not (@is_on_chain(number, hash) or @is_removed(number, hash))
   }
 
   picks = @commits[number].picks()
@@ -299,6 +303,7 @@ fn History.repeats(self, number: Size, root: Size, ends: [End], exported_ends: [
     invariant every repeat in repeats { @is_redundant(number, @hash(root), repeat) }
 
     proof chains.one_further(@exported.links, at)
+    if @removed.has((number, hash)) { repeats.add(hash) }
     named = @numbered.position(hash) else continue
 
     // Each cherry-pick copies the trailers of the one before, so they spell out the chain.

@@ -68,6 +68,39 @@ test "trailers that pile up along a chain become one, but a squash keeps its oth
   expect history_of(squash).summary() == "c>e>a b>e>a a e"
 }
 
+test "what a note took away is compared after rewrites and lengthening" {
+  pairs: List<(Str, Str)> = [("1", "e"), ("2", "e")]
+  later = commit("c", [each("1", "2", "e"), "b"])
+  named = commit("b") + "\n    (cherry picked from commit {each(full("1"), "1000")})\n"
+  expect history_of([later, named + noted([pick_line("a")]), commit("a")], pairs).summary()
+    == "c>a b>a a"
+
+  // This note only gives the hash's rewrite, so it takes nothing away.
+  kept = named + noted([pick_line("2"), pick_line("a")])
+  expect history_of([later, kept, commit("a")], pairs).summary() == "c>e>a b>e>a a"
+}
+
+test "a line stays if a note took it away from another chain, even one that an answer joins" {
+  corrected = commit("b", ["e"]) + noted([pick_line("a")])
+  var history = history_of([commit("d", ["e", "c"]), commit("c"), corrected, commit("a")])
+  history.answer(1, full("b"))
+  expect history.summary() == "d>e>a c>a b>a a"
+}
+
+test "a line that a note took away stays until its commit is resolved, even on a cycle" {
+  corrected = commit("b", ["e"]) + noted([pick_line("f")])
+  var history = history_of([commit("c", ["e", "b"]), corrected, commit("a")])
+  expect history.summary() == "c>e>b b>f a"
+  history.answer(3, full("a"))
+  expect history.summary() == "c>a b>a a"
+
+  elsewhere = commit("d", ["9"]) + noted(["(original)"])
+  history = history_of([commit("f", ["9", "e", "b"]), corrected, commit("a"), elsewhere])
+  expect history.summary() == "f>9>e>b b>f a d"
+  history.answer(0, full("a"))
+  expect history.summary() == "f>9>a b>a a d"
+}
+
 test "other trailers keep their places" {
   before = "commit {full("c")}\n\n    Fix\n\n    Acked-by: Ann\n"
   after = "    Signed-off-by: Bo\n"

@@ -75,6 +75,7 @@ pub spec fn Names.is_update(self, listed: Commit, commit: Commit) -> Bool {
   commit.hash == @current(listed.hash)
     and commit.subject == listed.subject
     and commit.note == listed.note
+    and commit.replaced == listed.replaced.map(hash => @current(hash))
     and commit.trailers.size == listed.trailers.size
     and every k in 0..listed.trailers.size {
       match listed.trailers[k] {
@@ -95,7 +96,8 @@ pub fn Names.update(self, commit: Commit) -> Commit {
   claim @is_update(commit, result)
   claim @is_current(result.hash) and @are_current(result.trailers)
 
-  var updated = Commit { ..commit, hash: @current(commit.hash) }
+  replaced = commit.replaced.map(hash => @current(hash))
+  var updated = Commit { ..commit, hash: @current(commit.hash), replaced }
   for edit trailer in updated.trailers {
     if trailer is :pick(hash) { trailer = :pick(@current(hash)) }
   }

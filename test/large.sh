@@ -33,6 +33,18 @@ echo y | "$PROGRAM" noted map --upstream main --notes > out 2> err
 test "$(cat out)" = "set -e"
 test "$(grep -c 'Pick one' err)" = 0
 
+# Along a chain of 100,000, each note takes a hash away, and gives one that was taken away far below it.
+awk -v n=100000 'BEGIN {
+  entry = "commit b%039d\n\n    Fix %d\n\n"
+  pick = "    (cherry picked from commit %s%039d)\n"
+  note = "\nNotes (picks):\n"
+  printf entry pick note "    (original)\n", 0, 0, "f", 0
+  for (i = 1; i <= n; i++) printf entry pick note pick pick, i, i, "f", i, "f", int(i / 2), "b", i - 1
+}' > removed
+printf 's\ny\n' | "$PROGRAM" removed > out 2> err
+test "$(grep -c "(cherry picked from commit $(printf 'b%039d' 0))" out)" = 100000
+test "$(grep -c 'cherry picked' out)" = 100000
+
 # One message has 100,000 lists of conflicts with trailers under them, and one has as many with prose.
 awk -v n=100000 'BEGIN {
   for (commit = 1; commit <= 2; commit++) {

@@ -164,3 +164,32 @@ pub proof fn cycle_is_shut(links: [Size?], members: [Size], start: Size, at: Siz
   marks = range_list(0, links.size).map(i => any member in members { member == i })
   stays_marked(links, marks, start, at)
 }
+
+spec fn is_linked_among(links: [Size?], members: Set<Size>, at: Size) -> Bool {
+  at < links.size and if links[at] is some(next) { members.has(next) }
+}
+
+proof fn stays_among(links: [Size?], members: Set<Size>, start: Size) {
+  require members.has(start), every at in members { is_linked_among(links, members, at) }
+  claim every at: Size { not passes_through(links, start, at) or members.has(at) } by {
+    prove every steps: Steps { follow(links, start, steps.count) != at or members.has(at) } by {
+      follow_stays_among(links, members, start, steps.count, at)
+    }
+  }
+}
+
+proof fn follow_stays_among(
+  links: [Size?],
+  members: Set<Size>,
+  start: Size,
+  count: Int,
+  end: Size,
+) {
+  require members.has(start), every at in members { is_linked_among(links, members, at) }
+  claim follow(links, start, count) != end or members.has(end)
+  decreases count
+
+  if count > 0 and links[start] is some(next) {
+    follow_stays_among(links, members, next, count - 1, end)
+  }
+}

@@ -33,7 +33,9 @@ spec fn History.repeats_from(self, number: Int, hash: Hash, done: Int) -> Bool {
   picks = picks_in(commit.trailers)
   any k in max(done, 0)..picks.size {
     picks[k] == hash
-      and (@is_exported_link(@spelled(number, picks, k + 1), hash) or @joins_chain(number, hash))
+      and (@is_exported_link(@spelled(number, picks, k + 1), hash)
+        or @joins_chain(number, hash)
+        or @is_removed(number, hash))
   }
 }
 

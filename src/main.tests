@@ -1,4 +1,5 @@
 // These tests run the real main on a simulated machine.
+import file_details
 import extra/tui
 import server/scenarios {
   CommandResult, HostProcess, becomes_true, start_command, check_all_or_nothing, main_host,
@@ -17,6 +18,14 @@ fn with_files(entries: [Text], map: Str, scene: fn()) {
 
 fn refusal(message: Str) -> CommandResult {
   CommandResult { exit_code: 2, stderr: "pick-repair: {message}\n" }
+}
+
+fn link_refusal(name: Str) -> CommandResult {
+  refusal("{name} is a symbolic link, which could lead anywhere; choose the output with --out")
+}
+
+fn make_link(name: Path, target: Path) {
+  main_host().run_function(() => file_details.make_symlink(target, name))
 }
 
 test "prints the corrected block of every commit" with scenarios {
@@ -210,6 +219,15 @@ test "an output that's a folder is refused before any question" with scenarios {
     expect run_command("log --upstream main {option}", input: "1\ny\n")
       == refusal("{folder}: it's a folder")
     expect read_file("{folder}/earlier.txt") == "earlier work"
+  })
+}
+
+test "a default output that's a link is refused before any question" with scenarios {
+  with_files(broken_log(), "", () => {
+    write_file("precious", "earlier work")
+    make_link("repaired.log", "precious")
+    expect run_command("log", input: "1\ny\n") == link_refusal("repaired.log")
+    expect read_file("precious") == "earlier work"
   })
 }
 

@@ -1,5 +1,6 @@
 // These tests run the real main on a simulated machine.
 import file_details
+import system
 import extra/tui
 import server/scenarios {
   CommandResult, HostProcess, becomes_true, start_command, check_all_or_nothing, main_host,
@@ -24,8 +25,9 @@ fn link_refusal(name: Str) -> CommandResult {
   refusal("{name} is a symbolic link, which could lead anywhere; choose the output with --out")
 }
 
-fn make_link(name: Path, target: Path) {
-  main_host().run_function(() => file_details.make_symlink(target, name))
+fn make_link(name: Str, target: Str) {
+  main_host()
+    .run_function(() => file_details.make_symlink(system.any_path(target), system.any_path(name)))
 }
 
 test "prints the corrected block of every commit" with scenarios {
@@ -228,6 +230,58 @@ test "a default output that's a link is refused before any question" with scenar
     make_link("repaired.log", "precious")
     expect run_command("log", input: "1\ny\n") == link_refusal("repaired.log")
     expect read_file("precious") == "earlier work"
+  })
+}
+
+table Target | path: Str {
+  file       | "precious"
+  below      | "folder/precious"
+  above      | "../precious"
+  absent     | "absent"
+  folder     | "folder"
+  input      | "log"
+  link       | "link"
+  itself     | "loop"
+}
+
+// Links the default output to the target, and returns the disk's files as they then are.
+fn plant_link(name: Str, target: Target) -> Map<Text, List<u8>> {
+  for file in ["precious", "folder/precious", "../precious"] { write_file(file, "earlier work") }
+  make_link("link", "precious")
+  make_link("loop", name)
+  make_link(name, target.path)
+  main_host().edit_disk(disk => disk.files)
+}
+
+test "without --out, a link to anything is refused at once, and no file changes" with scenarios {
+  with_files(broken_log(), "", () => {
+    (name, option) = each(("repaired.log", ""), ("repaired.sh", "--notes"))
+    before = plant_link(name, each(Target.all))
+    expect run_command("log {option}", input: "1\ny\n") == link_refusal(name)
+    expect main_host().edit_disk(disk => disk.files) == before
+  })
+}
+
+test "without --out, no file changes through a link that appears during the run" with scenarios {
+  with_files(broken_log(), "", () => {
+    (name, option) = each(("repaired.log", ""), ("repaired.sh", "--notes"))
+    app = start_command("log {option}")
+    (early, awaited, late) = each(("", "Pick one", "1\ny\n"), ("1\n", "[y/N]", "y\n"))
+    app.type_text(early)
+    expect becomes_true(2s, () => app.stderr().contains(awaited))
+    before = plant_link(name, each(Target.all))
+    app.type_text(late)
+    expect app.wait_for_exit(1s) == 3 and app.stdout().contains(pick_line("a"))
+    expect main_host().edit_disk(disk => disk.files) == before
+  })
+}
+
+test "a link that I give by --out is followed, even with the default's name" with scenarios {
+  with_files(broken_log(), "", () => {
+    target = each(Target.file, Target.below, Target.absent)
+    _ = plant_link("repaired.log", target)
+    result = run_command("log --out repaired.log", input: "1\ny\n")
+    expect result.exit_code == 0 and read_file(target.path) == result.stdout
   })
 }
 

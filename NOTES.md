@@ -24,6 +24,7 @@ None.
     - A note's hashes count toward what an abbreviation stands for. If I type a hash outside the log that an unknown abbreviation begins, the next run takes the abbreviation for that hash, even if I skipped it, and asks about it again if I typed two such hashes. Likewise, a hash that only a note gave no longer makes an abbreviation ambiguous once that note is replaced.
 14. Running the script does nothing but set those notes, whatever the messages hold.
 15. A commit whose upstream line counts resolves to the same original as it would with a cherry-pick line for that hash.
+16. Without `--out`, no file is written through a link.
 
 ## Other rules
 - With `--upstream BRANCH`, every commit with no trailer on another branch is asked about. Without it, only one that repeats another's subject is, by the rule in README.md, so a backport that was reworded goes unnoticed.
@@ -59,4 +60,5 @@ None.
 - A commit whose chain passes through a confirmed hash gets no question. One that's chained to a commit whose note says `(original)` is asked about like any chained commit.
 - In the script, a subject has its control characters other than tabs, and any invalid UTF-8, replaced in the file as on the screen.
 - The output can't be one of the inputs. A name that ends in a slash is refused as a folder is, and so is one that can't be looked up at all. A full disk, a folder that I may not write in, or a link to a missing folder is only found out after the questions, when the blocks have been printed.
+- A symbolic link that only appears at the default output during the questions isn't followed either. Writing then fails, with exit code 3.
 - The end of input skips the remaining questions, and writes nothing. In a menu, Ctrl-D stops the run as Ctrl-C does, and the answers aren't printed.

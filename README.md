@@ -23,7 +23,7 @@ To export your own log:
 | `MAP` | Optional. Two full hashes on each line, `OLD NEW`, as in git-filter-repo's `commit-map`. |
 | `-u`, `--upstream BRANCH` | The branch that has the originals. Any other commit with no trailer is asked about. This needs a log made with `--source`. Without it, a commit with no trailer is only asked about if it repeats another's subject, as below. |
 | `--notes` | Print and write a shell script that sets git notes, in place of the blocks. |
-| `-o`, `--out FILE` | Where to write. The default is `repaired.log`, or `repaired.sh` with `--notes`. If it's a folder, or its folder doesn't exist or isn't one, it's refused before the first question. |
+| `-o`, `--out FILE` | Where to write. The default is `repaired.log`, or `repaired.sh` with `--notes`. If it's a folder, or its folder doesn't exist or isn't one, it's refused before the first question. So is a default output that's a symbolic link, even a dangling one, since anyone may have committed that. A link that you give here is followed. |
 
 Without `--upstream`, among the commits that have no cherry-pick trailer or `(original)` note, and share a subject, the original is:
 
@@ -165,6 +165,7 @@ A commit's chain follows only its last cherry-pick line, so an earlier line may 
 - That chained and rewritten trailers are asked about, that the walk reaches every question, and which other piled trailers are dropped.
 - Passing the files, the options and your replies to the proved code, and printing the blocks. What's printed has control characters and invalid UTF-8 replaced, and the trailers in a written log don't.
 - Which outputs are refused. Generated paths test that each is either written, or refused before any question with nothing created.
+- That without `--out` no file is written through a link. Links of each kind are made before and during a run, and one script tries real ones.
 - The ranking, the menus, and the wording of the reports, including the printed cycles and what's unresolved. The printed checks and their order are compared with the printed blocks, on generated logs and replies.
 
 Whole sessions are compared with a slow model after every reply, on logs of five commits with piled trailers, squashes, other trailers, abbreviations, upstream lines, notes and several subjects, with and without an upstream. Scripts run the built tool on a real repository, and on chains that are 100,000 long.

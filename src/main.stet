@@ -4,6 +4,7 @@
 // corrected ones, or a script that sets them as git notes. It writes that to a file if the
 // maintainer agrees.
 import cli
+import file_details
 import io
 import screen_io
 import system
@@ -105,6 +106,12 @@ fn read_history(options: Options) -> History {
 
 // This is checked before the questions, so that nobody answers them all in vain.
 fn check_output(out: Path, out_name: Str, options: Options) {
+  if options.out is none and file_details.metadata(out, follow: false)?.kind == :link {
+    fail Failure.bad_input(
+      "{out_name} is a symbolic link, which could lead anywhere; choose the output with --out"
+    )
+  }
+
   is_map = options.map is some(map) and io.is_same_file(out, map.path())
   if is_map or io.is_same_file(out, options.log.path()) {
     fail Failure.bad_input("the output would replace an input; choose another file with --out")
@@ -138,9 +145,9 @@ fn correct(history: History, as_notes: Bool) -> (List<u8>, Set<(Size, Hash)>) {
 
 // Returns true if the trailers were written.
 fn run(options: Options) -> Bool {
-  default_out: Path = if options.notes { "repaired.sh" } else { "repaired.log" }
+  // Anyone may have put a link in this folder. A save to "./{name}" doesn't follow one.
   default_name = if options.notes { "repaired.sh" } else { "repaired.log" }
-  out: Path = if options.out is some(file) { file.path() } else { default_out }
+  out: Path = if options.out is some(file) { file.path() } else { "./{default_name}" }
   out_name = options.out?.text() else default_name
   var session = Session.new(read_history(options))
   check_output(out, out_name, options)
@@ -157,7 +164,7 @@ fn run(options: Options) -> Bool {
   }
 
   if not dialog.confirm(question) { return false }
-  io.save(out, corrected) catch e { fail Failure.write_failed(e.unquoted().text()) }
+  io.save(out, corrected) catch e { fail Failure.write_failed("{out_name}: {e.reason}") }
   dialog.say("Wrote {out_name}.")
   true
 }

@@ -50,3 +50,33 @@ for name in folder link nope/new nope/ in/new; do
   test "$(wc -l < err)" -eq 1
 done
 test "$(ls -AR)" = "$before"
+
+# A link at a default name is only followed if --out names it.
+echo 'earlier work' | tee precious > kept
+for target in absent precious; do
+  ln -sf "$target" repaired.log
+  echo y | expect_exit 2 "$PROGRAM" in
+  expect_text err 'repaired.log is a symbolic link'
+  test ! -s out
+done
+
+# Nor is one that's made while the program waits for the yes.
+rm repaired.log
+: > err
+{
+  tries=0
+  until grep -qF '[y/N]' err || [ $((tries += 1)) -gt 300 ]; do sleep 0.1; done
+  ln -s precious repaired.log
+  echo y
+} | expect_exit 3 "$PROGRAM" in
+test ! -e absent
+diff kept precious
+
+echo y | expect_exit 0 "$PROGRAM" in --out repaired.log
+diff expected precious
+
+# A save gives the name a new file, so a hard link's other name keeps the old one.
+ln -f kept repaired.log
+echo y | expect_exit 0 "$PROGRAM" in
+diff expected repaired.log
+expect_text kept 'earlier work'

@@ -178,6 +178,23 @@ test "typing an ambiguous abbreviation doesn't confirm it either" with scenarios
   })
 }
 
+test "an ambiguous abbreviation that I skipped is asked about again in a run on the written log"
+    with scenarios {
+  originals: List<Text> = [entry("abcdef11", "main", "Docs"), entry("b", "main", "Fix")]
+  skipped = written("d", "v1", "Fix", ["(cherry picked from commit abcdef1)"])
+  marked = skipped.replace("\tv1\n", "\tv1\nAmbiguous: abcdef1\n")
+  expected = (originals + [entry("c", "v2", "Fix", ["b"]), marked]).join("\n")
+  with_files(originals + [entry("c", "v2", "Fix", ["abcdef12"]), skipped], "", () => {
+    first = run_command("log --upstream main", input: "s\n1\ny\n")
+    second = run_command("repaired.log --upstream main --out second.log", input: "s\ny\n")
+    expect second.stderr.contains("[1/1] abcdef1 (the start of several hashes)")
+    for (result, name) in [(first, "repaired.log"), (second, "second.log")] {
+      expect result.stdout == expected and result.stderr.contains("Unresolved: d00000000000")
+      expect result.exit_code == 0 and read_file(name) == expected
+    }
+  })
+}
+
 test "the trailers are written after a yes, and a second run has nothing to ask" with scenarios {
   with_files(broken_log(), "", () => {
     first = run_command("log", input: "1\nmaybe\nY\n")

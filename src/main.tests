@@ -8,7 +8,7 @@ import server/scenarios {
 }
 import ./model { Draft, Model, Name, Note }
 import ./samples {
-  bracketed_line, entry, exported, full, map_of, noted, pick_line, upstream_line, written,
+  bracketed_line, entry, exported, full, map_of, noted, pick_line, upstream_line, with_headers, written,
 }
 
 // Runs a test's commands on a machine that has the files "log" and "map".
@@ -182,7 +182,7 @@ test "an ambiguous abbreviation that I skipped is asked about again in a run on 
     with scenarios {
   originals: List<Text> = [entry("abcdef11", "main", "Docs"), entry("b", "main", "Fix")]
   skipped = written("d", "v1", "Fix", ["(cherry picked from commit abcdef1)"])
-  marked = skipped.replace("\tv1\n", "\tv1\nAmbiguous: abcdef1\n")
+  marked = with_headers(skipped, ["Ambiguous: abcdef1"])
   expected = (originals + [entry("c", "v2", "Fix", ["b"]), marked]).join("\n")
   with_files(originals + [entry("c", "v2", "Fix", ["abcdef12"]), skipped], "", () => {
     first = run_command("log --upstream main", input: "s\n1\ny\n")

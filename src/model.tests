@@ -1,6 +1,6 @@
 // A slow model of a session, written from NOTES.md. It keeps hashes as text, walks each chain anew,
 // and shares no code with the program.
-import ./samples { exported, full, noted, written }
+import ./samples { exported, full, noted, with_headers, written }
 
 // The first five are in the log. "dddd" is ambiguous, and the map rewrites `stale` to `a`.
 pub table Name | digits: Str {
@@ -240,9 +240,12 @@ fn block_lines(block: [Line], picks: [Text?]) -> List<Text> {
   lines
 }
 
-fn Entry.printed(self, picks: [Text?]) -> Text {
-  lines = block_lines(@block, picks)
-  written(@name.digits, @branch.name, @subject.text, lines.map(line => line[..]))
+fn Model.printed(self, entry: Entry) -> Text {
+  picks = @corrected_picks(entry.name)
+  lines = block_lines(entry.block, picks)
+  ambiguous = Set.of(picks.filter_map(pick => pick).filter(pick => @expansions(pick).size > 1))
+  text = written(entry.name.digits, entry.branch.name, entry.subject.text, lines.map(line => line[..]))
+  with_headers(text, ambiguous.map(hash => "Ambiguous: {hash}"))
 }
 
 fn Entry.exported(self, note: [Text]) -> Text {
@@ -258,7 +261,7 @@ pub fn Model.log(self) -> Text {
 }
 
 pub fn Model.corrected_log(self) -> Text {
-  @entries.map(entry => entry.printed(@corrected_picks(entry.name))).join("\n")
+  @entries.map(entry => @printed(entry)).join("\n")
 }
 
 // Returns the lines of the note that the script sets on the commit, if it sets one.

@@ -38,6 +38,12 @@ pub fn written(digits: Str, branch: Str, subject: Str, block: [Str]) -> Text {
   entry(digits, branch, subject) + gap + block.map(line => "    {line}\n").join("")
 }
 
+// Puts these lines under the entry's first.
+pub fn with_headers(entry_text: Str, headers: [Text]) -> Text {
+  (first, rest) = entry_text.cut('\n')
+  "{first}\n" + headers.map(line => "{line}\n").join("") + (rest else "")
+}
+
 // Returns a note as git prints it under an entry. Each line is a paragraph, as the script makes it.
 pub fn noted(lines: [Str], heading: Str = "Notes (picks):") -> Text {
   "\n{heading}\n" + lines.map(line => "    {line}\n").join("    \n")

@@ -259,3 +259,67 @@ test "an ambiguous abbreviation that I skipped stays so when a note replaces one
   expect next.questions.size == 1 and next.originals()[2] is none
   expect_decisions_kept(first, ["aaaa"], next)
 }
+
+table Alike | digits: Str {
+  first     | "abcd11"
+  second    | "abcd12"
+  third     | "abcd21"
+}
+
+type Digits = Int where 4 <= it <= 6
+
+// One of the hashes that begin alike, which is whole if it has no count of digits.
+data Naming { hash: Alike, digits: Digits? }
+
+fn Naming.text(self) -> Text { full(@hash.digits).first_bytes(@digits else 40) }
+fn Naming.line(self) -> Text { "(cherry picked from commit {@text()})" }
+
+data Picked { earlier: Naming?, last: Naming, note: Naming?, is_answered: Bool }
+
+// The hashes that make an abbreviation ambiguous may be in the log, the map, a message or a note.
+test "an abbreviation that I left ambiguous still is in each run on a written log" (
+  listed: Alike?,
+  mapped: Alike?,
+  commits: [Picked; 4],
+) {
+  var log: List<Text> = [entry("e", "main", "Fix")], pairs = List<(Str, Str)>()
+  var whole = Set.of([listed, mapped].filter_map(hash => hash))
+  if listed is some(hash) { log.push(entry(hash.digits, "main", "Docs")) }
+  if mapped is some(hash) { pairs.push((hash.digits, "e")) }
+  for i, commit in commits {
+    named = [commit.earlier, commit.last].filter_map(it => it)
+    log.push(entry("{i + 1}", "v1", "Fix") + "\n" + named.map(it => "    {it.line()}\n").join(""))
+    if commit.note is some(it) { log.push(noted([it.line()])) }
+    for it in named + [commit.note].filter_map(it => it) {
+      if it.digits is none { whole.add(it.hash) }
+    }
+  }
+
+  var session = session_of(log, pairs)
+  while session.current() is not none {
+    if commits[session.position % 4].is_answered {
+      _ = session.answer(full("e"))
+    } else {
+      session.skip()
+    }
+  }
+
+  left = session.history.corrected()
+  for _ in 0..2 {
+    session = session_of([git_log.format(session.history.corrected()).utf8_lossy()])
+    for i, commit in left {
+      for k, hash in commit.picks() {
+        if whole.count(it => full(it.digits).starts_with(hash)) < 2 { continue }
+        expect session.history.commits[i].picks().has(hash)
+        if k == commit.picks().size - 1 {
+          expect session.questions.any(it => session.history.hash(it.commit) == hash)
+        }
+
+        var history = copy session.history
+        for typed in [hash, Hash(hash.first_bytes(4))] {
+          expect history.answer(i, typed) fails :ambiguous
+        }
+      }
+    }
+  }
+}

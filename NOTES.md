@@ -13,7 +13,7 @@ None.
 7. Nothing is written until I say yes.
 8. Every line of a commit's trailer block that isn't a cherry-pick line comes out unchanged and in order.
 9. A commit's corrected block is the same with or without a list of conflicts at the end of its message.
-10. A written log, given back as the log, reads as the same trailers.
+10. A written log, given back as the log, reads as the same trailers. That has one limit, as in rule 13: if I typed a hash outside the log that an unknown abbreviation begins, the next run takes the abbreviation for that hash, even if I skipped it, or for ambiguous if I typed two such hashes.
 11. A backport's corrected block is the same whether or not the commit that it was picked from ended in a list of conflicts, unless that commit has one of these just above its list. There the exact rule for a list, further down, wins.
     - A `#` comment. It's left out with the list, but with no list it stays in the backport's block.
     - A paragraph that git and this tool judge differently, such as a sign-off under much prose. With no list, git decides whether the cherry-pick line joins it.
@@ -25,6 +25,7 @@ None.
 14. Running the script does nothing but set those notes, whatever the messages hold.
 15. A commit whose upstream line counts resolves to the same original as it would with a cherry-pick line for that hash.
 16. Without `--out`, no file is written through a link.
+17. An abbreviation that I left ambiguous is still ambiguous in a run on the written log.
 
 ## Other rules
 - With `--upstream BRANCH`, every commit with no trailer on another branch is asked about. Without it, only one that repeats another's subject is, by the rule in README.md, so a backport that was reworded goes unnoticed.
@@ -43,6 +44,7 @@ None.
 - A hash outside the log needs no check if I typed it as an original, or confirmed it at its own question or in a note. One that I answered with another commit does, and so does an abbreviation of one that only I gave.
 - A trailer that's added goes at the end of the block, and other trailers stay as they are.
 - A hash that trailers name but the log lacks, or an ambiguous abbreviation, is one question, however many commits name it. Abbreviations of such a hash count as the longest of them, and are written as that.
+- An `Ambiguous:` header in any entry counts for the whole log, and for what I type. It makes each shorter abbreviation of its own ambiguous too, but no longer one. A header that gives a full hash, or none, is passed over.
 - A skipped commit with no trailer is the root of its chains. Commits that lead to a cycle or to a skipped unknown hash keep their trailers, and are listed as unresolved. If an answer replaces the last one's hash, it may repeat an earlier line.
 - A cycle's commits are asked about in turn until one is answered. Answering with a commit's own hash makes it an original, and removes its cherry-pick trailers. The choice `o` does the same, on a cycle or for a missing trailer.
 - Subjects are matched by words, in Chinese and Japanese too.

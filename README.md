@@ -37,6 +37,8 @@ The output has each commit's hash, subject and trailers, in the log's format. Li
 
 Give the output to a later run as the log, with another `--out`, to carry on with what you skipped. If you call a commit an original, its block may not look like one without the cherry-pick line. And a list of conflicts that was kept, because prose follows it, may gain a trailer under it. Such an entry gets the header `Trailers: verbatim`, so that a later run keeps all of the block.
 
+An entry also gets a header such as `Ambiguous: abcdef1` for each ambiguous abbreviation in its cherry-pick lines, once each, in their order and after any other header. A later run takes that abbreviation for ambiguous wherever a trailer names it, even if your answers removed the hashes that made it so. If you skip it again, the header is written again.
+
 Only a commit's last cherry-pick line is followed, so an earlier one, as in a squash, may still name a backport or a hash that the log lacks. Unless you gave or confirmed that hash as an original, you're told on standard error, after the unresolved commits and before you're asked to write:
 
     Check: 58e6b3a414a1 still names 84a516841ba7
@@ -99,6 +101,7 @@ An answer that carried along a chain is in each of those commits' notes, so remo
 ## Limits
 
 - No question is asked twice in one run. Unlike notes, a written log doesn't record that you confirmed a hash outside the log, or called a backport an original, so a later run on that file asks about those again. If you skip such a hash there, its commits are listed as unresolved.
+- If you type a hash outside the log, a later run on the written log takes an unknown abbreviation of it for that hash, even one that you skipped, or for ambiguous if it begins two of them.
 - A note is set on a commit's newest hash. While your branches still have the old one, the export doesn't show that note, and its question comes back.
 - A note's hashes count toward what an abbreviation stands for. So if you type a hash outside the log, the next run takes an unknown abbreviation of it for that hash, even one that you skipped, or for ambiguous if it begins two of them. A hash that only a note gave stops making an abbreviation ambiguous once that note is replaced.
 - A commit that names only a squash gets the squash's last change, and none of its others.
@@ -131,6 +134,7 @@ A commit's chain follows only its last cherry-pick line, so an earlier line may 
 - All other lines of a block come out unchanged and in order.
 - Working out the blocks always ends, and can't crash unless memory runs out.
 - A cherry-pick line that's written parses back to the same hash.
+- An ambiguous abbreviation in a corrected block is marked as that, and a run on the marked commits takes it for ambiguous and leaves it as it is, whatever its map. Writing and reading the mark as a header is only tested.
 
 **Checks**
 - The list to check has every cherry-pick line of a resolved commit that doesn't name an original, and nothing else.
@@ -160,7 +164,7 @@ A commit's chain follows only its last cherry-pick line, so an earlier line may 
 - Reading notes and refusing bad ones, which lines they replace, where their lines go in the block, and that a commit with an `(original)` note isn't asked about.
 - The text of the script, and that it has no line that isn't needed. It's compared with a slow model, and generated messages test that nothing else of theirs reaches it.
 - The round trip. After every reply of a generated session, the script is applied to the log, and a new run has to give the same originals and ask only what was skipped. One script does it with real git, and with messages that try to escape.
-- What an abbreviation stands for, and whether it's ambiguous. The proofs take that as given. In a run on a written log, an abbreviation that you skipped can come to stand for another commit, with no question (see REVIEWS.md).
+- What an abbreviation stands for, and whether it's ambiguous. The proofs take that as given, unless it's marked. Generated logs of hashes that begin alike test that one that's left ambiguous is asked about in each later run on a written log.
 - Which commits count as backports, and which entry's message and branch are kept for a commit that's listed twice. Each is tested against a model of its rule.
 - That chained and rewritten trailers are asked about, that the walk reaches every question, and which other piled trailers are dropped.
 - Passing the files, the options and your replies to the proved code, and printing the blocks. What's printed has control characters and invalid UTF-8 replaced, and the trailers in a written log don't.

@@ -13,7 +13,8 @@ pub data Commit {
   has_subject: Bool = true,  // if not, `subject` is a placeholder
   trailers: List<Trailer>,   // with its note's cherry-pick lines, if it has a note
   note: notes.Kind? = none,
-  replaced: List<Hash> = [],  // what the message's cherry-pick lines named, if it has a note
+  replaced: List<Hash> = [],   // what the message's cherry-pick lines named, if it has a note
+  ambiguous: List<Hash> = [],  // the abbreviations that its headers call ambiguous
 }
 
 pub table Problem | message: Str {
@@ -31,6 +32,10 @@ const key_bytes = ascii_set_where(c => c is 'a'..='z' | 'A'..='Z' | '0'..='9' | 
 
 // This header says that an entry's last paragraph is its trailer block, whatever it looks like.
 const verbatim_header = "Trailers: verbatim"
+
+// This one keeps an abbreviation ambiguous, though a written log may lack the hashes that made it
+// so.
+const ambiguous_key = "Ambiguous:"
 
 pub spec fn picks_in(trailers: [Trailer]) -> [Hash] {
   trailers.filter_map(trailer => if trailer is :pick(hash) { hash } else { none })
@@ -59,6 +64,7 @@ type Entry {
   section: Section = :headers,
   is_verbatim: Bool = false,
   has_author: Bool = false,
+  ambiguous: List<Hash> = [],
   message: List<[u8]> = [],
   note: Note? = none,
   note_line_number: Int = 0,
@@ -122,6 +128,8 @@ fn Entry.add_line(edit self, line: [u8], line_number: Int) {
     @is_verbatim = true
   } else if line.starts_with("Author:") {
     @has_author = true
+  } else if ambiguous_hash(line) is some(hash) {
+    @ambiguous.push(hash)
   }
 }
 
@@ -153,6 +161,7 @@ fn Entry.finish(self) -> Commit {
     subject: subject.map(line => line.utf8_lossy()) else "(no subject)",
     has_subject: subject is not none,
     trailers,
+    ambiguous: @ambiguous,
   }
 
   note = @note else return commit
@@ -292,6 +301,10 @@ fn find_leftovers(message: [[u8]]) -> List<Leftovers> {
 fn picked_hash(line: [u8]) -> Hash? { hashes.parse_trailer(try line.utf8()) }
 fn upstream_hash(line: [u8]) -> Hash? { hashes.parse_upstream(try line.utf8()) }
 
+fn ambiguous_hash(header: [u8]) -> Hash? {
+  hashes.parse(try (try header.strip_prefix(ambiguous_key)).trim().utf8())
+}
+
 // Returns true for a line such as "Acked-by: Ann".
 fn has_key(line: [u8]) -> Bool {
   end = line.skip(0, key_bytes)
@@ -328,13 +341,14 @@ fn reads_as_block(subject: Str, block: [List<u8>]) -> Bool {
 pub fn Commit.format(self) -> List<u8> {
   branch = if @branch is some(name) { "\t{name}" } else { "" }
   block = @trailers.map(trailer => trailer.line())
-  header = if block.is_empty() or reads_as_block(@subject, block) {
-    ""
-  } else {
-    "{verbatim_header}\n"
+  var headers = ""
+  if not block.is_empty() and not reads_as_block(@subject, block) {
+    headers.add("{verbatim_header}\n")
   }
 
-  var out = copy "commit {@hash}{branch}\n{header}\n{indent}{@subject}\n".bytes
+  for hash in @ambiguous { headers.add("{ambiguous_key} {hash}\n") }
+
+  var out = copy "commit {@hash}{branch}\n{headers}\n{indent}{@subject}\n".bytes
   if not block.is_empty() { out.push('\n') }
   for line in block {
     out.extend(indent)

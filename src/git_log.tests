@@ -330,6 +330,21 @@ test "only a block that wouldn't be recognized is marked as verbatim" (lines: Li
     == "commit {full("a")}\nTrailers: verbatim\n\n    Fix\n\n    [ bo ]\n".bytes
 }
 
+test "the headers for ambiguous abbreviations come last, and read back" {
+  trailers: List<Trailer> = [:pick("bbbb"), other("# by hand")]
+  commit = Commit {
+    hash: full("a"),
+    branch: none,
+    subject: "Fix",
+    trailers,
+    ambiguous: ["bbbb", "aaaa"],
+  }
+
+  expect commit.format()
+    .starts_with("commit {full("a")}\nTrailers: verbatim\nAmbiguous: bbbb\nAmbiguous: aaaa\n\n")
+  expect parse(commit.format()) == [commit]
+}
+
 test "a damaged byte never crashes the reader" (position: u16, byte: u8) {
   var log = copy (entry("b", "stable", "Fix", ["a"]) + entry("a", "main", "Fix")).bytes
   log[Int(position) % log.size] = byte

@@ -144,9 +144,7 @@ pub fn History.hash(self, number: Size) -> Hash { @numbered.key_at(number) }
 
 pub fn History.is_in_log(self, number: Size) -> Bool { number < @commits.size }
 
-pub fn History.is_ambiguous(self, number: Size) -> Bool {
-  @names.expansions(@hash(number)).size > 1
-}
+pub fn History.is_ambiguous(self, number: Size) -> Bool { @names.is_ambiguous(@hash(number)) }
 
 // Records that commit `at` was picked from `original`, or, if that's its own hash, that it's a
 // root.
@@ -193,7 +191,7 @@ pub fn History.answer(edit self, at: Size, original: Hash) {
   spec before = self
   hash = @names.current(original)
   is_new = not @numbered.has(hash)
-  if @names.expansions(original).size > 1 { fail Refusal.ambiguous }
+  if @names.is_ambiguous(original) { fail Refusal.ambiguous }
   if is_new and not hashes.is_full(hash) { fail Refusal.unknown }
   number = number_for(hash, edit @numbered, edit @chains)
   proof chains.one_step(@chains.links, number, at)
@@ -215,13 +213,21 @@ pub fn History.corrected(self) -> List<Commit> {
   claim never panics
   claim result.size == @commits.size
   claim every i, commit in result {
-    commit == Commit { ..@commits[i], trailers: commit.trailers } and @is_repair(i, commit.trailers)
+    commit == Commit { ..@commits[i], trailers: commit.trailers, ambiguous: commit.ambiguous }
+      and @is_repair(i, commit.trailers)
+      and commit.ambiguous == @names.ambiguous_among(commit.picks())
   }
 
   ends = @chains.ends()
   exported_ends = @exported.ends()
   List.filled_by(@commits.size, number => {
-    Commit { ..@commits[number], trailers: @corrected_block(number, ends, exported_ends) }
+    var commit = Commit {
+      ..@commits[number],
+      trailers: @corrected_block(number, ends, exported_ends),
+    }
+
+    commit.ambiguous = @names.ambiguous_among(commit.picks())
+    commit
   })
 }
 
@@ -395,6 +401,17 @@ pub fn History.notes_to_set(self, corrected: [Commit]) -> List<Note?> {
     note = Note { picks: corrected[number].picks(), kind: @note_kind(number, ends[number]) }
     if @outdated.has(number) or note != @commits[number].as_note() { note } else { none }
   })
+}
+
+// What's left ambiguous stays as it is in a run on the corrected commits, whatever its map.
+pub proof fn stays_ambiguous(history: History, map: Rewrites, number: Size, hash: Hash) {
+  require number < history.commits.size and history.names.is_ambiguous(hash)
+
+  spec written = history.corrected()
+  spec next = Names.new(written, map)
+  claim if picks_in(written[number].trailers).has(hash) {
+    next.is_ambiguous(hash) and next.current(hash) == hash
+  }
 }
 
 // A right note can't send the next run to another original, or contradict itself.

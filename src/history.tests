@@ -1,4 +1,4 @@
-import ./samples { entry, full, map_of, noted, pick_line }
+import ./samples { entry, full, map_of, noted, pick_line, with_headers, written }
 
 fn history_of(entries: [Text], pairs: [(Str, Str)] = []) -> History {
   History.new(git_log.parse(entries.join("\n")), rewrites.parse(map_of(pairs)))
@@ -51,6 +51,39 @@ test "an abbreviation of two lost hashes stands for neither" {
   )
   expect history.summary() == "a>f123 b>f1234 c>f123567 d>f123567"
   expect history.is_ambiguous(4) and not history.is_ambiguous(5)
+}
+
+fn naming(digits: Str, named: [Str]) -> Text {
+  lines = named.map(hash => "(cherry picked from commit {hash})")
+  written(digits, "", "Fix", lines.map(line => line[..]))
+}
+
+test "an entry gets a header for each ambiguous abbreviation, once and in order" {
+  squash = naming("c", ["bbbb", "9999", "aaaa", "bbbb", "aaaa1"])
+  history =
+    history_of([squash] + ["aaaa1", "aaaa2", "bbbb1", "bbbb2"].map(digits => commit(digits)))
+  expect history.corrected()[0].ambiguous == ["bbbb", "aaaa"]
+}
+
+test "a header keeps its abbreviation and any shorter one ambiguous in every entry, but not a longer one" {
+  marked = with_headers(commit("aaaaa1"), ["Ambiguous: aaaaa"])
+  history =
+    history_of([naming("b", ["aaaa"]), naming("c", ["aaaaa"]), naming("d", ["aaaaa1"]), marked])
+  expect history.summary() == "b>aaaa c>aaaaa d>aaaaa1 aaaaa1"
+  expect history.corrected().map(it => it.ambiguous.join(" ")) == ["aaaa", "aaaaa", "", ""]
+}
+
+test "an abbreviation that I've answered loses its header" {
+  var history =
+    history_of([with_headers(naming("b", ["aaaa"]), ["Ambiguous: aaaa"]), commit("aaaa1")])
+  history.answer(2, "aaaa1")
+  expect history.corrected()[0].format() == commit("b", ["aaaa1"]).bytes
+}
+
+test "a header that gives no abbreviation is passed over like any other" {
+  marked = with_headers(commit("a"), ["Ambiguous:{each("", " abc", " perhaps", " {full("a")}")}"])
+  expect history_of([naming("b", ["a000"]), marked]).corrected()
+    == history_of([commit("b", ["a"]), commit("a")]).corrected()
 }
 
 test "a note's hash lengthens an abbreviation, and one that it replaces doesn't" {

@@ -139,7 +139,7 @@ pub spec fn History.are_unresolved(self, number: Int, picks: [Hash]) -> Bool {
 // The reasons to refuse an answer, and there are no others.
 pub spec fn History.refuses(self, at: Int, original: Hash) -> Bool {
   hash = @names.current(original)
-  if @names.expansions(original).size > 1 { return true }
+  if @names.is_ambiguous(original) { return true }
   named = @numbered.position(hash) else return not hashes.is_full(hash)
   named != at and passes_through(@chains.links, named, at)
 }

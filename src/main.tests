@@ -8,7 +8,8 @@ import server/scenarios {
 }
 import ./model { Draft, Model, Name, Note }
 import ./samples {
-  bracketed_line, entry, exported, full, map_of, noted, pick_line, upstream_line, with_headers, written,
+  bracketed_line, entry, exported, full, map_of, noted, pick_line, upstream_line, with_headers,
+  written,
 }
 
 // Runs a test's commands on a machine that has the files "log" and "map".
@@ -172,7 +173,8 @@ test "typing an ambiguous abbreviation doesn't confirm it either" with scenarios
   ]
   with_files(log, "", () => {
     result = run_command("log", input: "aaaa\ns\n")
-    expect result.stdout == log.join("\n")
+    expect result.stdout
+      == [log[0], with_headers(log[1], ["Ambiguous: aaaa"]), log[2], log[3]].join("\n")
     expect result.stderr.contains("Several commits begin with that.")
     expect result.stderr.count("Unresolved") == 2
   })

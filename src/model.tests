@@ -244,7 +244,8 @@ fn Model.printed(self, entry: Entry) -> Text {
   picks = @corrected_picks(entry.name)
   lines = block_lines(entry.block, picks)
   ambiguous = Set.of(picks.filter_map(pick => pick).filter(pick => @expansions(pick).size > 1))
-  text = written(entry.name.digits, entry.branch.name, entry.subject.text, lines.map(line => line[..]))
+  text =
+    written(entry.name.digits, entry.branch.name, entry.subject.text, lines.map(line => line[..]))
   with_headers(text, ambiguous.map(hash => "Ambiguous: {hash}"))
 }
 
@@ -260,9 +261,7 @@ pub fn Model.log(self) -> Text {
   @entries.map(entry => entry.exported(entry.note?.lines() else [])).join("\n")
 }
 
-pub fn Model.corrected_log(self) -> Text {
-  @entries.map(entry => @printed(entry)).join("\n")
-}
+pub fn Model.corrected_log(self) -> Text { @entries.map(entry => @printed(entry)).join("\n") }
 
 // Returns the lines of the note that the script sets on the commit, if it sets one.
 fn Model.new_note(self, entry: Entry) -> List<Text>? {

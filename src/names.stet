@@ -4,11 +4,20 @@ import ./hashes { Hash }
 import ./rewrites { Rewrites }
 
 // `known` has every hash in the log and the map, and `replaced` those in the lines that notes
-// replace. Both are as `longest` returns them.
-pub type Names { known: List<Hash>, replaced: List<Hash>, pub readonly map: Rewrites }
+// replace. Both are as `longest` returns them. `marked` has the abbreviations that the log's
+// headers call ambiguous, and each shorter one of those.
+pub type Names {
+  known: List<Hash>,
+  replaced: List<Hash>,
+  marked: Set<Hash>,
+  pub readonly map: Rewrites,
+}
 
 pub fn Names.new(log: [Commit], take map: Rewrites) -> Names {
   claim identical(result.map, old map)
+  claim every commit in log {
+    every hash in commit.ambiguous { hashes.is_full(hash) or result.is_ambiguous(hash) }
+  }
 
   var known = map.steps.keys() + map.steps.values(), replaced = List<Hash>()
   for commit in log {
@@ -17,7 +26,21 @@ pub fn Names.new(log: [Commit], take map: Rewrites) -> Names {
     replaced.extend(commit.replaced)
   }
 
-  Names { known: longest(known), replaced: longest(replaced), map }
+  Names { known: longest(known), replaced: longest(replaced), marked: find_marked(log), map }
+}
+
+fn find_marked(log: [Commit]) -> Set<Hash> {
+  claim every commit in log {
+    every hash in commit.ambiguous { hashes.is_full(hash) or result.has(hash) }
+  }
+
+  given = log.flat_map(commit => commit.ambiguous).filter(hash => not hashes.is_full(hash))
+  var marked = Set.of(given)
+  for hash in given {
+    for size in 4..hash.size { marked.add(Hash(hash[..size])) }
+  }
+
+  marked
 }
 
 // Returns the hashes sorted, each once, but for the abbreviations of others among them.
@@ -42,7 +65,7 @@ fn first_two_with_start(sorted: [Hash], start: Hash) -> List<Hash> {
 }
 
 // Returns the hashes that this may stand for, stopping at two. Each is as long as it's known.
-pub fn Names.expansions(self, hash: Hash) -> List<Hash> {
+fn Names.expansions(self, hash: Hash) -> List<Hash> {
   if hashes.is_full(hash) { return [hash] }
   found = first_two_with_start(@known, hash)
 
@@ -55,6 +78,19 @@ pub fn Names.expansions(self, hash: Hash) -> List<Hash> {
   found
 }
 
+pub fn Names.is_ambiguous(self, hash: Hash) -> Bool {
+  not hashes.is_full(hash) and (@marked.has(hash) or @expansions(hash).size > 1)
+}
+
+// Returns the ambiguous abbreviations among these, once each and in order.
+pub fn Names.ambiguous_among(self, picks: [Hash]) -> List<Hash> {
+  claim every hash: Hash {
+    result.has(hash) == (picks.has(hash) and @is_ambiguous(hash))
+  }
+
+  Set.of(picks.filter(hash => @is_ambiguous(hash))).into_list()
+}
+
 // The map has no rewrite for this hash.
 pub spec fn Names.is_current(self, hash: Hash) -> Bool {
   not (hashes.is_full(hash) and @map.steps.has(hash))
@@ -64,7 +100,9 @@ pub spec fn Names.is_current(self, hash: Hash) -> Bool {
 pub fn Names.current(self, hash: Hash) -> Hash {
   claim if hashes.is_full(hash) { result == @map.apply(hash) }
   claim @is_current(result)
+  claim if @is_ambiguous(hash) { result == hash }
 
+  if @is_ambiguous(hash) { return hash }
   if @expansions(hash) is [only] { @map.apply(only) } else { hash }
 }
 

@@ -57,5 +57,6 @@ pub fn as_written(commit: Commit) -> Commit {
     branch: commit.branch,
     subject: commit.subject,
     trailers: commit.trailers,
+    ambiguous: commit.ambiguous,
   }
 }

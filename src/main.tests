@@ -900,6 +900,41 @@ test "a wrong original that a note replaced doesn't come back, and a squash's ot
   ])
 }
 
+test "the original of a reworded backport is offered for a commit with its subject" with scenarios {
+  reworded = "Fix memory leak"
+  log = [
+    picked_entry("a", "main", "parser: plug a hole"),
+    picked_entry("d", "main", reworded),
+    picked_entry("b", "stable-2", "[2.x] {reworded}", ["a"]),
+    picked_entry("c", "stable-1", reworded),
+  ]
+  expect_script(log, "", "--upstream main", "2\ny\n", [sets("c", [pick_line("a")], reworded)])
+}
+
+test "an original that I gave is offered for another commit with the same subject" with scenarios {
+  reworded = "Fix memory leak"
+  log = [
+    picked_entry("a", "main", "parser: plug a hole"),
+    picked_entry("b", "stable-2", reworded),
+    picked_entry("e", "stable-1", release),
+    picked_entry("c", "stable-1", reworded),
+  ]
+  (given, described) = each(("a", "parser: plug a hole (main)"), ("f", "(not in the log)"))
+  input = "{full(given)}\no\n1\ny\n"
+  picked = pick_line(given)
+  note: List<Str> = if given == "f" { [picked, "(confirmed)"] } else { [picked] }
+  expect_script(log, "", "--upstream main", input, [
+    sets("b", note, reworded),
+    sets("e", ["(original)"], release),
+    sets("c", note, reworded),
+  ])
+  with_files(log, "", () => {
+    stderr = run_command("log --upstream main", input: input).stderr
+    expect stderr.count("No original has a similar subject.") == 1
+    expect stderr.contains("  1) 100% {given}00000000000 {described}\n  o)")
+  })
+}
+
 // Returns a message as Linux has them, with each of these lines as a paragraph under the subject.
 fn kernel_entry(digits: Str, branch: Str, subject: Str, lines: [Str] = []) -> Text {
   var message: List<Str> = [subject, ""]

@@ -322,3 +322,26 @@ pub fn Model.is_sound(self, name: Name) -> Bool {
   source = @exported[full(name.digits)]
   named != :stale and @entries.any(it => full(it.name.digits) == source and @is_original(it))
 }
+
+fn Model.original_of(self, start: Str) -> Text? {
+  root = try root_in(@links, start)
+  if is_in_log(root) or @confirmed.has(root) { root } else { none }
+}
+
+// What a question offers, in this order. The model's subjects match perfectly or not at all.
+pub data Offers { resolved: Text?, by_own_subject: List<Text>, by_backport: List<Text> }
+
+pub fn Model.offers(self, at: Str) -> Offers {
+  example = @entries.first_where(it => full(it.name.digits) == at)
+    else @entries.last_where(it => @exported.get(full(it.name.digits)) == at)
+    else panic("a lost hash is named by some commit")
+  alike = @entries
+    .filter(it => it.subject.topic == example.subject.topic)
+    .map(it => Text(full(it.name.digits)))
+    .filter(hash => not @chain(hash).has(at))
+  Offers {
+    resolved: if @links.has(at) { @original_of(at) } else { none },
+    by_own_subject: alike.filter(hash => not @links.has(hash)),
+    by_backport: alike.filter(hash => @links.has(hash)).filter_map(hash => @original_of(hash)),
+  }
+}

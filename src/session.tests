@@ -1,5 +1,5 @@
 import ./git_log
-import ./model { Draft, Line, Mention, Model, Name, Note, in_log }
+import ./model { Draft, Line, Mention, Model, Name, Note, Offers, in_log }
 import ./rewrites
 import ./samples { as_written, entry, full, map_of, noted, pick_line }
 import ./script
@@ -111,6 +111,21 @@ fn expect_decisions_kept(first: Session, skipped: [Text], next: Session) {
   }
 }
 
+// Each is offered once and in its place, and nothing else is.
+fn expect_offers(session: Session, question: Question, offers: Offers) {
+  matching = offers.by_own_subject + offers.by_backport
+  candidates = session.candidates(question)
+  offered = candidates.map(candidate => Text(session.history.hash(candidate.commit)))
+  expect offered.sorted()
+    == Set.of([offers.resolved].filter_map(it => it) + matching).keys().sorted()
+  expect offered
+    .map(hash => (hash != offers.resolved, not offers.by_own_subject.has(hash)))
+    .is_sorted()
+  for i, candidate in candidates {
+    expect (candidate.likeness == subjects.perfect) == matching.has(offered[i])
+  }
+}
+
 // Gives the replies to a session and to the model, and then skips the remaining questions.
 fn expect_same_as_model(
   drafts: [Draft],
@@ -145,6 +160,7 @@ fn expect_same_as_model(
     asked.push(at)
     offered = session.candidates(question).map(candidate => session.history.hash(candidate.commit))
     expect offered.all(hash => hash != at and model.chain(hash) == [hash])
+    expect_offers(session, question, model.offers(at))
 
     reply = replies.get(turn) else Reply.skip
     turn += 1

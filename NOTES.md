@@ -49,6 +49,7 @@ None.
 - A cycle's commits are asked about in turn until one is answered. Answering with a commit's own hash makes it an original, and removes its cherry-pick trailers. The choice `o` does the same, on a cycle or for a missing trailer.
 - Subjects are matched by words, in Chinese and Japanese too.
 - Up to seven roots are offered, each with a match of at least 20%. Tags such as `[1.2]`, `BACKPORT:` and `(#123)` don't count. Nor does the order of the words, but among equal matches an original comes first, and then the same subject. Only a subject's first 500 bytes count toward a match.
+- If a commit has the same subject, tags aside, and resolves to another by its trailers or my answers, its original is offered as a 100% match, even an outside hash that I gave or confirmed. It's listed once, after those whose own subjects match 100%, and is one of the seven. The commit that's asked about doesn't count for this, nor does one whose chain passes through it. With nothing to offer, I'm told `No original has a similar subject.`
 - A typed hash may be abbreviated to four digits, but never so that it's ambiguous. It's rewritten, and followed to its root. A full one that the log lacks is taken as an original, unless a trailer names it too, in which case that hash's own question decides.
 - The map applies to the commits' own hashes too. Commits that end up with the same hash are printed once, with the message of the one that the log lists under that hash, or else of the first.
 - In the map, the later of two lines for a hash wins, a new hash of all zeros means no rewrite, and a cycle is refused.

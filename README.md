@@ -13,6 +13,8 @@ Pick an original from the menu, type a hash, or skip. With no terminal it reads 
 
     printf '1\nq\ny\n' | tmp/main example/history.log example/rewrites.map --upstream main
 
+The menu has the originals with similar subjects. It also has, as a 100% match, the original of any other commit with the same subject, tags aside, so a backport that was reworded still leads to it.
+
 To export your own log:
 
     for branch in main stable-2 stable-1; do git log --source --no-merges "$branch"; done > history.log
@@ -170,7 +172,7 @@ A commit's chain follows only its last cherry-pick line, so an earlier line may 
 - Passing the files, the options and your replies to the proved code, and printing the blocks. What's printed has control characters and invalid UTF-8 replaced, and the trailers in a written log don't.
 - Which outputs are refused. Generated paths test that each is either written, or refused before any question with nothing created.
 - That without `--out` no file is written through a link. Links of each kind are made before and during a run, and one script tries real ones.
-- The ranking, the menus, and the wording of the reports, including the printed cycles and what's unresolved. The printed checks and their order are compared with the printed blocks, on generated logs and replies.
+- What's offered, which is compared with a slow model at each question. The ranking, the menus, and the wording of the reports, including the printed cycles and what's unresolved. The printed checks and their order are compared with the printed blocks, on generated logs and replies.
 
 Whole sessions are compared with a slow model after every reply, on logs of five commits with piled trailers, squashes, other trailers, abbreviations, upstream lines, notes and several subjects, with and without an upstream. Scripts run the built tool on a real repository, and on chains that are 100,000 long.
 

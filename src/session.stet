@@ -44,26 +44,56 @@ pub fn Session.candidates(self, question: Question) -> List<Candidate> {
   example = if question.fault is :lost(named_by) { named_by } else { question.commit }
   links = @history.chains.links
   resolved = @resolved_root(question)
-  var found = List<Candidate>()
-  for commit, likeness in @subjects.likeness_to(example) {
+  own_likeness = @subjects.likeness_to(example)
+  implied = @originals_of_same_subject(example, question.commit)
+  var found = implied.map(commit => Candidate { commit, likeness: subjects.perfect })
+  for commit, likeness in own_likeness {
     is_likely = links[commit] is none and commit != question.commit and likeness >= min_likeness
-    if is_likely or commit == resolved { found.push(Candidate { commit, likeness }) }
+    if (is_likely or commit == resolved) and not implied.has(commit) {
+      found.push(Candidate { commit, likeness })
+    }
   }
 
-  // Among equal matches, an original comes before a backport, and then the same subject does,
-  // above all with the same tags.
+  // Among equal matches, one that matches by its own subject comes first. Then an original comes
+  // before a backport, and then the same subject does, above all with the same tags.
   subject = @history.commits[example].subject
-  found.sort_by(
-    candidate => (
-      candidate.commit != resolved,
+  found.sort_by(candidate => {
+    commit = candidate.commit
+    is_in_log = @history.is_in_log(commit)
+    (
+      commit != resolved,
       -candidate.likeness,
-      @is_backport[candidate.commit],
-      not @subjects.are_same(example, candidate.commit),
-      @history.commits[candidate.commit].subject != subject,
+      own_likeness.get(commit) != candidate.likeness,
+      is_in_log and @is_backport[commit],
+      not (is_in_log and @subjects.are_same(example, commit)),
+      not (is_in_log and @history.commits[commit].subject == subject),
+      commit,
     )
-  )
+  })
+
   found.truncate(max_candidates)
   found
+}
+
+// Returns the originals that commits with the example's subject resolve to, in or outside the log.
+// A commit whose chain passes through the one that's asked about is no evidence.
+fn Session.originals_of_same_subject(self, example: Size, asked: Size) -> Set<Size> {
+  var picked = List<Size>()
+  for commit in 0..@history.commits.size {
+    if @subjects.are_same(example, commit) and @history.chains.links[commit] is not none {
+      picked.push(commit)
+    }
+  }
+
+  if picked.is_empty() { return Set() }
+
+  // With its own link cut, `asked` is the root of just those chains.
+  var cut = copy @history.chains
+  cut.link(asked, none)
+  ends = cut.ends()
+  Set.of(
+    picked.filter_map(commit => @history.trusted_root(ends[commit])).filter(root => root != asked)
+  )
 }
 
 // Returns the root that the chain and the map already give, for the faults that have one.

@@ -45,6 +45,30 @@ test "a tag doesn't put another subject with the same words before the same subj
   expect session_of(log).offered() == ["b", "a"]
 }
 
+test "an original that another commit's subject leads to comes between perfect and lesser matches" {
+  session = session_of([
+    entry("a", "main", "parser: plug a hole"),
+    entry("b", "main", "Fix a leak in the lexer"),
+    entry("c", "main", "A leak: fix"),
+    entry("2", "v2", "[2.x] Fix a leak", ["a"]),
+    entry("3", "v3", "Fix a leak (#3)", ["a"]),
+    entry("4", "v3", "Fix a leak", ["c"]),
+    entry("5", "v3", "Fix a leak"),
+    entry("1", "v1", "Fix a leak"),
+  ])
+  expect session.offered() == ["c", "5", "a", "b"]
+}
+
+test "a chain's root still comes before the originals of other commits, and seven are offered" {
+  var log: List<Text> = [entry("b", "v1", "Fix", ["f"])]
+  for i in 1..=8 {
+    log.append([entry("a{i}", "main", "Docs"), entry("c{i}", "v2", "Fix", ["a{i}"])])
+  }
+
+  session = session_of(log + [entry("e", "main", "Docs")], [("f", "e")])
+  expect session.offered() == ["e", "a1", "a2", "a3", "a4", "a5", "a6"]
+}
+
 // Subjects made of so few pieces often have the same words, or none.
 table Piece | text: Str {
   one       | "1"

@@ -97,7 +97,7 @@ fn ask(edit session: Session, edit maintainer: Dialog, question: Question) -> Bo
   if session.resolved_root(question) is not none {
     say("If you skip it, it resolves to the first choice.")
   } else if candidates.is_empty() {
-    say("No commit has a similar subject.")
+    say("No original has a similar subject.")
   }
 
   labels = candidates.map(candidate => label(session.history, candidate))

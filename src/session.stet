@@ -78,22 +78,23 @@ pub fn Session.candidates(self, question: Question) -> List<Candidate> {
 // Returns the originals that commits with the example's subject resolve to, in or outside the log.
 // A commit whose chain passes through the one that's asked about is no evidence.
 fn Session.originals_of_same_subject(self, example: Size, asked: Size) -> Set<Size> {
-  var picked = List<Size>()
+  links = @history.chains.links
+  var originals = Set<Size>(), passed = Set.of([asked])
   for commit in 0..@history.commits.size {
-    if @subjects.are_same(example, commit) and @history.chains.links[commit] is not none {
-      picked.push(commit)
+    if not @subjects.are_same(example, commit) or links[commit] is none { continue }
+
+    // A chain that meets `asked`, an earlier chain or itself has nothing to add.
+    var at: Size = commit
+    while passed.add(at) {
+      if links[at] is some(next) {
+        at = next
+      } else if @history.trusted_root(:root(at)) is some(root) {
+        originals.add(root)
+      }
     }
   }
 
-  if picked.is_empty() { return Set() }
-
-  // With its own link cut, `asked` is the root of just those chains.
-  var cut = copy @history.chains
-  cut.link(asked, none)
-  ends = cut.ends()
-  Set.of(
-    picked.filter_map(commit => @history.trusted_root(ends[commit])).filter(root => root != asked)
-  )
+  originals
 }
 
 // Returns the root that the chain and the map already give, for the faults that have one.

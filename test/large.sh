@@ -75,3 +75,18 @@ awk -v n=100000 'BEGIN {
 printf 's\ny\n' | "$PROGRAM" kernel > out 2> err
 test "$(grep -c "(cherry picked from commit $(printf 'b%039d' 0))" out)" = 100000
 test "$(grep -c 'Pick one' err)" = 1
+
+# A chain of 100,000 picks has the subject of the commit that's asked about, and each names an
+# ambiguous abbreviation of its own.
+awk -v n=100000 'BEGIN {
+  pick = "    (cherry picked from commit %s)\n"
+  printf "commit b%039d\tmain\n\n    Reworded\n\n", 0
+  for (i = 1; i <= n; i++) {
+    printf "commit b%039d\tv1\nAmbiguous: f%011d\n\n    Fix\n\n", i, i
+    printf pick pick, sprintf("f%011d", i), sprintf("b%039d", i - 1)
+  }
+  printf "commit c%039d\tv2\n\n    Fix\n", 0
+}' > alike
+printf '1\ns\ny\n' | "$PROGRAM" alike --upstream main > out 2> err
+test "$(grep -c "(cherry picked from commit $(printf 'b%039d' 0))" out)" = 100001
+test "$(grep -c '^Ambiguous: f' out)" = 100000

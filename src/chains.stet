@@ -273,7 +273,6 @@ pub fn Chains.chain_from(self, start: Size) -> Set<Size> {
   claim terminates
   claim every at: Size { result.has(at) == passes_through(@links, start, at) }
 
-  proof one_step(@links, start, start)
   var passed = Set.of([start]), here = start
   spec var is_passed = @links.map(_ => false)
   while @links[here] is some(next) and not passed.has(next) {
@@ -309,12 +308,6 @@ pub fn Chains.linked_to(self) -> List<List<Size>> {
 
   var linked = List.filled(@links.size, List<Size>())
   for commit, link in @links {
-    invariant linked.size == @links.size and every at in 0..@links.size {
-      every other: Size {
-        linked[at].has(other) == (other < commit and @links[other] is some(next) and next == at)
-      }
-    }
-
     if link is some(next) { linked[next].push(commit) }
   }
 

@@ -44,7 +44,7 @@ None.
 - A hash outside the log needs no check if I typed it as an original, or confirmed it at its own question or in a note. One that I answered with another commit does, and so does an abbreviation of one that only I gave.
 - A trailer that's added goes at the end of the block, and other trailers stay as they are.
 - A hash that trailers name but the log lacks, or an ambiguous abbreviation, is one question, however many commits name it. Abbreviations of such a hash count as the longest of them, and are written as that.
-- An `Ambiguous:` header in any entry counts for the whole log, and for what I type. It makes each shorter abbreviation of its own ambiguous too, but no longer one. A header that gives a full hash, or none, is passed over.
+- An `Ambiguous:` header in any entry counts for the whole log, and for what I type. A shorter abbreviation of the one that it gives is ambiguous too, but a longer one needn't be. A header that gives a full hash, or none, is passed over.
 - A skipped commit with no trailer is the root of its chains. Commits that lead to a cycle or to a skipped unknown hash keep their trailers, and are listed as unresolved. If an answer replaces the last one's hash, it may repeat an earlier line.
 - A cycle's commits are asked about in turn until one is answered. Answering with a commit's own hash makes it an original, and removes its cherry-pick trailers. The choice `o` does the same, on a cycle or for a missing trailer.
 - Subjects are matched by words, in Chinese and Japanese too.

@@ -136,7 +136,7 @@ A commit's chain follows only its last cherry-pick line, so an earlier line may 
 - All other lines of a block come out unchanged and in order.
 - Working out the blocks always ends, and can't crash unless memory runs out.
 - A cherry-pick line that's written parses back to the same hash.
-- An ambiguous abbreviation in a corrected block is marked as that, and a run on the marked commits takes it for ambiguous and leaves it as it is, whatever its map. Writing and reading the mark as a header is only tested.
+- An ambiguous abbreviation in a corrected block is marked as that, and a run on the marked commits takes it for ambiguous and leaves it as it is, whatever its map. Writing the marks as headers, once each and in order, and reading them back are only tested.
 
 **Checks**
 - The list to check has every cherry-pick line of a resolved commit that doesn't name an original, and nothing else.
@@ -166,13 +166,14 @@ A commit's chain follows only its last cherry-pick line, so an earlier line may 
 - Reading notes and refusing bad ones, which lines they replace, where their lines go in the block, and that a commit with an `(original)` note isn't asked about.
 - The text of the script, and that it has no line that isn't needed. It's compared with a slow model, and generated messages test that nothing else of theirs reaches it.
 - The round trip. After every reply of a generated session, the script is applied to the log, and a new run has to give the same originals and ask only what was skipped. One script does it with real git, and with messages that try to escape.
-- What an abbreviation stands for, and whether it's ambiguous. The proofs take that as given, unless it's marked. Generated logs of hashes that begin alike test that one that's left ambiguous is asked about in each later run on a written log.
+- What an abbreviation stands for, and whether it's ambiguous. The proofs take that as given, unless it's marked. Generated logs of hashes that begin alike test that one that's left ambiguous stays so in later runs on the written log, and is asked about if a last line names it.
 - Which commits count as backports, and which entry's message and branch are kept for a commit that's listed twice. Each is tested against a model of its rule.
 - That chained and rewritten trailers are asked about, that the walk reaches every question, and which other piled trailers are dropped.
 - Passing the files, the options and your replies to the proved code, and printing the blocks. What's printed has control characters and invalid UTF-8 replaced, and the trailers in a written log don't.
 - Which outputs are refused. Generated paths test that each is either written, or refused before any question with nothing created.
 - That without `--out` no file is written through a link. Links of each kind are made before and during a run, and one script tries real ones.
-- What's offered, which is compared with a slow model at each question. The ranking, the menus, and the wording of the reports, including the printed cycles and what's unresolved. The printed checks and their order are compared with the printed blocks, on generated logs and replies.
+- Which originals are offered. They're compared with a slow model at each question, for subjects that match perfectly or not at all.
+- The ranking, the menus, and the wording of the reports, including the printed cycles and what's unresolved. The printed checks and their order are compared with the printed blocks, on generated logs and replies.
 
 Whole sessions are compared with a slow model after every reply, on logs of five commits with piled trailers, squashes, other trailers, abbreviations, upstream lines, notes and several subjects, with and without an upstream. Scripts run the built tool on a real repository, and on chains that are 100,000 long.
 

@@ -1143,6 +1143,101 @@ test "in a revert, only an upstream line above what it reverts counts, or a cher
   ])
 }
 
+test "an answer for a cycle's second commit carries to the first, and to one that leads into it"
+    with scenarios {
+  log = [
+    picked_entry("a", "main", leak),
+    picked_entry("b", "stable-3", leak, ["c"]),
+    picked_entry("c", "stable-2", leak, ["b"]),
+    picked_entry("d", "stable-1", leak, ["c"]),
+  ]
+  expect_repair(log, "log --upstream main", "s\n1\ny\n", [
+    picked_block("a", "main", leak),
+    picked_block("b", "stable-3", leak, ["a"]),
+    picked_block("c", "stable-2", leak, ["a"]),
+    picked_block("d", "stable-1", leak, ["a"]),
+  ])
+}
+
+test "the map may have a heading, its later line wins, and all zeros is no rewrite" with scenarios {
+  log = [
+    picked_entry("a", "main", leak),
+    picked_entry("b", "main", crash),
+    picked_entry("c", "stable-1", leak, ["1"]),
+    picked_entry("d", "stable-1", crash, ["b"]),
+  ]
+  expected = [
+    picked_block("a", "main", leak),
+    picked_block("b", "main", crash),
+    picked_block("c", "stable-1", leak, ["a"]),
+    picked_block("e", "stable-1", crash, ["b"]),
+  ]
+  map = "old new\n" + map_of([("2", "a"), ("1", "b"), ("1", "2"), ("b", "0"), ("d", "e")])
+  with_files(log, map, () => {
+    result = run_command("log map --upstream main")
+    expect result.stdout == expected.join("\n") and result.stderr.contains("nothing was written")
+    expect result.exit_code == 1 and read_file("repaired.log") is none
+  })
+}
+
+// Returns the entries with each hash as long as those of SHA-256.
+fn as_sha256(entries: [Text]) -> List<Text> {
+  entries.map(text => text.replace("0".repeat(39), "0".repeat(63)))
+}
+
+test "a log may have SHA-256 hashes" with scenarios {
+  log = [
+    picked_entry("a", "main", leak),
+    picked_entry("b", "stable-2", "Plug a hole"),
+    picked_entry("c", "stable-1", "Plug a hole", ["b"]),
+  ]
+  expected = [
+    picked_block("a", "main", leak),
+    picked_block("b", "stable-2", "Plug a hole", ["a"]),
+    picked_block("c", "stable-1", "Plug a hole", ["a"]),
+  ]
+
+  // The first reply is unknown, and the second would make a cycle.
+  input = "9999\nc000000\nA000000\ny\n"
+  expect_repair(as_sha256(log), "log --upstream main", input, as_sha256(expected))
+}
+
+test "a verbatim block is written again as it was, but not over its own log" with scenarios {
+  (remark, pick) = ("[ bo: adjusted the context ]", pick_line("a"))
+  log = [
+    exported("a", "main", [leak, "", reviewed, remark, pick]),
+    exported("b", "stable-1", [leak, "", signed, pick]),
+  ]
+  expected = [
+    with_headers(written("a", "main", leak, [reviewed, remark]), ["Trailers: verbatim"]),
+    written("b", "stable-1", leak, [signed, pick]),
+  ].join("\n")
+  with_files(log, "", () => {
+    first = run_command("log --upstream main", input: "o\ny\n")
+    second = run_command("repaired.log --upstream main --out second.log", input: "y\n")
+    expect run_command("repaired.log --upstream main", input: "y\n")
+      == refusal("the output would replace an input; choose another file with --out")
+    for (result, name) in [(first, "repaired.log"), (second, "second.log")] {
+      expect result.exit_code == 0 and result.stdout == expected and read_file(name) == expected
+    }
+  })
+}
+
+test "a header is written on the entry with the ambiguous line, and not where it was read"
+    with scenarios {
+  (longer, shorter) = ("(cherry picked from commit abcdef11)", "(cherry picked from commit abcde)")
+  log = [
+    with_headers(exported("abcdef11", "main", [leak, "", signed]), ["Ambiguous: abcdef1"]),
+    exported("b", "stable-2", [leak, "", signed, longer]),
+    exported("c", "stable-1", [leak, "", signed, shorter]),
+  ]
+  expect_repair(log, "log --upstream main", "s\ny\n", [
+    written("abcdef11", "main", leak, [signed]),
+    written("b", "stable-2", leak, [signed, pick_line("abcdef11")]),
+    with_headers(written("c", "stable-1", leak, [signed, shorter]), ["Ambiguous: abcde"]),
+  ])
+}
+
 type Reply = first | own | skip | typed(Name)
 
 fn Reply.line(self) -> Text {

@@ -38,7 +38,7 @@ fn History.corrected_block(self, number: Size, ends: [End], exported_ends: [End]
     else return with_pick(trailers, @hash(@nearest_source(number)), Set())
 
   if root == number { return trailers.filter(trailer => trailer is :other(_)) }
-  with_pick(trailers, @hash(root), @repeats(number, root, ends, exported_ends))
+  with_pick(trailers, @hash(root), @hashes_to_drop(number, root, ends, exported_ends))
 }
 
 // Returns the commit that an unresolved one names, passing over hashes that an answer replaced.
@@ -74,50 +74,65 @@ fn History.nearest_source(self, number: Size) -> Size {
   source
 }
 
-// Returns the hashes in the commit's trailers that only repeat its chain, or what a note took away
-// from it. Any other is kept, since a squashed commit names several changes. It takes other chains
-// as they were exported, so that an answer about one of them has no effect here.
-fn History.repeats(self, number: Size, root: Size, ends: [End], exported_ends: [End]) -> Set<Hash> {
+// Returns the hashes whose earlier lines a resolved commit loses: its root, those that spell out
+// its exported chain, those that a note took away from that chain, and those that meet its chain
+// now. Any other is kept, since a squashed commit names several changes.
+fn History.hashes_to_drop(
+  self,
+  number: Size,
+  root: Size,
+  ends: [End],
+  exported_ends: [End],
+) -> Set<Hash> {
   proved require number < @commits.size and root < @numbered.size
   proved require resolves_to(@chains.links, number, root)
   proved require are_ends(@chains.links, ends) and are_ends(@exported.links, exported_ends)
   claim terminates
   claim result.has(@hash(root))
-  claim every hash: Hash { result.has(hash) == @is_repeat(number, root, hash) }
-  claim every hash in result { @is_redundant(number, @hash(root), hash) }
+  claim every hash: Hash { result.has(hash) == @is_dropped(number, root, hash) }
+  claim every hash in result { @may_be_dropped(number, @hash(root), hash) }
   claim every hash in picks_in(@commits[number].trailers) {
     result.has(hash) or not (@is_on_chain(number, hash) or @is_removed(number, hash))
   }
 
   picks = @commits[number].picks()
   proof chains.one_step(@exported.links, number, number)
-  var repeats = Set.of([@hash(root)]), at = number
+  var dropped = Set.of([@hash(root)]), at = number
   for done, hash in reverse picks {
     invariant at == @spelled(number, picks, done)
     invariant every other: Hash {
-      repeats.has(other) == (other == @hash(root) or @repeats_from(number, other, done))
+      dropped.has(other) == (other == @hash(root) or @is_dropped_from(number, other, done))
     }
 
     invariant at < @exported.links.size and passes_through(@exported.links, number, at)
-    invariant repeats.has(@hash(root))
-    invariant every repeat in repeats { @is_redundant(number, @hash(root), repeat) }
+    invariant dropped.has(@hash(root))
+    invariant every other in dropped { @may_be_dropped(number, @hash(root), other) }
 
     proof chains.one_further(@exported.links, at)
-    if @removed.has((number, hash)) { repeats.add(hash) }
-    named = @numbered.position(hash) else continue
 
     // Each cherry-pick copies the trailers of the one before, so they spell out the chain.
-    if @exported.links[at] == named {
-      at = named
-      repeats.add(hash)
-    } else if exported_ends.get(named) is some(:root(end)) and @reaches(number, end, ends) {
-      repeats.add(hash)
-    } else if @reaches(number, named, ends) {
-      repeats.add(hash)
+    if @exported.links[at] is some(next) and @numbered.position(hash) == next {
+      at = next
+      dropped.add(hash)
+    } else if @removed.has((number, hash)) or @meets_chain(number, hash, ends, exported_ends) {
+      dropped.add(hash)
     }
   }
 
-  repeats
+  dropped
+}
+
+// Returns true if the hash is on a resolved commit's chain, or its own root is. That root is the
+// one it was exported with, so that an answer about another chain has no effect on this commit.
+fn History.meets_chain(self, number: Size, hash: Hash, ends: [End], exported_ends: [End]) -> Bool {
+  proved require are_ends(@chains.links, ends) and are_ends(@exported.links, exported_ends)
+  proved require number < ends.size and ends[number] is :root(_)
+  claim terminates
+  claim result == @joins_chain(number, hash)
+
+  named = @numbered.position(hash) else return false
+  (exported_ends.get(named) is some(:root(end)) and @reaches(number, end, ends))
+    or @reaches(number, named, ends)
 }
 
 // Returns true if a resolved commit's chain passes through `at`. The roots nearly always settle

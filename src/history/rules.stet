@@ -95,7 +95,7 @@ pub spec fn History.are_resolved(self, number: Int, original: Hash, picks: [Hash
     and every hash in all_but_last(picks) { earlier.has(hash) and hash != original }
     and every hash in all_but_last(picks) { not @is_on_chain(number, hash) }
     and every hash in all_but_last(picks) { not @is_removed(number, hash) }
-    and every hash in earlier { picks.has(hash) or @is_redundant(number, original, hash) }
+    and every hash in earlier { picks.has(hash) or @may_be_dropped(number, original, hash) }
 }
 
 // A note took the hash away from a commit on the chain that this one was exported with.
@@ -116,12 +116,46 @@ pub spec fn History.joins_chain(self, number: Int, hash: Hash) -> Bool {
 }
 
 // The hash is on the chain that the commit was exported with, was taken away from that chain by a
-// note, or joins the chain that the commit has now.
-pub spec fn History.is_redundant(self, number: Int, original: Hash, hash: Hash) -> Bool {
+// note, or joins the chain that the commit has now. No other line may be lost. This allows more
+// than `is_dropped`, which only drops a line of the exported chain if no step before it is missing.
+pub spec fn History.may_be_dropped(self, number: Int, original: Hash, hash: Hash) -> Bool {
   hash == original
     or @is_removed(number, hash)
     or @joins_chain(number, hash)
     or (@numbered.position(hash) is some(named) and passes_through(@exported.links, number, named))
+}
+
+// The exact rule for which of a resolved commit's earlier lines are dropped. It's what shows that
+// an answer about another chain leaves a block alone.
+spec fn History.is_dropped(self, number: Int, root: Int, hash: Hash) -> Bool {
+  @numbered.position(hash) == root or @is_dropped_from(number, hash, 0)
+}
+
+// One of the commit's cherry-pick lines from `done` on names the hash, and has a reason to go. This
+// is `is_dropped` for the lines that a loop from the last has seen, leaving the root aside.
+spec fn History.is_dropped_from(self, number: Int, hash: Hash, done: Int) -> Bool {
+  commit = @commits.get(number) else return false
+  picks = picks_in(commit.trailers)
+  any k in max(done, 0)..picks.size {
+    picks[k] == hash
+      and (@is_exported_link(@spelled(number, picks, k + 1), hash)
+        or @joins_chain(number, hash)
+        or @is_removed(number, hash))
+  }
+}
+
+// The commit that's reached by following the chain for as long as the picks from `done` on, read
+// from the last, spell it out.
+spec fn History.spelled(self, number: Int, picks: [Hash], done: Int) -> Int {
+  decreases picks.size - done
+
+  if not 0 <= done < picks.size { return number }
+  at = @spelled(number, picks, done + 1)
+  if @is_exported_link(at, picks[done]) { @numbered.position(picks[done]) else at } else { at }
+}
+
+spec fn History.is_exported_link(self, at: Int, hash: Hash) -> Bool {
+  @exported.links.get(at) is some(some(next)) and @numbered.position(hash) == next
 }
 
 // The earlier lines stay. The last names the commit's link, or if an answer replaced that lost

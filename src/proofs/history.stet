@@ -14,35 +14,6 @@ spec fn are_ends(links: [Size?], ends: [End]) -> Bool {
   ends.size == links.size and every i in 0..links.size { is_end(links, i, ends[i]) }
 }
 
-// The commit that's reached by following the chain for as long as the picks from `done` on, read
-// from the last, spell it out.
-spec fn History.spelled(self, number: Int, picks: [Hash], done: Int) -> Int {
-  decreases picks.size - done
-
-  if not 0 <= done < picks.size { return number }
-  at = @spelled(number, picks, done + 1)
-  if @is_exported_link(at, picks[done]) { @numbered.position(picks[done]) else at } else { at }
-}
-
-spec fn History.is_exported_link(self, at: Int, hash: Hash) -> Bool {
-  @exported.links.get(at) is some(some(next)) and @numbered.position(hash) == next
-}
-
-spec fn History.repeats_from(self, number: Int, hash: Hash, done: Int) -> Bool {
-  commit = @commits.get(number) else return false
-  picks = picks_in(commit.trailers)
-  any k in max(done, 0)..picks.size {
-    picks[k] == hash
-      and (@is_exported_link(@spelled(number, picks, k + 1), hash)
-        or @joins_chain(number, hash)
-        or @is_removed(number, hash))
-  }
-}
-
-spec fn History.is_repeat(self, number: Int, root: Int, hash: Hash) -> Bool {
-  @numbered.position(hash) == root or @repeats_from(number, hash, 0)
-}
-
 // Follows at most this many links, and only those of hashes outside the log.
 spec fn History.pass_lost(self, start: Int, count: Int) -> Int {
   decreases count
@@ -72,7 +43,7 @@ spec fn History.is_exact_block(self, number: Int, block: [Trailer]) -> Bool {
           == if root == number {
             others_in(commit.trailers)
           } else {
-            repicked(commit.trailers, hash, other => @is_repeat(number, root, other))
+            repicked(commit.trailers, hash, other => @is_dropped(number, root, other))
           }
       }
     }
@@ -157,10 +128,10 @@ proof fn nearest_is_kept(a: History, b: History, number: Int, first: Int) {
   }
 }
 
-proof fn same_repeats(a: History, b: History, number: Int, root: Int, hash: Hash) {
+proof fn same_dropped(a: History, b: History, number: Int, root: Int, hash: Hash) {
   require b.has_same_log(a), 0 <= number < a.commits.size, 0 <= root < a.numbered.size
   require is_same_chain(a.chains.links, b.chains.links, number)
-  claim a.is_repeat(number, root, hash) == b.is_repeat(number, root, hash)
+  claim a.is_dropped(number, root, hash) == b.is_dropped(number, root, hash)
 
   picks = picks_in(a.commits[number].trailers)
   prove every k in 0..picks.size {
@@ -195,16 +166,16 @@ proof fn block_is_kept(a: History, b: History, at: Int, number: Int, x: [Trailer
     root = a.numbered.position(hash) else 0
     prove b.numbered.has(hash) and b.has_original(number, hash)
     prove every other: Hash {
-      a.is_repeat(number, root, other) == b.is_repeat(number, root, other)
+      a.is_dropped(number, root, other) == b.is_dropped(number, root, other)
     } by {
-      same_repeats(a, b, number, root, other)
+      same_dropped(a, b, number, root, other)
     }
 
     blocks.same_drops(
       a.commits[number].trailers,
       hash,
-      other => a.is_repeat(number, root, other),
-      other => b.is_repeat(number, root, other),
+      other => a.is_dropped(number, root, other),
+      other => b.is_dropped(number, root, other),
     )
   } else if a.chains.links[number] is some(first) {
     nearest_is_kept(a, b, number, first)

@@ -13,7 +13,8 @@ pub data Commit {
   has_subject: Bool = true,  // if not, `subject` is a placeholder
   trailers: List<Trailer>,   // with its note's cherry-pick lines, if it has a note
   note: notes.Kind? = none,
-  replaced: List<Hash> = [],   // what the message's cherry-pick lines named, if it has a note
+  // what the message's cherry-pick lines named, if it has a note
+  picks_before_note: List<Hash> = [],
   ambiguous: List<Hash> = [],  // the abbreviations that its headers call ambiguous
 }
 
@@ -173,7 +174,7 @@ fn Entry.finish(self) -> Commit {
     ..commit,
     trailers: replace_picks(commit.trailers, note.picks),
     note: note.kind,
-    replaced: commit.picks(),
+    picks_before_note: commit.picks(),
   }
 }
 

@@ -390,7 +390,7 @@ test "a note changes only the cherry-pick lines of any message" (lines: List<Lin
   bare = parse(log)[0]
   others = bare.trailers.filter(trailer => trailer is :other(_))
   expect parse(log + noted(["(original)"]))
-    == [Commit { ..bare, trailers: others, note: :original, replaced: bare.picks() }]
+    == [Commit { ..bare, trailers: others, note: :original, picks_before_note: bare.picks() }]
 
   commit = parse(log + noted([pick_line("a"), "(confirmed)"]))[0]
   expect commit.trailers.filter(trailer => trailer is :other(_)) == others

@@ -16,12 +16,13 @@ import ./rewrites { Rewrites }
 pub type History {
   pub readonly commits: List<Commit>,  // every hash in these is already rewritten
   pub readonly upstream: Text?,  // the branch that has the originals, if the maintainer named it
-  pub readonly stale: Map<Size, Hash>,  // what a trailer said before it was rewritten
+  pub readonly old_sources: Map<Size, Hash>,  // as in a Listing
   pub readonly exported: Chains,  // the links before any answer
   pub readonly chains: Chains,
   pub readonly vouched: Set<Size> = Set(),  // the roots that an answer or a note called originals
-  outdated: Set<Size>,  // the commits that need a note even if their chains are sound
-  removed: Set<(Size, Hash)>,  // each commit's lines that a note took away further along its chain
+  needing_notes: Set<Size>,                 // as in a Listing
+  // Each commit, with each hash that it names and that a note took away further along its chain.
+  removed_by_notes: Set<(Size, Hash)>,
   names: Names,
   branches: Set<Text?>,  // in the order that they first appear in the log
   numbered: Set<Hash>,   // a hash's number is its position
@@ -31,7 +32,7 @@ pub type History {
   claim @chains.links.size == @numbered.size and listing.are_numbered(@commits, @numbered)
   claim are_linked(@commits, @numbered, @exported.links, @commits.size)
   claim listing.are_current(@names, @commits)
-  claim removals.are_found(@commits, @exported.links, @removed)
+  claim removals.are_found(@commits, @exported.links, @removed_by_notes)
   claim every hash in @numbered { @names.is_current(hash) }
 
   // Only answers link the hashes outside the log, and they never make a cycle.
@@ -45,25 +46,25 @@ pub fn History.new(log: [Commit], take map: Rewrites, take upstream: Text? = non
   }
 
   claim listing.come_from(result.names, log, result.commits)
-  claim listing.are_shown(result.names, log, result.commits, result.outdated)
+  claim listing.are_shown(result.names, log, result.commits, result.needing_notes)
   claim every listed in log {
     result.numbered.position(result.names.current(listed.hash)) is some(number)
       and number < result.commits.size
   }
 
   names = Names.new(log, map)
-  Listing { commits, hashes: found, stale, outdated, branches } =
+  Listing { commits, hashes: found, old_sources, needing_notes, branches } =
     take listing.merge(log, names, upstream)
   var numbered = found
   chains = link(commits, edit numbered)
   prove every hash in numbered { names.is_current(hash) }
-  removed = removals.find(commits, chains)
+  removed_by_notes = removals.find(commits, chains)
   var history = History {
     commits,
     upstream,
-    stale,
-    outdated,
-    removed,
+    old_sources,
+    needing_notes,
+    removed_by_notes,
     exported: chains,
     chains,
     names,
@@ -122,7 +123,10 @@ pub fn History.is_in_log(self, number: Size) -> Bool { number < @commits.size }
 
 pub fn History.is_ambiguous(self, number: Size) -> Bool { @names.is_ambiguous(@hash(number)) }
 
+// A root counts as an original if it's in the log or was vouched for.
+pub fn History.is_trusted(self, root: Size) -> Bool { @is_in_log(root) or @vouched.has(root) }
+
 // Returns the root, or none if the chain is a cycle or leads to a commit that nothing is known of.
 pub fn History.trusted_root(self, end: End) -> Size? {
-  if end is :root(root) and (@is_in_log(root) or @vouched.has(root)) { root } else { none }
+  if end is :root(root) and @is_trusted(root) { root } else { none }
 }

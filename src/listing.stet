@@ -6,10 +6,12 @@ import ./names { Names }
 
 pub data Listing {
   commits: List<Commit> = [],
-  hashes: Set<Hash> = Set(),       // those of the commits, in the same order
-  stale: Map<Size, Hash> = Map(),  // what a trailer said before it was rewritten
-  // those with an old or short hash in a line, or a note on an old one
-  outdated: Set<Size> = Set(),
+  hashes: Set<Hash> = Set(),  // those of the commits, in the same order
+  // For each commit whose last cherry-pick line named a rewritten hash, that old hash.
+  old_sources: Map<Size, Hash> = Map(),
+  // The commits that need a note even if their chains are sound, since a line had an old or short
+  // hash, or their note is on an old hash.
+  needing_notes: Set<Size> = Set(),
   branches: Set<Text?> = Set(),  // in the order that they first appear in the log
 }
 
@@ -30,11 +32,16 @@ pub spec fn come_from(names: Names, log: [Commit], commits: [Commit]) -> Bool {
   }
 }
 
-// The log shows each commit that isn't outdated with just these lines, and any note under this
-// hash.
-pub spec fn are_shown(names: Names, log: [Commit], commits: [Commit], outdated: Set<Size>) -> Bool {
+// But for those in `needing_notes`, the log shows each commit with just these lines, and any note
+// under this hash.
+pub spec fn are_shown(
+  names: Names,
+  log: [Commit],
+  commits: [Commit],
+  needing_notes: Set<Size>,
+) -> Bool {
   every i, commit in commits {
-    outdated.has(i) or any listed in log {
+    needing_notes.has(i) or any listed in log {
       listed.trailers == commit.trailers
         and listed.note == commit.note
         and names.current(listed.hash) == commit.hash
@@ -52,7 +59,7 @@ pub fn is_on_branch(commit: Commit, wanted: Text?) -> Bool {
 pub fn merge(log: [Commit], names: Names, upstream: Text?) -> Listing {
   claim result.hashes.size == result.commits.size and are_numbered(result.commits, result.hashes)
   claim are_current(names, result.commits) and come_from(names, log, result.commits)
-  claim are_shown(names, log, result.commits, result.outdated)
+  claim are_shown(names, log, result.commits, result.needing_notes)
   claim every listed in log { result.hashes.has(names.current(listed.hash)) }
 
   noted = find_notes(log)
@@ -61,7 +68,7 @@ pub fn merge(log: [Commit], names: Names, upstream: Text?) -> Listing {
     invariant listing.hashes.size == listing.commits.size
     invariant are_numbered(listing.commits, listing.hashes)
     invariant are_current(names, listing.commits) and come_from(names, log, listing.commits)
-    invariant are_shown(names, log, listing.commits, listing.outdated)
+    invariant are_shown(names, log, listing.commits, listing.needing_notes)
     invariant every i in 0..at { listing.hashes.has(names.current(log[i].hash)) }
 
     // A note belongs to a hash, so it counts even if another branch was exported without notes.
@@ -97,10 +104,12 @@ fn Listing.add(edit self, listed: Commit, branch: Text?, names: Names, upstream:
   if known is not none and commit.hash != listed.hash { return }
 
   @commits[number] = Commit { ..commit, branch: @commits[number].branch }
-  @outdated.swap_remove(number)
+  @needing_notes.swap_remove(number)
   is_note_left_behind = listed.note is not none and commit.hash != listed.hash
-  if is_note_left_behind or commit.trailers != listed.trailers { @outdated.add(number) }
+  if is_note_left_behind or commit.trailers != listed.trailers { @needing_notes.add(number) }
 
-  @stale.swap_remove(number)
-  if listed.picks().last() is some(named) and names.is_rewritten(named) { @stale[number] = named }
+  @old_sources.swap_remove(number)
+  if listed.picks().last() is some(named) and names.is_rewritten(named) {
+    @old_sources[number] = named
+  }
 }

@@ -3,12 +3,12 @@ import ./git_log { Commit, Trailer }
 import ./hashes { Hash }
 import ./rewrites { Rewrites }
 
-// `known` has every hash in the log and the map, and `replaced` those in the lines that notes
+// `known` has every hash in the log and the map, and `before_notes` those in the lines that notes
 // replace. Both are as `longest` returns them. `marked` has the abbreviations that the log's
 // headers call ambiguous, and each shorter one of those.
 pub type Names {
   known: List<Hash>,
-  replaced: List<Hash>,
+  before_notes: List<Hash>,
   marked: Set<Hash>,
   pub readonly map: Rewrites,
 }
@@ -19,14 +19,19 @@ pub fn Names.new(log: [Commit], take map: Rewrites) -> Names {
     every hash in commit.ambiguous { hashes.is_full(hash) or result.is_ambiguous(hash) }
   }
 
-  var known = map.steps.keys() + map.steps.values(), replaced = List<Hash>()
+  var known = map.steps.keys() + map.steps.values(), before_notes = List<Hash>()
   for commit in log {
     known.push(commit.hash)
     known.append(commit.picks())
-    replaced.extend(commit.replaced)
+    before_notes.extend(commit.picks_before_note)
   }
 
-  Names { known: longest(known), replaced: longest(replaced), marked: find_marked(log), map }
+  Names {
+    known: longest(known),
+    before_notes: longest(before_notes),
+    marked: find_marked(log),
+    map,
+  }
 }
 
 fn find_marked(log: [Commit]) -> Set<Hash> {
@@ -70,7 +75,7 @@ fn Names.expansions(self, hash: Hash) -> List<Hash> {
   found = first_two_with_start(@known, hash)
 
   // Setting a note mustn't settle an ambiguous abbreviation that nobody has answered.
-  rivals = first_two_with_start(@replaced, hash)
+  rivals = first_two_with_start(@before_notes, hash)
   if not rivals.is_empty() and longest(found + rivals) is [first, second, ..] {
     return [first, second]
   }
@@ -113,7 +118,7 @@ pub spec fn Names.is_update(self, listed: Commit, commit: Commit) -> Bool {
   commit.hash == @current(listed.hash)
     and commit.subject == listed.subject
     and commit.note == listed.note
-    and commit.replaced == listed.replaced.map(hash => @current(hash))
+    and commit.picks_before_note == listed.picks_before_note.map(hash => @current(hash))
     and commit.trailers.size == listed.trailers.size
     and every k in 0..listed.trailers.size {
       match listed.trailers[k] {
@@ -134,8 +139,8 @@ pub fn Names.update(self, commit: Commit) -> Commit {
   claim @is_update(commit, result)
   claim @is_current(result.hash) and @are_current(result.trailers)
 
-  replaced = commit.replaced.map(hash => @current(hash))
-  var updated = Commit { ..commit, hash: @current(commit.hash), replaced }
+  picks_before_note = commit.picks_before_note.map(hash => @current(hash))
+  var updated = Commit { ..commit, hash: @current(commit.hash), picks_before_note }
   for edit trailer in updated.trailers {
     if trailer is :pick(hash) { trailer = :pick(@current(hash)) }
   }

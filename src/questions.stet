@@ -176,7 +176,7 @@ fn first_repair(history: History, is_backport: [Bool], commit: Size, source: Siz
   links = history.exported.links
   root = links[source] else source
   if not history.is_in_log(root) or links[root] is not none or is_backport[root] { return none }
-  if history.stale.has(source) { return none }
+  if history.old_sources.has(source) { return none }
   if root != source { return :chained }
-  :rewritten(try history.stale.get(commit))
+  :rewritten(try history.old_sources.get(commit))
 }

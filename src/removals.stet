@@ -8,7 +8,7 @@ import ./hashes { Hash }
 
 // The commit's message names the hash, and its note doesn't.
 pub spec fn is_removed_from(commit: Commit, hash: Hash) -> Bool {
-  commit.replaced.has(hash) and not picks_in(commit.trailers).has(hash)
+  commit.picks_before_note.has(hash) and not picks_in(commit.trailers).has(hash)
 }
 
 pub spec fn is_removed_along(commits: [Commit], links: [Size?], start: Int, hash: Hash) -> Bool {
@@ -40,7 +40,7 @@ pub fn find(commits: [Commit], exported: Chains) -> Set<(Size, Hash)> {
   claim are_found(commits, exported.links, result)
 
   var found = Set<(Size, Hash)>()
-  if commits.all(commit => commit.replaced.is_empty()) { return found }
+  if commits.all(commit => commit.picks_before_note.is_empty()) { return found }
 
   // Following each chain by itself would be slow on long ones. So this works back from their ends,
   // depth first, and holds the hashes that were taken away along the chain that it's on.
@@ -123,9 +123,9 @@ fn add_removed(edit hashes: Set<Hash>, commit: Commit) {
 
   claim hashes.size >= old hashes.size and have_same_start(hashes, old hashes, old hashes.size)
 
-  if commit.replaced.is_empty() { return }
+  if commit.picks_before_note.is_empty() { return }
   kept = Set.of(commit.picks())
-  for hash in commit.replaced {
+  for hash in commit.picks_before_note {
     if not kept.has(hash) { hashes.add(hash) }
   }
 }

@@ -277,7 +277,8 @@ test "a new pick of a resolved commit names nothing that the commit's own block 
 
   // Git copies the message, whatever the note says.
   listed = git_log.parse(log)[source]
-  copied = (if listed.note is none { listed.picks() } else { listed.replaced }) + [listed.hash]
+  copied =
+    (if listed.note is none { listed.picks() } else { listed.picks_before_note }) + [listed.hash]
   lines = copied.map(hash => "    (cherry picked from commit {hash})\n").join("")
   session = session_of([log, entry("7", "v1", "Fix"), lines], [("e1", "a")])
   original = session.originals()[source] else return

@@ -33,9 +33,9 @@ fn explain(history: History, question: Question) -> Text {
       more = if others == 0 { "" } else { ", and by {others} more" }
       "It's named by the trailer of {describe(history, named_by)}{more}."
     }
-    :rewritten(stale) => {
+    :rewritten(old_source) => {
       newest = source_of(history, question)
-      "Its trailer names {hashes.short(stale)}, which was rewritten as {newest}."
+      "Its trailer names {hashes.short(old_source)}, which was rewritten as {newest}."
     }
     :chained => "Its trailer names {source_of(history, question)}, which is itself a backport."
   }

@@ -42,5 +42,5 @@ pub fn History.lines_to_check(self, corrected: [Commit]) -> Set<(Size, Hash)> {
 
 fn History.is_original(self, hash: Hash) -> Bool {
   number = @numbered.position(hash) else return false
-  @chains.links[number] is none and (@is_in_log(number) or @vouched.has(number))
+  @chains.links[number] is none and @is_trusted(number)
 }

@@ -92,7 +92,7 @@ fn History.hashes_to_drop(
   claim every hash: Hash { result.has(hash) == @is_dropped(number, root, hash) }
   claim every hash in result { @may_be_dropped(number, @hash(root), hash) }
   claim every hash in picks_in(@commits[number].trailers) {
-    result.has(hash) or not (@is_on_chain(number, hash) or @is_removed(number, hash))
+    result.has(hash) or not (@is_on_chain(number, hash) or @is_removed_by_note(number, hash))
   }
 
   picks = @commits[number].picks()
@@ -114,7 +114,8 @@ fn History.hashes_to_drop(
     if @exported.links[at] is some(next) and @numbered.position(hash) == next {
       at = next
       dropped.add(hash)
-    } else if @removed.has((number, hash)) or @meets_chain(number, hash, ends, exported_ends) {
+    } else if @removed_by_notes.has((number, hash))
+        or @meets_chain(number, hash, ends, exported_ends) {
       dropped.add(hash)
     }
   }

@@ -27,16 +27,17 @@ pub fn History.notes_to_set(self, corrected: [Commit]) -> List<Note?> {
   // Each commit gets the right note, unless it's already as good as that in the log.
   claim every i, wanted in result {
     if wanted is some(note) {
-      @is_right_note(i, corrected[i], note) and (@outdated.has(i) or note != @commits[i].as_note())
+      @is_right_note(i, corrected[i], note)
+        and (@needing_notes.has(i) or note != @commits[i].as_note())
     } else {
-      @is_right_note(i, corrected[i], @commits[i].as_note()) and not @outdated.has(i)
+      @is_right_note(i, corrected[i], @commits[i].as_note()) and not @needing_notes.has(i)
     }
   }
 
   ends = @chains.ends()
   List.filled_by(corrected.size, number => {
     note = Note { picks: corrected[number].picks(), kind: @note_kind(number, ends[number]) }
-    if @outdated.has(number) or note != @commits[number].as_note() { note } else { none }
+    if @needing_notes.has(number) or note != @commits[number].as_note() { note } else { none }
   })
 }
 

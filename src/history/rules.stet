@@ -94,12 +94,12 @@ pub spec fn History.are_resolved(self, number: Int, original: Hash, picks: [Hash
   picks.last() == original
     and every hash in all_but_last(picks) { earlier.has(hash) and hash != original }
     and every hash in all_but_last(picks) { not @is_on_chain(number, hash) }
-    and every hash in all_but_last(picks) { not @is_removed(number, hash) }
+    and every hash in all_but_last(picks) { not @is_removed_by_note(number, hash) }
     and every hash in earlier { picks.has(hash) or @may_be_dropped(number, original, hash) }
 }
 
 // A note took the hash away from a commit on the chain that this one was exported with.
-pub spec fn History.is_removed(self, number: Int, hash: Hash) -> Bool {
+pub spec fn History.is_removed_by_note(self, number: Int, hash: Hash) -> Bool {
   removals.is_removed_along(@commits, @exported.links, number, hash)
 }
 
@@ -120,7 +120,7 @@ pub spec fn History.joins_chain(self, number: Int, hash: Hash) -> Bool {
 // than `is_dropped`, which only drops a line of the exported chain if no step before it is missing.
 pub spec fn History.may_be_dropped(self, number: Int, original: Hash, hash: Hash) -> Bool {
   hash == original
-    or @is_removed(number, hash)
+    or @is_removed_by_note(number, hash)
     or @joins_chain(number, hash)
     or (@numbered.position(hash) is some(named) and passes_through(@exported.links, number, named))
 }
@@ -140,7 +140,7 @@ spec fn History.is_dropped_from(self, number: Int, hash: Hash, done: Int) -> Boo
     picks[k] == hash
       and (@is_exported_link(@spelled(number, picks, k + 1), hash)
         or @joins_chain(number, hash)
-        or @is_removed(number, hash))
+        or @is_removed_by_note(number, hash))
   }
 }
 

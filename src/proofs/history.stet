@@ -18,17 +18,17 @@ spec fn are_ends(links: [Size?], ends: [End]) -> Bool {
 spec fn History.pass_lost(self, start: Int, count: Int) -> Int {
   decreases count
 
-  if count <= 0 or not @is_replaced(start) { return start }
+  if count <= 0 or not @is_answered_lost_hash(start) { return start }
   next = @chains.links[start] else return start
   @pass_lost(next, count - 1)
 }
 
-spec fn History.is_replaced(self, number: Int) -> Bool {
+spec fn History.is_answered_lost_hash(self, number: Int) -> Bool {
   @commits.size <= number < @chains.links.size and @chains.links[number] is not none
 }
 
 spec fn History.is_nearest(self, start: Int, end: Int) -> Bool {
-  not @is_replaced(end) and any steps: Steps { @pass_lost(start, steps.count) == end }
+  not @is_answered_lost_hash(end) and any steps: Steps { @pass_lost(start, steps.count) == end }
 }
 
 // Only one block meets this, so it shows which parts of a history a block depends on.
@@ -58,23 +58,23 @@ spec fn History.is_exact_block(self, number: Int, block: [Trailer]) -> Bool {
 }
 
 proof fn lost_passed(history: History, start: Int, steps: Steps) {
-  claim history.is_replaced(history.pass_lost(start, steps.count))
+  claim history.is_answered_lost_hash(history.pass_lost(start, steps.count))
     or history.is_nearest(start, history.pass_lost(start, steps.count))
 }
 
 proof fn nearest_step(history: History, start: Int) {
   require 0 <= start < history.chains.links.size
-  claim history.is_replaced(start) or history.is_nearest(start, start)
-  claim if history.is_replaced(start) and history.chains.links[start] is some(next) {
+  claim history.is_answered_lost_hash(start) or history.is_nearest(start, start)
+  claim if history.is_answered_lost_hash(start) and history.chains.links[start] is some(next) {
     every end in 0..history.chains.links.size {
       not history.is_nearest(next, end) or history.is_nearest(start, end)
     }
   }
 
   lost_passed(history, start, Steps { count: 0 })
-  if history.is_replaced(start) and history.chains.links[start] is some(next) {
+  if history.is_answered_lost_hash(start) and history.chains.links[start] is some(next) {
     prove every steps: Steps {
-      history.is_replaced(history.pass_lost(next, steps.count))
+      history.is_answered_lost_hash(history.pass_lost(next, steps.count))
         or history.is_nearest(start, history.pass_lost(next, steps.count))
     } by {
       lost_passed(history, start, Steps { count: max(steps.count, 0) + 1 })
@@ -91,12 +91,13 @@ spec fn agree_on_chain(a: History, b: History, start: Int) -> Bool {
 proof fn same_nearest(a: History, b: History, start: Int, in_a: Int, in_b: Int) {
   require a.commits.size == b.commits.size, 0 <= start < a.chains.links.size
   require agree_on_chain(a, b, start)
-  require not a.is_replaced(a.pass_lost(start, in_a)), not b.is_replaced(b.pass_lost(start, in_b))
+  require not a.is_answered_lost_hash(a.pass_lost(start, in_a)),
+    not b.is_answered_lost_hash(b.pass_lost(start, in_b))
   claim a.pass_lost(start, in_a) == b.pass_lost(start, in_b)
   decreases in_a
 
   chains.one_step(a.chains.links, start, start)
-  if a.is_replaced(start) and a.chains.links[start] is some(next) {
+  if a.is_answered_lost_hash(start) and a.chains.links[start] is some(next) {
     same_nearest(a, b, next, in_a - 1, in_b - 1)
   }
 }
@@ -118,8 +119,8 @@ proof fn nearest_is_kept(a: History, b: History, number: Int, first: Int) {
 
   prove every in_a: Steps {
     every in_b: Steps {
-      if not a.is_replaced(a.pass_lost(first, in_a.count))
-          and not b.is_replaced(b.pass_lost(first, in_b.count)) {
+      if not a.is_answered_lost_hash(a.pass_lost(first, in_a.count))
+          and not b.is_answered_lost_hash(b.pass_lost(first, in_b.count)) {
         a.pass_lost(first, in_a.count) == b.pass_lost(first, in_b.count)
       }
     }

@@ -9,8 +9,8 @@ spec fn is_first_fault(history: History, is_backport: [Bool], commit: Int) -> Bo
   root < history.commits.size
     and links[root] is none
     and is_backport.get(root) == false
-    and not history.stale.has(source)
-    and (root != source or history.stale.has(commit))
+    and not history.old_sources.has(source)
+    and (root != source or history.old_sources.has(commit))
 }
 
 // The chain from such a fault is at most two links long, and has no other fault and no cycle.

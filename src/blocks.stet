@@ -1,5 +1,5 @@
 // Edits the cherry-pick lines of a trailer block, and leaves its other lines alone.
-import ./git_log { Trailer, others_in, picks_in }
+import ./commits { Trailer, others_in, picks_in }
 import ./hashes { Hash }
 
 pub spec fn all_but_last(picks: [Hash]) -> [Hash] { picks[..max(picks.size - 1, 0)] }

@@ -1,22 +1,8 @@
 // The exported log, in the default format of `git log`. Corrected trailers are written in the same
 // format, so that a later run can carry on from them.
+import ./commits { Commit, Trailer, others_in, picks_in }
 import ./hashes { Hash }
 import ./notes { Note }
-
-// Other trailers stay bytes, since a name in an old commit may not be UTF-8.
-pub type Trailer = pick(Hash) | other(List<u8>)
-
-pub data Commit {
-  hash: Hash,
-  branch: Text?,  // the name that `git log --source` puts after the hash
-  subject: Text,
-  has_subject: Bool = true,  // if not, `subject` is a placeholder
-  trailers: List<Trailer>,   // with its note's cherry-pick lines, if it has a note
-  note: notes.Kind? = none,
-  // what the message's cherry-pick lines named, if it has a note
-  picks_before_note: List<Hash> = [],
-  ambiguous: List<Hash> = [],  // the abbreviations that its headers call ambiguous
-}
 
 pub table Problem | message: Str {
   no_commit       | "expected a line that begins with \"commit\""
@@ -38,24 +24,6 @@ const verbatim_header = "Trailers: verbatim"
 // so.
 const ambiguous_key = "Ambiguous:"
 
-pub spec fn picks_in(trailers: [Trailer]) -> [Hash] {
-  trailers.filter_map(trailer => if trailer is :pick(hash) { hash } else { none })
-}
-
-pub spec fn others_in(trailers: [Trailer]) -> [Trailer] {
-  trailers.filter(trailer => trailer is :other(_))
-}
-
-// Returns the hashes that the commit's cherry-pick trailers name, in order.
-pub fn Commit.picks(self) -> List<Hash> {
-  claim result == picks_in(@trailers)
-
-  @trailers.filter_map(trailer => if trailer is :pick(hash) { hash } else { none })
-}
-
-// Returns the note that would say just what the commit already does.
-pub fn Commit.as_note(self) -> Note { Note { picks: @picks(), kind: @note else :plain } }
-
 type Section = headers | message | note | other_note
 
 // A commit whose lines are still being read.
@@ -65,7 +33,7 @@ type Entry {
   section: Section = :headers,
   is_verbatim: Bool = false,
   has_author: Bool = false,
-  ambiguous: List<Hash> = [],
+  ambiguous_headers: List<Hash> = [],
   message: List<[u8]> = [],
   note: Note? = none,
   note_line_number: Int = 0,
@@ -130,7 +98,7 @@ fn Entry.add_line(edit self, line: [u8], line_number: Int) {
   } else if line.starts_with("Author:") {
     @has_author = true
   } else if ambiguous_hash(line) is some(hash) {
-    @ambiguous.push(hash)
+    @ambiguous_headers.push(hash)
   }
 }
 
@@ -162,7 +130,7 @@ fn Entry.finish(self) -> Commit {
     subject: subject.map(line => line.utf8_lossy()) else "(no subject)",
     has_subject: subject is not none,
     trailers,
-    ambiguous: @ambiguous,
+    ambiguous_headers: @ambiguous_headers,
   }
 
   note = @note else return commit
@@ -322,13 +290,6 @@ fn is_trailer_block(lines: [[u8]]) -> Bool {
     or (has_key(lines[0]) and lines.all(line => has_key(line) or line[0].is_space()))
 }
 
-fn Trailer.line(self) -> List<u8> {
-  match self {
-    :pick(hash) => hashes.trailer_line(hash).into_bytes()
-    :other(line) => line
-  }
-}
-
 // Returns true if these lines would be read as a whole trailer block. One that has lost its
 // cherry-pick line may look like prose, or end in what looks like a comment. One that has gained a
 // trailer may seem to have a list of conflicts above it.
@@ -339,17 +300,17 @@ fn reads_as_block(subject: Str, block: [List<u8>]) -> Bool {
 }
 
 // Returns the commit's hash, subject and trailer block, as an entry of a log.
-pub fn Commit.format(self) -> List<u8> {
-  branch = if @branch is some(name) { "\t{name}" } else { "" }
-  block = @trailers.map(trailer => trailer.line())
+fn format_entry(commit: Commit) -> List<u8> {
+  branch = if commit.branch is some(name) { "\t{name}" } else { "" }
+  block = commit.trailers.map(trailer => trailer.line())
   var headers = ""
-  if not block.is_empty() and not reads_as_block(@subject, block) {
+  if not block.is_empty() and not reads_as_block(commit.subject, block) {
     headers.add("{verbatim_header}\n")
   }
 
-  for hash in @ambiguous { headers.add("{ambiguous_key} {hash}\n") }
+  for hash in commit.ambiguous_headers { headers.add("{ambiguous_key} {hash}\n") }
 
-  var out = copy "commit {@hash}{branch}\n{headers}\n{indent}{@subject}\n".bytes
+  var out = copy "commit {commit.hash}{branch}\n{headers}\n{indent}{commit.subject}\n".bytes
   if not block.is_empty() { out.push('\n') }
   for line in block {
     out.extend(indent)
@@ -364,7 +325,7 @@ pub fn format(commits: [Commit]) -> List<u8> {
   var out = List<u8>()
   for commit in commits {
     if not out.is_empty() { out.push('\n') }
-    out.append(commit.format())
+    out.append(format_entry(commit))
   }
 
   out

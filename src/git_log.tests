@@ -74,13 +74,13 @@ test "a list of conflicts is left out if a trailer block follows it, even one wi
 test "a block reads back after a cherry-pick line is added under its list of conflicts" {
   var commit = with_message(["Fix", "", "Signed-off-by: Ann", "# Conflicts:", "Both kept."])
   commit.trailers.push(:pick("abcd"))
-  expect commit.trailers.size == 4 and parse(commit.format()) == [commit]
+  expect commit.trailers.size == 4 and parse(format([commit])) == [commit]
 }
 
 test "a block reads back after an upstream line adds a cherry-pick line under its list of conflicts" {
   commit =
     with_message(["Fix", "commit abcd upstream.", "", "Signed-off-by: Ann", "# Conflicts:", " a.c"])
-  expect commit.trailers.size == 4 and parse(commit.format()) == [commit]
+  expect commit.trailers.size == 4 and parse(format([commit])) == [commit]
 }
 
 test "a verbatim entry keeps its list of conflicts" {
@@ -317,7 +317,7 @@ test "any block reads back the same, whatever a correction left of it" (lines: L
 
 test "only a block that wouldn't be recognized is marked as verbatim" (lines: List<Line>) {
   commit = as_written(with_message(lines.map(line => line.text)))
-  log = commit.format()
+  log = format([commit])
   expect log.contains("Trailers:") == (parse(log.replace("Trailers: verbatim\n", "")) != [commit])
 
   // A list that's kept gains a trailer from under a later list, or from an upstream line.
@@ -326,7 +326,7 @@ test "only a block that wouldn't be recognized is marked as verbatim" (lines: Li
   expect not log.contains("Trailers:") or lists > 1 or (lists == 1 and has_gained_pick)
 
   remark = Commit { hash: full("a"), branch: none, subject: "Fix", trailers: [other("[ bo ]")] }
-  expect remark.format()
+  expect format([remark])
     == "commit {full("a")}\nTrailers: verbatim\n\n    Fix\n\n    [ bo ]\n".bytes
 }
 
@@ -337,12 +337,12 @@ test "the headers for ambiguous abbreviations come last, and read back" {
     branch: none,
     subject: "Fix",
     trailers,
-    ambiguous: ["bbbb", "aaaa"],
+    ambiguous_headers: ["bbbb", "aaaa"],
   }
 
-  expect commit.format()
+  expect format([commit])
     .starts_with("commit {full("a")}\nTrailers: verbatim\nAmbiguous: bbbb\nAmbiguous: aaaa\n\n")
-  expect parse(commit.format()) == [commit]
+  expect parse(format([commit])) == [commit]
 }
 
 test "a damaged byte never crashes the reader" (position: u16, byte: u8) {

@@ -5,7 +5,7 @@ part history/rules, history/guarantees, proofs/history
 
 import ./blocks { all_but_last, repicked, with_pick }
 import ./chains { Chains, End, Steps, is_on_cycle, is_same_chain, passes_through, resolves_to }
-import ./git_log { Commit, Trailer, others_in, picks_in }
+import ./commits { Commit, Trailer, others_in, picks_in }
 import ./hashes { Hash }
 import ./listing { Listing }
 import ./names { Names }

@@ -1,3 +1,4 @@
+import ./git_log
 import ./samples { entry, full, map_of, noted, pick_line, with_headers, written }
 
 fn history_of(entries: [Text], pairs: [(Str, Str)] = []) -> History {
@@ -62,7 +63,7 @@ test "an entry gets a header for each ambiguous abbreviation, once and in order"
   squash = naming("c", ["bbbb", "9999", "aaaa", "bbbb", "aaaa1"])
   history =
     history_of([squash] + ["aaaa1", "aaaa2", "bbbb1", "bbbb2"].map(digits => commit(digits)))
-  expect history.corrected()[0].ambiguous == ["bbbb", "aaaa"]
+  expect history.corrected()[0].ambiguous_headers == ["bbbb", "aaaa"]
 }
 
 test "a header keeps its abbreviation and any shorter one ambiguous in every entry, but not a longer one" {
@@ -70,14 +71,14 @@ test "a header keeps its abbreviation and any shorter one ambiguous in every ent
   history =
     history_of([naming("b", ["aaaa"]), naming("c", ["aaaaa"]), naming("d", ["aaaaa1"]), marked])
   expect history.summary() == "b>aaaa c>aaaaa d>aaaaa1 aaaaa1"
-  expect history.corrected().map(it => it.ambiguous.join(" ")) == ["aaaa", "aaaaa", "", ""]
+  expect history.corrected().map(it => it.ambiguous_headers.join(" ")) == ["aaaa", "aaaaa", "", ""]
 }
 
 test "an abbreviation that I've answered loses its header" {
   var history =
     history_of([with_headers(naming("b", ["aaaa"]), ["Ambiguous: aaaa"]), commit("aaaa1")])
   history.answer(2, "aaaa1")
-  expect history.corrected()[0].format() == commit("b", ["aaaa1"]).bytes
+  expect git_log.format(history.corrected()[..1]) == commit("b", ["aaaa1"]).bytes
 }
 
 test "a header that gives no abbreviation is passed over like any other" {
@@ -142,7 +143,7 @@ test "other trailers keep their places" {
     commit("b", ["a"]),
     commit("a"),
   ]
-  expect history_of(log).corrected()[0].format()
+  expect git_log.format(history_of(log).corrected()[..1])
     == (before + "    (cherry picked from commit {full("a")})\n" + after).bytes
 }
 

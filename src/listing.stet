@@ -1,6 +1,6 @@
 // The log's commits, each once and under its newest hash. A commit may be listed once for each
 // branch, or both before and after a rewrite.
-import ./git_log { Commit }
+import ./commits { Commit }
 import ./hashes { Hash }
 import ./names { Names }
 

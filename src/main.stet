@@ -9,8 +9,9 @@ import io
 import screen_io
 import system
 import unix { FileInfo }
+import ./commits { Commit }
 import ./dialog
-import ./git_log { Commit }
+import ./git_log
 import ./hashes { Hash }
 import ./history { History }
 import ./rewrites { Rewrites }

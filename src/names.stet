@@ -1,5 +1,5 @@
 // Finds the current name of a hash that may be abbreviated or rewritten.
-import ./git_log { Commit, Trailer }
+import ./commits { Commit, Trailer }
 import ./hashes { Hash }
 import ./rewrites { Rewrites }
 
@@ -16,7 +16,7 @@ pub type Names {
 pub fn Names.new(log: [Commit], take map: Rewrites) -> Names {
   claim identical(result.map, old map)
   claim every commit in log {
-    every hash in commit.ambiguous { hashes.is_full(hash) or result.is_ambiguous(hash) }
+    every hash in commit.ambiguous_headers { hashes.is_full(hash) or result.is_ambiguous(hash) }
   }
 
   var known = map.steps.keys() + map.steps.values(), before_notes = List<Hash>()
@@ -36,10 +36,10 @@ pub fn Names.new(log: [Commit], take map: Rewrites) -> Names {
 
 fn find_marked(log: [Commit]) -> Set<Hash> {
   claim every commit in log {
-    every hash in commit.ambiguous { hashes.is_full(hash) or result.has(hash) }
+    every hash in commit.ambiguous_headers { hashes.is_full(hash) or result.has(hash) }
   }
 
-  given = log.flat_map(commit => commit.ambiguous).filter(hash => not hashes.is_full(hash))
+  given = log.flat_map(commit => commit.ambiguous_headers).filter(hash => not hashes.is_full(hash))
   var marked = Set.of(given)
   for hash in given {
     for size in 4..hash.size { marked.add(Hash(hash[..size])) }

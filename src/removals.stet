@@ -3,7 +3,7 @@
 part proofs/removals
 
 import ./chains { Chains, Steps, follow, is_closed, passes_through }
-import ./git_log { Commit, picks_in }
+import ./commits { Commit, picks_in }
 import ./hashes { Hash }
 
 // The commit's message names the hash, and its note doesn't.

@@ -1,5 +1,5 @@
 // Helpers that build test inputs from short names.
-import ./git_log { Commit }
+import ./commits { Commit }
 import ./hashes { Hash }
 
 // Returns a full hash that begins with these digits.
@@ -57,6 +57,6 @@ pub fn as_written(commit: Commit) -> Commit {
     branch: commit.branch,
     subject: commit.subject,
     trailers: commit.trailers,
-    ambiguous: commit.ambiguous,
+    ambiguous_headers: commit.ambiguous_headers,
   }
 }

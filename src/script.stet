@@ -1,6 +1,6 @@
 // The shell script that puts the repairs into the repository as notes.
+import ./commits { Commit }
 import ./dialog
-import ./git_log { Commit }
 import ./hashes { Hash }
 import ./notes { Note }
 

@@ -7,9 +7,13 @@ pub fn History.corrected(self) -> List<Commit> {
   claim never panics
   claim result.size == @commits.size
   claim every i, commit in result {
-    commit == Commit { ..@commits[i], trailers: commit.trailers, ambiguous: commit.ambiguous }
+    commit == Commit {
+      ..@commits[i],
+      trailers: commit.trailers,
+      ambiguous_headers: commit.ambiguous_headers,
+    }
       and @is_repair(i, commit.trailers)
-      and commit.ambiguous == @names.ambiguous_among(commit.picks())
+      and commit.ambiguous_headers == @names.ambiguous_among(commit.picks())
   }
 
   ends = @chains.ends()
@@ -20,7 +24,7 @@ pub fn History.corrected(self) -> List<Commit> {
       trailers: @corrected_block(number, ends, exported_ends),
     }
 
-    commit.ambiguous = @names.ambiguous_among(commit.picks())
+    commit.ambiguous_headers = @names.ambiguous_among(commit.picks())
     commit
   })
 }

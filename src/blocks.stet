@@ -4,60 +4,64 @@ import ./hashes { Hash }
 
 pub spec fn all_but_last(picks: [Hash]) -> [Hash] { picks[..max(picks.size - 1, 0)] }
 
-pub spec fn repicked(trailers: [Trailer], original: Hash, drops: fn(Hash) -> Bool) -> [Trailer] {
+pub spec fn repicked(trailers: [Trailer], picks: [Hash], drops: fn(Hash) -> Bool) -> [Trailer] {
   last = trailers.find_last_where(trailer => trailer is :pick(_)) else trailers.size
   trailers[..last].filter(trailer => not (trailer is :pick(hash) and drops(hash)))
-    + [Trailer.pick(original)]
+    + picks.map(hash => Trailer.pick(hash))
     + trailers[min(last + 1, trailers.size)..]
 }
 
-// Puts `original` in the last cherry-pick trailer, or in a new one, and drops the `unwanted` ones.
-pub fn with_pick(trailers: [Trailer], original: Hash, unwanted: Set<Hash>) -> List<Trailer> {
-  claim result == repicked(trailers, original, hash => unwanted.has(hash))
+// Puts lines for `picks` in place of the last cherry-pick line, or else at the end, and leaves out
+// each earlier one whose hash `drops` is true of.
+pub fn with_picks(
+  trailers: [Trailer],
+  picks: [Hash],
+  drops: pure fn(Hash) -> Bool,
+) -> List<Trailer> {
+  claim result == repicked(trailers, picks, drops)
   claim others_in(result) == others_in(trailers)
-  claim picks_in(result)
-    == all_but_last(picks_in(trailers)).filter(hash => not unwanted.has(hash)) + [original]
-  claim every trailer in result { trailer == :pick(original) or trailers.has(trailer) }
+  claim picks_in(result) == all_but_last(picks_in(trailers)).filter(hash => not drops(hash)) + picks
+  claim every trailer in result {
+    trailers.has(trailer) or (trailer is :pick(hash) and picks.has(hash))
+  }
 
   last = trailers.find_last_where(trailer => trailer is :pick(_)) else trailers.size
   after = trailers[min(last + 1, trailers.size)..]
-  var block = trailers[..last].filter(trailer => is_kept(trailer, unwanted))
-  proof only_picks_go(trailers[..last], unwanted)
-  proof splits_at_pick(block, original, after)
+  var block = trailers[..last].filter(trailer => not (trailer is :pick(hash) and drops(hash)))
+  proof only_picks_go(trailers[..last], drops)
+  proof splits_at_picks(block, picks, after)
   proof if trailers.get(last) is some(:pick(hash)) {
     prove trailers == trailers[..last] + [Trailer.pick(hash)] + after
-    splits_at_pick(trailers[..last], hash, after)
+    splits_at_picks(trailers[..last], [hash], after)
   }
 
-  block.push(:pick(original))
+  block.append(picks.map(hash => Trailer.pick(hash)))
   block.extend(after)
   block
 }
 
-fn is_kept(trailer: Trailer, unwanted: Set<Hash>) -> Bool {
-  not (trailer is :pick(hash) and unwanted.has(hash))
+proof fn only_picks_go(trailers: [Trailer], drops: fn(Hash) -> Bool) {
+  spec kept = trailers.filter(trailer => not (trailer is :pick(hash) and drops(hash)))
+  claim others_in(kept) == others_in(trailers)
+  claim picks_in(kept) == picks_in(trailers).filter(hash => not drops(hash))
 }
 
-proof fn only_picks_go(trailers: [Trailer], unwanted: Set<Hash>) {
-  claim others_in(trailers.filter(trailer => is_kept(trailer, unwanted))) == others_in(trailers)
-  claim picks_in(trailers.filter(trailer => is_kept(trailer, unwanted)))
-    == picks_in(trailers).filter(hash => not unwanted.has(hash))
-}
-
-proof fn splits_at_pick(before: [Trailer], hash: Hash, after: [Trailer]) {
+proof fn splits_at_picks(before: [Trailer], picks: [Hash], after: [Trailer]) {
   require every trailer in after { trailer is :other(_) }
-  claim others_in(before + [Trailer.pick(hash)] + after) == others_in(before) + after
-  claim picks_in(before + [Trailer.pick(hash)] + after) == picks_in(before) + [hash]
+
+  spec block = before + picks.map(hash => Trailer.pick(hash)) + after
+  claim others_in(block) == others_in(before) + after
+  claim picks_in(block) == picks_in(before) + picks
 }
 
 pub proof fn same_drops(
   trailers: [Trailer],
-  original: Hash,
+  picks: [Hash],
   first: fn(Hash) -> Bool,
   second: fn(Hash) -> Bool,
 ) {
   require every hash: Hash { first(hash) == second(hash) }
-  claim repicked(trailers, original, first) == repicked(trailers, original, second)
+  claim repicked(trailers, picks, first) == repicked(trailers, picks, second)
 
   last = trailers.find_last_where(trailer => trailer is :pick(_)) else trailers.size
   same_filter(trailers[..last], first, second)

@@ -1,5 +1,6 @@
 // The exported log, in the default format of `git log`. Corrected trailers are written in the same
 // format, so that a later run can carry on from them.
+import ./blocks
 import ./commits { Commit, Trailer, others_in, picks_in }
 import ./hashes { Hash }
 import ./notes { Note }
@@ -138,12 +139,18 @@ fn Entry.finish(self) -> Commit {
     fail LogError { line_number: @note_line_number, problem: :bad_note }
   }
 
-  Commit {
-    ..commit,
-    trailers: replace_picks(commit.trailers, note.picks),
-    note: note.kind,
-    picks_before_note: commit.picks(),
-  }
+  with_note(commit, note)
+}
+
+// The note's cherry-pick lines stand in for all of the message's.
+fn with_note(take commit: Commit, note: Note) -> Commit {
+  claim picks_in(result.trailers) == note.picks
+  claim others_in(result.trailers) == others_in(old commit.trailers)
+
+  commit.note = note.kind
+  commit.picks_before_note = commit.picks()
+  commit.trailers = blocks.with_picks(commit.trailers, note.picks, _ => true)
+  commit
 }
 
 // Returns true if this tool may have written the entry. Its block has to read back as it is, even
@@ -194,16 +201,6 @@ fn add_upstream_pick(edit trailers: List<Trailer>, message: [[u8]]) {
       return
     }
   }
-}
-
-// Puts these cherry-pick lines where the last one stood, or else at the end, and drops all others.
-fn replace_picks(trailers: [Trailer], picks: [Hash]) -> List<Trailer> {
-  claim picks_in(result) == picks and others_in(result) == others_in(trailers)
-
-  last = trailers.find_last_where(trailer => trailer is :pick(_)) else trailers.size
-  trailers[..last].filter(trailer => trailer is :other(_))
-    + picks.map(hash => Trailer.pick(hash))
-    + trailers[last..].filter(trailer => trailer is :other(_))
 }
 
 fn can_be_subject(line: [u8]) -> Bool { not line.is_empty() and picked_hash(line) is none }

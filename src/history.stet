@@ -3,7 +3,7 @@
 part history/answers, history/corrections, history/checks, history/noting
 part history/rules, history/guarantees, proofs/history
 
-import ./blocks { all_but_last, repicked, with_pick }
+import ./blocks { all_but_last, repicked, with_picks }
 import ./chains { Chains, End, Steps, is_on_cycle, is_same_chain, passes_through, resolves_to }
 import ./commits { Commit, Trailer, others_in, picks_in }
 import ./hashes { Hash }

@@ -39,10 +39,11 @@ fn History.corrected_block(self, number: Size, ends: [End], exported_ends: [End]
   trailers = @commits[number].trailers
   proof chains.one_step(@chains.links, number, number)
   root = @trusted_root(ends[number])
-    else return with_pick(trailers, @hash(@nearest_source(number)), Set())
+    else return with_picks(trailers, [@hash(@nearest_source(number))], _ => false)
 
   if root == number { return trailers.filter(trailer => trailer is :other(_)) }
-  with_pick(trailers, @hash(root), @hashes_to_drop(number, root, ends, exported_ends))
+  dropped = @hashes_to_drop(number, root, ends, exported_ends)
+  with_picks(trailers, [@hash(root)], hash => dropped.has(hash))
 }
 
 // Returns the commit that an unresolved one names, passing over hashes that an answer replaced.

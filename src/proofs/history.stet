@@ -43,7 +43,7 @@ spec fn History.is_exact_block(self, number: Int, block: [Trailer]) -> Bool {
           == if root == number {
             others_in(commit.trailers)
           } else {
-            repicked(commit.trailers, hash, other => @is_dropped(number, root, other))
+            repicked(commit.trailers, [hash], other => @is_dropped(number, root, other))
           }
       }
     }
@@ -52,7 +52,7 @@ spec fn History.is_exact_block(self, number: Int, block: [Trailer]) -> Bool {
       @chains.links[number] is some(first)
         and @numbered.position(hash) is some(source)
         and @is_nearest(first, source)
-        and block == repicked(commit.trailers, hash, _ => false)
+        and block == repicked(commit.trailers, [hash], _ => false)
     }
   }
 }
@@ -174,7 +174,7 @@ proof fn block_is_kept(a: History, b: History, at: Int, number: Int, x: [Trailer
 
     blocks.same_drops(
       a.commits[number].trailers,
-      hash,
+      [hash],
       other => a.is_dropped(number, root, other),
       other => b.is_dropped(number, root, other),
     )

@@ -105,36 +105,17 @@ fn Entry.add_line(edit self, line: [u8], line_number: Int) {
 }
 
 fn Entry.finish(self) -> Commit {
-  Parts { end, added } = if @is_verbatim {
-    Parts { end: @message.size }
-  } else {
-    parts_of(@message)
-  }
-
-  message = @message[..end]
-  paragraphs = message.split_where(line => line.is_empty()).filter(lines => not lines.is_empty())
-  subject = message.first_where(can_be_subject) else added.first_where(can_be_subject)
-  var trailers = List<Trailer>()
-  for index, lines in paragraphs {
-    is_last = index > 0 and index == paragraphs.size - 1
-    is_block = is_last and (@is_verbatim or is_trailer_block(lines))
-    for line in lines {
-      // A cherry-pick line counts in any paragraph, since people add their remarks below it.
-      if is_block or picked_hash(line) is not none { trailers.push(as_trailer(line)) }
-    }
-  }
-
-  for line in added { trailers.push(as_trailer(line)) }
-  if not @looks_written(trailers) { add_upstream_pick(edit trailers, @message) }
-  commit = Commit {
+  message = read_message(@message, @is_verbatim)
+  var commit = Commit {
     hash: @hash,
     branch: @branch,
-    subject: subject.map(line => line.utf8_lossy()) else "(no subject)",
-    has_subject: subject is not none,
-    trailers,
+    subject: message.subject.map(line => line.utf8_lossy()) else "(no subject)",
+    has_subject: message.subject is not none,
+    trailers: take message.trailers,
     ambiguous_headers: @ambiguous_headers,
   }
 
+  if not @looks_written(commit.trailers) { add_upstream_pick(edit commit.trailers, @message) }
   note = @note else return commit
   if note.is_empty() {
     fail LogError { line_number: @note_line_number, problem: :bad_note }

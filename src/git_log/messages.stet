@@ -3,6 +3,33 @@ part of git_log
 
 const key_bytes = ascii_set_where(c => c is 'a'..='z' | 'A'..='Z' | '0'..='9' | '-')
 
+data Message { subject: [u8]?, trailers: List<Trailer> }
+
+// Nothing is left out of a verbatim message, and its last paragraph is always a trailer block.
+fn read_message(lines: [[u8]], is_verbatim: Bool) -> Message {
+  Parts { end, added } = if is_verbatim { Parts { end: lines.size } } else { parts_of(lines) }
+  subject = lines[..end].first_where(can_be_subject) else added.first_where(can_be_subject)
+  var trailers = trailers_in(lines[..end], is_verbatim)
+  for line in added { trailers.push(as_trailer(line)) }
+  Message { subject, trailers }
+}
+
+// Returns the last paragraph if it's a trailer block, after any cherry-pick lines above it.
+fn trailers_in(message: [[u8]], is_verbatim: Bool) -> List<Trailer> {
+  paragraphs = message.split_where(line => line.is_empty()).filter(lines => not lines.is_empty())
+  var trailers = List<Trailer>()
+  for index, lines in paragraphs {
+    is_last = index > 0 and index == paragraphs.size - 1
+    is_block = is_last and (is_verbatim or is_trailer_block(lines))
+    for line in lines {
+      // A cherry-pick line counts in any paragraph, since people add their remarks below it.
+      if is_block or picked_hash(line) is not none { trailers.push(as_trailer(line)) }
+    }
+  }
+
+  trailers
+}
+
 fn can_be_subject(line: [u8]) -> Bool { not line.is_empty() and picked_hash(line) is none }
 
 fn as_trailer(line: [u8]) -> Trailer {
@@ -13,26 +40,33 @@ fn as_trailer(line: [u8]) -> Trailer {
 // under its lists of conflicts.
 data Parts { end: Size, added: List<[u8]> = [] }
 
-// Leaves out the leftovers that end the message, and those that only a trailer block follows.
+// Leaves out the leftovers that end the message, and those that only a trailer block follows. It
+// works up from the last run of leftovers, and `end` moves above each one that's left out.
 fn parts_of(message: [[u8]]) -> Parts {
-  var end = message.size, tried = end, blocks = List<[[u8]]>()
-  for run in reverse find_leftovers(message) {
-    lines = message[run.end..tried]
-    if lines.any(line => line.is_empty()) { break }
+  var end = message.size, blocks = List<[[u8]]>()
 
-    // The lines from `tried` to `end` have prose, so only git's own trailer can make them a block.
-    is_block = if tried < end {
-      lines.any(is_gits_own)
+  // If a run was kept, the lines from here to `end` are what follows it, and are no trailer block.
+  // They aren't read again for each run above, which would be slow in a long message.
+  var prose_start: Size? = none
+  for run in reverse find_leftovers(message) {
+    unread = message[run.end..(prose_start else end)]
+
+    // More than one paragraph follows this run, and so all of those above it too.
+    if unread.any(line => line.is_empty()) { break }
+
+    is_left_out = if prose_start is none {
+      unread.is_empty() or is_trailer_block(unread)
     } else {
-      lines.is_empty() or is_trailer_block(lines)
+      unread.any(is_gits_own)  // Nothing else makes a block of a paragraph that has prose.
     }
 
-    if is_block {
+    if is_left_out {
       blocks.push(message[run.end..end])
       end = run.start
+      prose_start = none
+    } else {
+      prose_start = run.end
     }
-
-    tried = min(run.end, end)
   }
 
   var added = List<[u8]>()

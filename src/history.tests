@@ -1,9 +1,5 @@
 import ./git_log
-import ./samples { entry, full, map_of, noted, pick_line, with_headers, written }
-
-fn history_of(entries: [Text], pairs: [(Str, Str)] = []) -> History {
-  History.new(git_log.parse(entries.join("\n")), rewrites.parse(map_of(pairs)))
-}
+import ./samples { entry, full, history_of, line_naming, noted, pick_line, with_headers, written }
 
 // Returns "b>a" for a commit b whose corrected trailer names a.
 fn History.summary(self) -> Text {
@@ -40,27 +36,27 @@ test "a cycle, and a chain that leaves the log, keep their trailers" {
 }
 
 test "an abbreviation is expanded and rewritten, unless it's ambiguous" {
-  log = [commit("b") + "\n    (cherry picked from commit 1234)", commit("a")]
+  log = [written("b", "", "Fix", [line_naming("1234")]), commit("a")]
   expect history_of(log, [("12345", "a")]).summary() == "b>a a"
   expect history_of(log, [("12345", "a"), ("12346", "a2")]).summary() == "b>1234 a"
 }
 
 test "an abbreviation of two lost hashes stands for neither" {
   named = [("a", "f123"), ("b", "f1234"), ("c", "f1235"), ("d", "f123567")]
-  history = history_of(
-    named.map(((digits, lost)) => commit(digits) + "\n    (cherry picked from commit {lost})")
-  )
+  history =
+    history_of(named.map(((digits, lost)) => written(digits, "", "Fix", [line_naming(lost)])))
   expect history.summary() == "a>f123 b>f1234 c>f123567 d>f123567"
   expect history.is_ambiguous(4) and not history.is_ambiguous(5)
 }
 
-fn naming(digits: Str, named: [Str]) -> Text {
-  lines = named.map(hash => "(cherry picked from commit {hash})")
-  written(digits, "", "Fix", lines.map(line => line[..]))
-}
-
 test "an entry gets a header for each ambiguous abbreviation, once and in order" {
-  squash = naming("c", ["bbbb", "9999", "aaaa", "bbbb", "aaaa1"])
+  squash = written("c", "", "Fix", [
+    line_naming("bbbb"),
+    line_naming("9999"),
+    line_naming("aaaa"),
+    line_naming("bbbb"),
+    line_naming("aaaa1"),
+  ])
   history =
     history_of([squash] + ["aaaa1", "aaaa2", "bbbb1", "bbbb2"].map(digits => commit(digits)))
   expect history.corrected()[0].ambiguous_headers == ["bbbb", "aaaa"]
@@ -68,27 +64,33 @@ test "an entry gets a header for each ambiguous abbreviation, once and in order"
 
 test "a header keeps its abbreviation and any shorter one ambiguous in every entry, but not a longer one" {
   marked = with_headers(commit("aaaaa1"), ["Ambiguous: aaaaa"])
-  history =
-    history_of([naming("b", ["aaaa"]), naming("c", ["aaaaa"]), naming("d", ["aaaaa1"]), marked])
+  history = history_of([
+    written("b", "", "Fix", [line_naming("aaaa")]),
+    written("c", "", "Fix", [line_naming("aaaaa")]),
+    written("d", "", "Fix", [line_naming("aaaaa1")]),
+    marked,
+  ])
   expect history.summary() == "b>aaaa c>aaaaa d>aaaaa1 aaaaa1"
   expect history.corrected().map(it => it.ambiguous_headers.join(" ")) == ["aaaa", "aaaaa", "", ""]
 }
 
 test "an abbreviation that I've answered loses its header" {
-  var history =
-    history_of([with_headers(naming("b", ["aaaa"]), ["Ambiguous: aaaa"]), commit("aaaa1")])
+  var history = history_of([
+    with_headers(written("b", "", "Fix", [line_naming("aaaa")]), ["Ambiguous: aaaa"]),
+    commit("aaaa1"),
+  ])
   history.answer(2, "aaaa1")
   expect git_log.format(history.corrected()[..1]) == commit("b", ["aaaa1"]).bytes
 }
 
 test "a header that gives no abbreviation is passed over like any other" {
   marked = with_headers(commit("a"), ["Ambiguous:{each("", " abc", " perhaps", " {full("a")}")}"])
-  expect history_of([naming("b", ["a000"]), marked]).corrected()
+  expect history_of([written("b", "", "Fix", [line_naming("a000")]), marked]).corrected()
     == history_of([commit("b", ["a"]), commit("a")]).corrected()
 }
 
 test "a note's hash lengthens an abbreviation, and one that it replaces doesn't" {
-  short = commit("c") + "\n    (cherry picked from commit f123)"
+  short = written("c", "", "Fix", [line_naming("f123")])
   expect history_of([short, commit("b") + noted([pick_line("f1234")])]).summary()
     == "c>f1234 b>f1234"
   expect history_of([short, commit("b", ["f1234"]) + noted([pick_line("e")])]).summary()
@@ -105,7 +107,7 @@ test "trailers that pile up along a chain become one, but a squash keeps its oth
 test "what a note took away is compared after rewrites and lengthening" {
   pairs: List<(Str, Str)> = [("1", "e"), ("2", "e")]
   later = commit("c", [each("1", "2", "e"), "b"])
-  named = commit("b") + "\n    (cherry picked from commit {each(full("1"), "1000")})\n"
+  named = written("b", "", "Fix", [line_naming(each(full("1"), "1000"))])
   expect history_of([later, named + noted([pick_line("a")]), commit("a")], pairs).summary()
     == "c>a b>a a"
 
@@ -136,15 +138,10 @@ test "a line that a note took away stays until its commit is resolved, even on a
 }
 
 test "other trailers keep their places" {
-  before = "commit {full("c")}\n\n    Fix\n\n    Acked-by: Ann\n"
-  after = "    Signed-off-by: Bo\n"
-  log = [
-    before + "    (cherry picked from commit {full("b")})\n" + after,
-    commit("b", ["a"]),
-    commit("a"),
-  ]
+  (ann, bo) = ("Acked-by: Ann", "Signed-off-by: Bo")
+  log = [written("c", "", "Fix", [ann, pick_line("b"), bo]), commit("b", ["a"]), commit("a")]
   expect git_log.format(history_of(log).corrected()[..1])
-    == (before + "    (cherry picked from commit {full("a")})\n" + after).bytes
+    == written("c", "", "Fix", [ann, pick_line("a"), bo]).bytes
 }
 
 test "an answer is carried to the commits that were picked from the answered one" {

@@ -8,8 +8,8 @@ import server/scenarios {
 }
 import ./model { Draft, Model, Name, Note }
 import ./samples {
-  bracketed_line, entry, exported, full, map_of, noted, pick_line, upstream_line, with_headers,
-  written,
+  bracketed_line, entry, exported, full, line_naming, map_of, noted, pick_line, upstream_line,
+  with_headers, written,
 }
 
 // Runs a test's commands on a machine that has the files "log" and "map".
@@ -148,10 +148,10 @@ test "a skipped hash that isn't in the log is reported" with scenarios {
 }
 
 test "an ambiguous abbreviation is called that, and can't be confirmed" with scenarios {
-  pick = "\n    (cherry picked from commit aaaa)\n"
+  pick = line_naming("aaaa")
   originals = [entry("aaaa1", "main", "Docs"), entry("aaaa2", "main", "Fix")]
   with_files(
-    [entry("c", "v1", "Fix") + pick, entry("b", "v2", "Fix") + pick] + originals,
+    [written("c", "v1", "Fix", [pick]), written("b", "v2", "Fix", [pick])] + originals,
     "",
     () => {
       result = run_command("log", input: "o\n1\n")
@@ -159,7 +159,7 @@ test "an ambiguous abbreviation is called that, and can't be confirmed" with sce
         [1/1] aaaa (the start of several hashes)
         It's named by the trailer of b00000000000 Fix (v2), and by 1 more.
         """)
-      expect result.stdout.count("(cherry picked from commit {full("aaaa2")})") == 2
+      expect result.stdout.count(pick_line("aaaa2")) == 2
     },
   )
 }
@@ -167,7 +167,7 @@ test "an ambiguous abbreviation is called that, and can't be confirmed" with sce
 test "typing an ambiguous abbreviation doesn't confirm it either" with scenarios {
   log = [
     entry("c", "v1", "Fix", ["b"]),
-    written("b", "v2", "Fix", ["(cherry picked from commit aaaa)"]),
+    written("b", "v2", "Fix", [line_naming("aaaa")]),
     entry("aaaa1", "main", "Docs"),
     entry("aaaa2", "main", "Fix"),
   ]
@@ -183,7 +183,7 @@ test "typing an ambiguous abbreviation doesn't confirm it either" with scenarios
 test "an ambiguous abbreviation that I skipped is asked about again in a run on the written log"
     with scenarios {
   originals: List<Text> = [entry("abcdef11", "main", "Docs"), entry("b", "main", "Fix")]
-  skipped = written("d", "v1", "Fix", ["(cherry picked from commit abcdef1)"])
+  skipped = written("d", "v1", "Fix", [line_naming("abcdef1")])
   marked = with_headers(skipped, ["Ambiguous: abcdef1"])
   expected = (originals + [entry("c", "v2", "Fix", ["b"]), marked]).join("\n")
   with_files(originals + [entry("c", "v2", "Fix", ["abcdef12"]), skipped], "", () => {
@@ -797,12 +797,7 @@ test "a lengthened hash and an unresolved commit's answer get notes too" with sc
   log = [
     exported("a", "main", [leak, "", signed]),
     exported("b", "main", [crash, "", signed]),
-    exported("c", "stable-2", [
-      both,
-      "",
-      "(cherry picked from commit a00000000000)",
-      pick_line("b"),
-    ]),
+    exported("c", "stable-2", [both, "", line_naming("a00000000000"), pick_line("b")]),
     exported("d", "stable-2", [race, "", signed, pick_line("f")]),
     exported("e", "stable-1", [race, "", signed]),
   ]
@@ -855,22 +850,11 @@ test "the script's output is checked as the log's is" with scenarios {
   })
 }
 
-// Returns an entry whose message has a sign-off, and then a cherry-pick line for each of these.
-fn picked_entry(digits: Str, branch: Str, subject: Str, picks: [Str] = []) -> Text {
-  lines = picks.map(pick_line)
-  exported(digits, branch, [subject, "", signed] + lines.map(line => line[..]))
-}
-
-fn picked_block(digits: Str, branch: Str, subject: Str, picks: [Str] = []) -> Text {
-  lines = picks.map(pick_line)
-  written(digits, branch, subject, [signed] + lines.map(line => line[..]))
-}
-
 test "a lost hash that a note replaced doesn't come back in a later pick" with scenarios {
   log = [
-    picked_entry("a", "main", leak),
-    picked_entry("b", "stable-2", leak, ["f"]) + noted([pick_line("a")]),
-    picked_entry("c", "stable-1", leak, ["f", "b"]),
+    exported("a", "main", [leak, "", signed]),
+    exported("b", "stable-2", [leak, "", signed, pick_line("f")]) + noted([pick_line("a")]),
+    exported("c", "stable-1", [leak, "", signed, pick_line("f"), pick_line("b")]),
   ]
   expect_script(log, "", "--upstream main", "q\ny\n", [sets("c", [pick_line("a")], leak)])
 }
@@ -879,23 +863,32 @@ test "a wrong original that a note replaced doesn't come back, and a squash's ot
     with scenarios {
   both = "net: fix a leak and a race"
   log = [
-    picked_entry("a", "main", leak),
-    picked_entry("d", "main", crash),
-    picked_entry("e", "main", race),
-    picked_entry("1", "stable-3", leak, ["d"]) + noted([pick_line("a")]),
-    picked_entry("2", "stable-3", both, ["e", "f"]) + noted([pick_line("e"), pick_line("a")]),
-    picked_entry("3", "stable-2", leak, ["d", "1"]),
-    picked_entry("4", "stable-2", both, ["e", "f", "2"]),
-    picked_entry("5", "stable-1", leak, ["d", "1"]) + "    {countersigned}\n    {pick_line("3")}\n",
+    exported("a", "main", [leak, "", signed]),
+    exported("d", "main", [crash, "", signed]),
+    exported("e", "main", [race, "", signed]),
+    exported("1", "stable-3", [leak, "", signed, pick_line("d")]) + noted([pick_line("a")]),
+    exported("2", "stable-3", [both, "", signed, pick_line("e"), pick_line("f")])
+      + noted([pick_line("e"), pick_line("a")]),
+    exported("3", "stable-2", [leak, "", signed, pick_line("d"), pick_line("1")]),
+    exported("4", "stable-2", [both, "", signed, pick_line("e"), pick_line("f"), pick_line("2")]),
+    exported("5", "stable-1", [
+      leak,
+      "",
+      signed,
+      pick_line("d"),
+      pick_line("1"),
+      countersigned,
+      pick_line("3"),
+    ]),
   ]
   expect_repair(log, "log --upstream main", "q\ny\n", [
-    picked_block("a", "main", leak),
-    picked_block("d", "main", crash),
-    picked_block("e", "main", race),
-    picked_block("1", "stable-3", leak, ["a"]),
-    picked_block("2", "stable-3", both, ["e", "a"]),
-    picked_block("3", "stable-2", leak, ["a"]),
-    picked_block("4", "stable-2", both, ["e", "a"]),
+    written("a", "main", leak, [signed]),
+    written("d", "main", crash, [signed]),
+    written("e", "main", race, [signed]),
+    written("1", "stable-3", leak, [signed, pick_line("a")]),
+    written("2", "stable-3", both, [signed, pick_line("e"), pick_line("a")]),
+    written("3", "stable-2", leak, [signed, pick_line("a")]),
+    written("4", "stable-2", both, [signed, pick_line("e"), pick_line("a")]),
     written("5", "stable-1", leak, [signed, countersigned, pick_line("a")]),
   ])
 }
@@ -903,10 +896,10 @@ test "a wrong original that a note replaced doesn't come back, and a squash's ot
 test "the original of a reworded backport is offered for a commit with its subject" with scenarios {
   reworded = "Fix memory leak"
   log = [
-    picked_entry("a", "main", "parser: plug a hole"),
-    picked_entry("d", "main", reworded),
-    picked_entry("b", "stable-2", "[2.x] {reworded}", ["a"]),
-    picked_entry("c", "stable-1", reworded),
+    exported("a", "main", ["parser: plug a hole", "", signed]),
+    exported("d", "main", [reworded, "", signed]),
+    exported("b", "stable-2", ["[2.x] {reworded}", "", signed, pick_line("a")]),
+    exported("c", "stable-1", [reworded, "", signed]),
   ]
   expect_script(log, "", "--upstream main", "2\ny\n", [sets("c", [pick_line("a")], reworded)])
 }
@@ -914,10 +907,10 @@ test "the original of a reworded backport is offered for a commit with its subje
 test "an original that I gave is offered for another commit with the same subject" with scenarios {
   reworded = "Fix memory leak"
   log = [
-    picked_entry("a", "main", "parser: plug a hole"),
-    picked_entry("b", "stable-2", reworded),
-    picked_entry("e", "stable-1", release),
-    picked_entry("c", "stable-1", reworded),
+    exported("a", "main", ["parser: plug a hole", "", signed]),
+    exported("b", "stable-2", [reworded, "", signed]),
+    exported("e", "stable-1", [release, "", signed]),
+    exported("c", "stable-1", [reworded, "", signed]),
   ]
   (given, described) = each(("a", "parser: plug a hole (main)"), ("f", "(not in the log)"))
   input = "{full(given)}\no\n1\ny\n"
@@ -936,51 +929,46 @@ test "an original that I gave is offered for another commit with the same subjec
 }
 
 // Returns a message as Linux has them, with each of these lines as a paragraph under the subject.
-fn kernel_entry(digits: Str, branch: Str, subject: Str, lines: [Str] = []) -> Text {
+fn linux_message(subject: Str, lines: [Str] = []) -> List<Str> {
   var message: List<Str> = [subject, ""]
   for line in lines { message.extend([line, ""]) }
-  exported(digits, branch, message + ["Some words about it.", "", signed, countersigned])
-}
-
-fn kernel_block(digits: Str, branch: Str, subject: Str, original: Str? = none) -> Text {
-  picks: List<Text> = if original is some(it) { [pick_line(it)] } else { [] }
-  written(digits, branch, subject, [signed, countersigned] + picks.map(line => line[..]))
+  message + ["Some words about it.", "", signed, countersigned]
 }
 
 test "a backport with an upstream line isn't asked about, and gets git's usual line"
     with scenarios {
   log = [
-    kernel_entry("a", "main", leak),
-    kernel_entry("b", "main", crash),
-    kernel_entry("c", "main", race),
-    kernel_entry("1", "stable-2", leak, [upstream_line("a")]),
-    kernel_entry("2", "stable-2", crash, [bracketed_line("b")]),
-    kernel_entry("3", "stable-2", race, ["commit {full("c")} upstream"]),
+    exported("a", "main", linux_message(leak)),
+    exported("b", "main", linux_message(crash)),
+    exported("c", "main", linux_message(race)),
+    exported("1", "stable-2", linux_message(leak, [upstream_line("a")])),
+    exported("2", "stable-2", linux_message(crash, [bracketed_line("b")])),
+    exported("3", "stable-2", linux_message(race, ["commit {full("c")} upstream"])),
   ]
   expect_repair(log, each("log --upstream main", "log"), "y\n", [
-    kernel_block("a", "main", leak),
-    kernel_block("b", "main", crash),
-    kernel_block("c", "main", race),
-    kernel_block("1", "stable-2", leak, "a"),
-    kernel_block("2", "stable-2", crash, "b"),
-    kernel_block("3", "stable-2", race, "c"),
+    written("a", "main", leak, [signed, countersigned]),
+    written("b", "main", crash, [signed, countersigned]),
+    written("c", "main", race, [signed, countersigned]),
+    written("1", "stable-2", leak, [signed, countersigned, pick_line("a")]),
+    written("2", "stable-2", crash, [signed, countersigned, pick_line("b")]),
+    written("3", "stable-2", race, [signed, countersigned, pick_line("c")]),
   ])
 }
 
 test "an upstream line's hash is rewritten, lengthened and followed" with scenarios {
   log = [
-    kernel_entry("a", "main", leak),
-    kernel_entry("b", "main", crash),
-    kernel_entry("1", "stable-2", leak, [upstream_line("9")]),
-    kernel_entry("2", "stable-2", crash, ["[ Upstream commit b00000000000 ]"]),
-    kernel_entry("3", "stable-1", leak, [bracketed_line("1")]),
+    exported("a", "main", linux_message(leak)),
+    exported("b", "main", linux_message(crash)),
+    exported("1", "stable-2", linux_message(leak, [upstream_line("9")])),
+    exported("2", "stable-2", linux_message(crash, ["[ Upstream commit b00000000000 ]"])),
+    exported("3", "stable-1", linux_message(leak, [bracketed_line("1")])),
   ]
   expected = [
-    kernel_block("a", "main", leak),
-    kernel_block("b", "main", crash),
-    kernel_block("1", "stable-2", leak, "a"),
-    kernel_block("2", "stable-2", crash, "b"),
-    kernel_block("3", "stable-1", leak, "a"),
+    written("a", "main", leak, [signed, countersigned]),
+    written("b", "main", crash, [signed, countersigned]),
+    written("1", "stable-2", leak, [signed, countersigned, pick_line("a")]),
+    written("2", "stable-2", crash, [signed, countersigned, pick_line("b")]),
+    written("3", "stable-1", leak, [signed, countersigned, pick_line("a")]),
   ]
   with_files(log, map_of([("9", "a")]), () => {
     result = run_command("log map --upstream main", input: "q\ny\n")
@@ -991,16 +979,16 @@ test "an upstream line's hash is rewritten, lengthened and followed" with scenar
 
 test "a lost hash is one question, whichever kinds of line name it" with scenarios {
   log = [
-    kernel_entry("a", "main", leak),
-    kernel_entry("1", "stable-3", leak, [upstream_line("f")]),
-    kernel_entry("2", "stable-2", leak, [bracketed_line("f")]),
-    kernel_entry("3", "stable-1", leak) + "    {pick_line("f")}\n",
+    exported("a", "main", linux_message(leak)),
+    exported("1", "stable-3", linux_message(leak, [upstream_line("f")])),
+    exported("2", "stable-2", linux_message(leak, [bracketed_line("f")])),
+    exported("3", "stable-1", linux_message(leak) + [pick_line("f")]),
   ]
   expected = [
-    kernel_block("a", "main", leak),
-    kernel_block("1", "stable-3", leak, "a"),
-    kernel_block("2", "stable-2", leak, "a"),
-    kernel_block("3", "stable-1", leak, "a"),
+    written("a", "main", leak, [signed, countersigned]),
+    written("1", "stable-3", leak, [signed, countersigned, pick_line("a")]),
+    written("2", "stable-2", leak, [signed, countersigned, pick_line("a")]),
+    written("3", "stable-1", leak, [signed, countersigned, pick_line("a")]),
   ]
   with_files(log, "", () => {
     result = run_command("log --upstream main", input: "1\ny\n")
@@ -1013,35 +1001,35 @@ test "a lost hash is one question, whichever kinds of line name it" with scenari
 test "the first upstream line counts, unless there's a cherry-pick line" with scenarios {
   block: List<Str> = [signed, pick_line("b"), countersigned]
   log = [
-    kernel_entry("a", "main", leak),
-    kernel_entry("b", "main", crash),
-    kernel_entry("1", "stable-2", leak, [bracketed_line("a"), upstream_line("b")]),
+    exported("a", "main", linux_message(leak)),
+    exported("b", "main", linux_message(crash)),
+    exported("1", "stable-2", linux_message(leak, [bracketed_line("a"), upstream_line("b")])),
     exported("2", "stable-2", [crash, "", upstream_line("a"), "", "Some words.", ""] + block),
   ]
   expect_repair(log, "log --upstream main", "y\n", [
-    kernel_block("a", "main", leak),
-    kernel_block("b", "main", crash),
-    kernel_block("1", "stable-2", leak, "a"),
+    written("a", "main", leak, [signed, countersigned]),
+    written("b", "main", crash, [signed, countersigned]),
+    written("1", "stable-2", leak, [signed, countersigned, pick_line("a")]),
     written("2", "stable-2", crash, block),
   ])
 }
 
 test "a line that's indented, is the subject or has another form is prose" with scenarios {
   log = [
-    kernel_entry("a", "main", leak),
-    kernel_entry("1", "stable-2", leak, [
+    exported("a", "main", linux_message(leak)),
+    exported("1", "stable-2", linux_message(leak, [
       "  {upstream_line("a")}",
       "This reverts {upstream_line("a")}",
       "[Upstream commit {full("a")}]",
       "commit abc upstream.",
       "Commit {full("a")} upstream.",
-    ]),
-    kernel_entry("2", "stable-2", upstream_line("a")),
+    ])),
+    exported("2", "stable-2", linux_message(upstream_line("a"))),
   ]
   expected = [
-    kernel_block("a", "main", leak),
-    kernel_block("1", "stable-2", leak),
-    kernel_block("2", "stable-2", upstream_line("a")),
+    written("a", "main", leak, [signed, countersigned]),
+    written("1", "stable-2", leak, [signed, countersigned]),
+    written("2", "stable-2", upstream_line("a"), [signed, countersigned]),
   ]
   with_files(log, "", () => {
     result = run_command("log --upstream main", input: "q\ny\n")
@@ -1055,27 +1043,27 @@ test "an upstream line counts amid prose, and doesn't make prose a block" with s
   log = [
     exported("1", "stable-2", [leak, "", bracketed_line("a"), "", "Some words."]),
     exported("2", "stable-2", [crash, "", "Some words.", upstream_line("b"), "More.", "", signed]),
-    kernel_entry("a", "main", leak),
-    kernel_entry("b", "main", crash),
+    exported("a", "main", linux_message(leak)),
+    exported("b", "main", linux_message(crash)),
   ]
   expect_repair(log, "log", "y\n", [
     entry("1", "stable-2", leak, ["a"]),
     written("2", "stable-2", crash, [signed, pick_line("b")]),
-    kernel_block("a", "main", leak),
-    kernel_block("b", "main", crash),
+    written("a", "main", leak, [signed, countersigned]),
+    written("b", "main", crash, [signed, countersigned]),
   ])
 }
 
 test "an upstream line with the full, newest hash of an original needs no note" with scenarios {
   quirk = "vendor: add a quirk"
   log = [
-    kernel_entry("a", "main", leak),
-    kernel_entry("b", "main", crash),
-    kernel_entry("c", "main", race),
-    kernel_entry("1", "stable-2", leak, [upstream_line("a")]),
-    kernel_entry("2", "stable-2", crash, [bracketed_line("9")]),
-    kernel_entry("3", "stable-2", race, ["commit c00000000000 upstream."]),
-    kernel_entry("4", "stable-2", quirk, [bracketed_line("f")]),
+    exported("a", "main", linux_message(leak)),
+    exported("b", "main", linux_message(crash)),
+    exported("c", "main", linux_message(race)),
+    exported("1", "stable-2", linux_message(leak, [upstream_line("a")])),
+    exported("2", "stable-2", linux_message(crash, [bracketed_line("9")])),
+    exported("3", "stable-2", linux_message(race, ["commit c00000000000 upstream."])),
+    exported("4", "stable-2", linux_message(quirk, [bracketed_line("f")])),
   ]
   expect_script(log, map_of([("9", "b")]), "--upstream main", "o\nq\ny\n", [
     sets("2", [pick_line("b")], crash),
@@ -1101,7 +1089,7 @@ test "a stable revert isn't taken for a backport of the fix that it removes" wit
   revert = "Revert \"{leak}\""
   wrapped = "This reverts commit {full("b")} which is"
   log = [
-    kernel_entry("a", "main", leak),
+    exported("a", "main", linux_message(leak)),
     exported("c", "stable-1", [
       revert,
       "",
@@ -1112,7 +1100,7 @@ test "a stable revert isn't taken for a backport of the fix that it removes" wit
       "",
       signed,
     ]),
-    kernel_entry("b", "stable-1", leak, [upstream_line("a")]),
+    exported("b", "stable-1", linux_message(leak, [upstream_line("a")])),
   ]
   expect_script(log, "", "--upstream main", "o\ny\n", [sets("c", ["(original)"], revert)])
   with_files(log, "", () => {
@@ -1126,51 +1114,51 @@ test "in a revert, only an upstream line above what it reverts counts, or a cher
   reverts = "This reverts commit {full("a")}."
   quoting = ["This reverts commit {full("f")}.", "Its message began:", bracketed_line("b")]
   log = [
-    kernel_entry("c", "main", undo_leak, [reverts]),
-    kernel_entry("a", "main", leak),
-    kernel_entry("b", "main", crash),
-    kernel_entry("1", "stable-2", undo_leak, [upstream_line("c"), reverts]),
-    kernel_entry("2", "stable-2", undo_crash, quoting.map(line => line[..])),
-    kernel_entry("3", "stable-1", undo_leak, [reverts]) + "    {pick_line("c")}\n",
+    exported("c", "main", linux_message(undo_leak, [reverts])),
+    exported("a", "main", linux_message(leak)),
+    exported("b", "main", linux_message(crash)),
+    exported("1", "stable-2", linux_message(undo_leak, [upstream_line("c"), reverts])),
+    exported("2", "stable-2", linux_message(undo_crash, quoting.map(line => line[..]))),
+    exported("3", "stable-1", linux_message(undo_leak, [reverts]) + [pick_line("c")]),
   ]
   expect_repair(log, "log", "y\n", [
-    kernel_block("c", "main", undo_leak),
-    kernel_block("a", "main", leak),
-    kernel_block("b", "main", crash),
-    kernel_block("1", "stable-2", undo_leak, "c"),
-    kernel_block("2", "stable-2", undo_crash),
-    kernel_block("3", "stable-1", undo_leak, "c"),
+    written("c", "main", undo_leak, [signed, countersigned]),
+    written("a", "main", leak, [signed, countersigned]),
+    written("b", "main", crash, [signed, countersigned]),
+    written("1", "stable-2", undo_leak, [signed, countersigned, pick_line("c")]),
+    written("2", "stable-2", undo_crash, [signed, countersigned]),
+    written("3", "stable-1", undo_leak, [signed, countersigned, pick_line("c")]),
   ])
 }
 
 test "an answer for a cycle's second commit carries to the first, and to one that leads into it"
     with scenarios {
   log = [
-    picked_entry("a", "main", leak),
-    picked_entry("b", "stable-3", leak, ["c"]),
-    picked_entry("c", "stable-2", leak, ["b"]),
-    picked_entry("d", "stable-1", leak, ["c"]),
+    exported("a", "main", [leak, "", signed]),
+    exported("b", "stable-3", [leak, "", signed, pick_line("c")]),
+    exported("c", "stable-2", [leak, "", signed, pick_line("b")]),
+    exported("d", "stable-1", [leak, "", signed, pick_line("c")]),
   ]
   expect_repair(log, "log --upstream main", "s\n1\ny\n", [
-    picked_block("a", "main", leak),
-    picked_block("b", "stable-3", leak, ["a"]),
-    picked_block("c", "stable-2", leak, ["a"]),
-    picked_block("d", "stable-1", leak, ["a"]),
+    written("a", "main", leak, [signed]),
+    written("b", "stable-3", leak, [signed, pick_line("a")]),
+    written("c", "stable-2", leak, [signed, pick_line("a")]),
+    written("d", "stable-1", leak, [signed, pick_line("a")]),
   ])
 }
 
 test "the map may have a heading, its later line wins, and all zeros is no rewrite" with scenarios {
   log = [
-    picked_entry("a", "main", leak),
-    picked_entry("b", "main", crash),
-    picked_entry("c", "stable-1", leak, ["1"]),
-    picked_entry("d", "stable-1", crash, ["b"]),
+    exported("a", "main", [leak, "", signed]),
+    exported("b", "main", [crash, "", signed]),
+    exported("c", "stable-1", [leak, "", signed, pick_line("1")]),
+    exported("d", "stable-1", [crash, "", signed, pick_line("b")]),
   ]
   expected = [
-    picked_block("a", "main", leak),
-    picked_block("b", "main", crash),
-    picked_block("c", "stable-1", leak, ["a"]),
-    picked_block("e", "stable-1", crash, ["b"]),
+    written("a", "main", leak, [signed]),
+    written("b", "main", crash, [signed]),
+    written("c", "stable-1", leak, [signed, pick_line("a")]),
+    written("e", "stable-1", crash, [signed, pick_line("b")]),
   ]
   map = "old new\n" + map_of([("2", "a"), ("1", "b"), ("1", "2"), ("b", "0"), ("d", "e")])
   with_files(log, map, () => {
@@ -1187,14 +1175,14 @@ fn as_sha256(entries: [Text]) -> List<Text> {
 
 test "a log may have SHA-256 hashes" with scenarios {
   log = [
-    picked_entry("a", "main", leak),
-    picked_entry("b", "stable-2", "Plug a hole"),
-    picked_entry("c", "stable-1", "Plug a hole", ["b"]),
+    exported("a", "main", [leak, "", signed]),
+    exported("b", "stable-2", ["Plug a hole", "", signed]),
+    exported("c", "stable-1", ["Plug a hole", "", signed, pick_line("b")]),
   ]
   expected = [
-    picked_block("a", "main", leak),
-    picked_block("b", "stable-2", "Plug a hole", ["a"]),
-    picked_block("c", "stable-1", "Plug a hole", ["a"]),
+    written("a", "main", leak, [signed]),
+    written("b", "stable-2", "Plug a hole", [signed, pick_line("a")]),
+    written("c", "stable-1", "Plug a hole", [signed, pick_line("a")]),
   ]
 
   // The first reply is unknown, and the second would make a cycle.
@@ -1225,7 +1213,7 @@ test "a verbatim block is written again as it was, but not over its own log" wit
 
 test "a header is written on the entry with the ambiguous line, and not where it was read"
     with scenarios {
-  (longer, shorter) = ("(cherry picked from commit abcdef11)", "(cherry picked from commit abcde)")
+  (longer, shorter) = (line_naming("abcdef11"), line_naming("abcde"))
   log = [
     with_headers(exported("abcdef11", "main", [leak, "", signed]), ["Ambiguous: abcdef1"]),
     exported("b", "stable-2", [leak, "", signed, longer]),

@@ -1,10 +1,8 @@
-import ./git_log
-import ./rewrites
-import ./samples { entry, full, map_of, noted, pick_line, written }
+import ./samples { entry, full, history_of, line_naming, noted, pick_line, written }
 
 // Returns each question as the start of its commit's hash and the name of its fault.
 fn asked(entries: [Text], pairs: [(Str, Str)] = [], upstream: Text? = "main") -> Text {
-  history = History.new(git_log.parse(entries.join("\n")), rewrites.parse(map_of(pairs)), upstream)
+  history = history_of(entries, pairs, upstream)
   find(history, find_backports(history))
     .map(question => {
       fault = match question.fault {
@@ -35,13 +33,13 @@ test "a fault is asked about once, however many chains pass through it" {
     == "b rewritten"
 }
 
-fn naming(digits: Str, named: Str) -> Text {
-  written(digits, "v1", "Fix", ["(cherry picked from commit {named})"])
-}
-
 test "a lost hash is one question, though it's abbreviated in two ways" {
-  expect asked([naming("c", "f123456"), naming("b", "f123456789ab"), original("a")])
-    == "f123456789ab lost"
+  log = [
+    written("c", "v1", "Fix", [line_naming("f123456")]),
+    written("b", "v1", "Fix", [line_naming("f123456789ab")]),
+    original("a"),
+  ]
+  expect asked(log) == "f123456789ab lost"
 }
 
 type Lost = d | e | f
@@ -52,7 +50,7 @@ test "each lost commit is asked about once, by the most digits that any trailer 
 ) {
   var log = List<Text>(), longest = Map<Lost, Int>()
   for i, (lost, digits) in mentions {
-    log.push(naming("{i + 1}", lost.name.repeat(digits)))
+    log.push(written("{i + 1}", "v1", "Fix", [line_naming(lost.name.repeat(digits))]))
     longest[lost] = max(longest.get(lost) else 0, digits)
   }
 
@@ -157,9 +155,7 @@ test "if main is exported first, its commit is never taken for a backport" (
   expect not asked(log, upstream: none).contains("a missing")
 }
 
-fn confirming(named: Str) -> Text {
-  noted(["(cherry picked from commit {named})", "(confirmed)"])
-}
+fn confirming(named: Str) -> Text { noted([line_naming(named), "(confirmed)"]) }
 
 test "a lost hash that any note confirms isn't asked about, even after a rewrite" {
   log = [stable("d", ["c"]), stable("c", ["f"]), stable("e", ["9"])]

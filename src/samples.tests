@@ -1,6 +1,9 @@
 // Helpers that build test inputs from short names.
 import ./commits { Commit }
+import ./git_log
 import ./hashes { Hash }
+import ./history { History }
+import ./rewrites
 
 // Returns a full hash that begins with these digits.
 pub fn full(digits: Str) -> Hash { Hash(digits.pad_end(40, '0')) }
@@ -10,32 +13,44 @@ pub fn map_of(pairs: [(Str, Str)]) -> Text {
   pairs.map(((before, after)) => "{full(before)} {full(after)}\n").join("")
 }
 
-// Returns an entry of a log, in the form that the tool writes.
-pub fn entry(digits: Str, branch: Str, subject: Str, picks: [Str] = []) -> Text {
-  source = if branch.is_empty() { "" } else { "\t{branch}" }
-  var text = "commit {full(digits)}{source}\n\n    {subject}\n"
-  if not picks.is_empty() { text.add("\n") }
-  for pick in picks { text.add("    (cherry picked from commit {full(pick)})\n") }
-  text
+// Returns the history of a log with these entries, and of a map with these pairs.
+pub fn history_of(entries: [Text], pairs: [(Str, Str)] = [], upstream: Text? = none) -> History {
+  History.new(git_log.parse(entries.join("\n")), rewrites.parse(map_of(pairs)), upstream)
 }
 
-pub fn pick_line(digits: Str) -> Text { "(cherry picked from commit {full(digits)})" }
+// Returns a cherry-pick line that names just this, which may be an abbreviation.
+pub fn line_naming(hash: Str) -> Text { "(cherry picked from commit {hash})" }
+
+// Returns a cherry-pick line for the full hash that begins with these digits.
+pub fn pick_line(digits: Str) -> Text { line_naming(full(digits)) }
 
 // These are the two forms of an upstream line.
 pub fn upstream_line(digits: Str) -> Text { "commit {full(digits)} upstream." }
 pub fn bracketed_line(digits: Str) -> Text { "[ Upstream commit {full(digits)} ]" }
 
+fn first_line(digits: Str, branch: Str) -> Text {
+  source = if branch.is_empty() { "" } else { "\t{branch}" }
+  "commit {full(digits)}{source}\n"
+}
+
+fn indented(lines: [Str]) -> Text { lines.map(line => "    {line}\n").join("") }
+
 // Returns an entry as git prints it, with these lines as its message.
 pub fn exported(digits: Str, branch: Str, message: [Str]) -> Text {
-  source = if branch.is_empty() { "" } else { "\t{branch}" }
   headers = "Author: Ann <ann@example.com>\nDate:   Thu Jan 7 09:20:42 2027 +0000\n"
-  "commit {full(digits)}{source}\n{headers}\n" + message.map(line => "    {line}\n").join("")
+  first_line(digits, branch) + headers + "\n" + indented(message)
 }
 
 // Returns an entry as the tool writes it, with these lines as its trailer block.
 pub fn written(digits: Str, branch: Str, subject: Str, block: [Str]) -> Text {
   gap = if block.is_empty() { "" } else { "\n" }
-  entry(digits, branch, subject) + gap + block.map(line => "    {line}\n").join("")
+  first_line(digits, branch) + "\n" + indented([subject]) + gap + indented(block)
+}
+
+// This is short for `written`, if the block is just a `pick_line` for each of these.
+pub fn entry(digits: Str, branch: Str, subject: Str, picks: [Str] = []) -> Text {
+  lines = picks.map(pick_line)
+  written(digits, branch, subject, lines.map(line => line[..]))
 }
 
 // Puts these lines under the entry's first.

@@ -1,12 +1,10 @@
 import ./git_log
 import ./model { Draft, Line, Mention, Model, Name, Note, Offers, in_log }
-import ./rewrites
-import ./samples { as_written, entry, full, map_of, noted, pick_line }
+import ./samples { as_written, entry, full, history_of, line_naming, noted, pick_line, written }
 import ./script
 
 fn session_of(entries: [Text], pairs: [(Str, Str)] = [], upstream: Text? = "main") -> Session {
-  log = git_log.parse(entries.join("\n"))
-  Session.new(History.new(log, rewrites.parse(map_of(pairs)), upstream))
+  Session.new(history_of(entries, pairs, upstream))
 }
 
 fn Session.offered(self) -> List<Text> {
@@ -279,7 +277,7 @@ test "a new pick of a resolved commit names nothing that the commit's own block 
   listed = git_log.parse(log)[source]
   copied =
     (if listed.note is none { listed.picks() } else { listed.picks_before_note }) + [listed.hash]
-  lines = copied.map(hash => "    (cherry picked from commit {hash})\n").join("")
+  lines = copied.map(hash => "    {line_naming(hash)}\n").join("")
   session = session_of([log, entry("7", "v1", "Fix"), lines], [("e1", "a")])
   original = session.originals()[source] else return
   blocks = session.history.corrected()
@@ -290,7 +288,7 @@ test "an ambiguous abbreviation that I skipped stays so when a note replaces one
   log: List<Text> = [
     entry("aaaa1", "main", "Docs"),
     entry("d", "main", "Fix"),
-    entry("c", "v1", "Fix") + "\n    (cherry picked from commit aaaa)\n",
+    written("c", "v1", "Fix", [line_naming("aaaa")]),
     entry("b", "v1", "Fix", ["aaaa2"]),
   ]
   var first = session_of(log)
@@ -313,7 +311,7 @@ type Digits = Int where 4 <= it <= 6
 data Naming { hash: Alike, digits: Digits? }
 
 fn Naming.text(self) -> Text { full(@hash.digits).first_bytes(@digits else 40) }
-fn Naming.line(self) -> Text { "(cherry picked from commit {@text()})" }
+fn Naming.line(self) -> Text { line_naming(@text()) }
 
 data Picked { earlier: Naming?, last: Naming, note: Naming?, is_answered: Bool }
 

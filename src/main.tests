@@ -348,12 +348,22 @@ test "whatever fails, the output is the old file or the new one" with scenarios 
   })
 }
 
-// Expects a run to print these entries, and to write just what it printed.
-fn expect_repair(log: [Text], args: Str, input: Str, expected: [Text]) {
-  with_files(log, "", () => {
+// Expects a run to print these entries, and to write just what it printed. Standard error has to
+// include each of the texts in `says`.
+fn expect_repair(
+  log: [Text],
+  args: Str,
+  input: Str,
+  expected: [Text],
+  map: Str = "",
+  says: [Str] = [],
+) {
+  with_files(log, map, () => {
     result = run_command(args, input: input)
     expect result.stdout == expected.join("\n")
     expect result.exit_code == 0 and read_file("repaired.log") == result.stdout
+    for text in says { expect result.stderr.contains(text) }
+    expect result.stderr.cut_text("Wrote repaired.log.\n") is (_, some(""))
   })
 }
 
@@ -613,19 +623,17 @@ test "I'm told to check a squash that still names a backport" with scenarios {
     entry("c", "stable-2", leak, ["a"]),
     entry("d", "stable-2", test_it, ["b"]),
   ]
-  with_files(parts + [entry("e", "stable-1", both, ["a", "c", "b", "d"])], "", () => {
-    result = run_command("log --upstream main", input: "s\ny\n")
-    expect result.stdout == (parts + [entry("e", "stable-1", both, ["a", "c", "b"])]).join("\n")
-    expect result.exit_code == 0 and read_file("repaired.log") == result.stdout
-    expect result.stderr.ends_with("""
-      Skipped.
+  log = parts + [entry("e", "stable-1", both, ["a", "c", "b", "d"])]
+  expected = parts + [entry("e", "stable-1", both, ["a", "c", "b"])]
+  ending = """
+    Skipped.
 
-      Check: e00000000000 still names c00000000000
-      Write these trailers to repaired.log? [y/N]
-      Wrote repaired.log.
+    Check: e00000000000 still names c00000000000
+    Write these trailers to repaired.log? [y/N]
+    Wrote repaired.log.
 
-      """)
-  })
+    """
+  expect_repair(log, "log --upstream main", "s\ny\n", expected, says: [ending])
 }
 
 test "I'm told to check an earlier line that names a lost hash" with scenarios {
@@ -970,11 +978,7 @@ test "an upstream line's hash is rewritten, lengthened and followed" with scenar
     written("2", "stable-2", crash, [signed, countersigned, pick_line("b")]),
     written("3", "stable-1", leak, [signed, countersigned, pick_line("a")]),
   ]
-  with_files(log, map_of([("9", "a")]), () => {
-    result = run_command("log map --upstream main", input: "q\ny\n")
-    expect result.stdout == expected.join("\n")
-    expect result.exit_code == 0 and read_file("repaired.log") == result.stdout
-  })
+  expect_repair(log, "log map --upstream main", "q\ny\n", expected, map_of([("9", "a")]))
 }
 
 test "a lost hash is one question, whichever kinds of line name it" with scenarios {
@@ -990,12 +994,8 @@ test "a lost hash is one question, whichever kinds of line name it" with scenari
     written("2", "stable-2", leak, [signed, countersigned, pick_line("a")]),
     written("3", "stable-1", leak, [signed, countersigned, pick_line("a")]),
   ]
-  with_files(log, "", () => {
-    result = run_command("log --upstream main", input: "1\ny\n")
-    expect result.stdout == expected.join("\n")
-    expect result.stderr.contains("[1/1] f00000000000 (not in the log)")
-    expect result.exit_code == 0 and read_file("repaired.log") == result.stdout
-  })
+  question = "[1/1] f00000000000 (not in the log)"
+  expect_repair(log, "log --upstream main", "1\ny\n", expected, says: [question])
 }
 
 test "the first upstream line counts, unless there's a cherry-pick line" with scenarios {
@@ -1031,12 +1031,8 @@ test "a line that's indented, is the subject or has another form is prose" with 
     written("1", "stable-2", leak, [signed, countersigned]),
     written("2", "stable-2", upstream_line("a"), [signed, countersigned]),
   ]
-  with_files(log, "", () => {
-    result = run_command("log --upstream main", input: "q\ny\n")
-    expect result.stdout == expected.join("\n")
-    expect result.stderr.contains("[1/2]") and result.stderr.contains("no cherry-pick trailer")
-    expect result.exit_code == 0 and read_file("repaired.log") == result.stdout
-  })
+  question = ["[1/2]", "no cherry-pick trailer"]
+  expect_repair(log, "log --upstream main", "q\ny\n", expected, says: question)
 }
 
 test "an upstream line counts amid prose, and doesn't make prose a block" with scenarios {
@@ -1139,12 +1135,13 @@ test "an answer for a cycle's second commit carries to the first, and to one tha
     exported("c", "stable-2", [leak, "", signed, pick_line("b")]),
     exported("d", "stable-1", [leak, "", signed, pick_line("c")]),
   ]
-  expect_repair(log, "log --upstream main", "s\n1\ny\n", [
+  expected = [
     written("a", "main", leak, [signed]),
     written("b", "stable-3", leak, [signed, pick_line("a")]),
     written("c", "stable-2", leak, [signed, pick_line("a")]),
     written("d", "stable-1", leak, [signed, pick_line("a")]),
-  ])
+  ]
+  expect_repair(log, "log --upstream main", "s\n1\ny\n", expected, says: ["Cycle of trailers"])
 }
 
 test "the map may have a heading, its later line wins, and all zeros is no rewrite" with scenarios {
@@ -1186,8 +1183,8 @@ test "a log may have SHA-256 hashes" with scenarios {
   ]
 
   // The first reply is unknown, and the second would make a cycle.
-  input = "9999\nc000000\nA000000\ny\n"
-  expect_repair(as_sha256(log), "log --upstream main", input, as_sha256(expected))
+  (input, says) = ("9999\nc000000\nA000000\ny\n", ["would make a cycle"])
+  expect_repair(as_sha256(log), "log --upstream main", input, as_sha256(expected), says: says)
 }
 
 test "a verbatim block is written again as it was, but not over its own log" with scenarios {
@@ -1219,10 +1216,13 @@ test "a header is written on the entry with the ambiguous line, and not where it
     exported("b", "stable-2", [leak, "", signed, longer]),
     exported("c", "stable-1", [leak, "", signed, shorter]),
   ]
-  expect_repair(log, "log --upstream main", "s\ny\n", [
+  expected = [
     written("abcdef11", "main", leak, [signed]),
     written("b", "stable-2", leak, [signed, pick_line("abcdef11")]),
     with_headers(written("c", "stable-1", leak, [signed, shorter]), ["Ambiguous: abcde"]),
+  ]
+  expect_repair(log, "log --upstream main", "s\ny\n", expected, says: [
+    "the start of several hashes",
   ])
 }
 

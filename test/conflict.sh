@@ -2,14 +2,7 @@
 # Resolves a real conflict, and expects the backport to keep the trailers that git gives it, and to
 # pass them on when it's picked again.
 set -eu
-command -v git > /dev/null || { echo "git isn't installed" > "$SKIP_FILE"; exit 0; }
-
-export GIT_CONFIG_GLOBAL=/dev/null GIT_CONFIG_NOSYSTEM=1
-git init -q repo
-cd repo
-git checkout -q -b main
-git config user.name Ann
-git config user.email ann@example.com
+. "$(dirname "$0")/repository.sh"
 
 echo base > a.c
 git add a.c

@@ -1,35 +1,27 @@
 #!/bin/sh
 # Repairs the log of a real repository, exported as README.md says.
 set -eu
-command -v git > /dev/null || { echo "git isn't installed" > "$SKIP_FILE"; exit 0; }
-
-export GIT_CONFIG_GLOBAL=/dev/null GIT_CONFIG_NOSYSTEM=1
-git init -q repo
-cd repo
-git checkout -q -b main
-git config user.name Ann
-git config user.email ann@example.com
+. "$(dirname "$0")/repository.sh"
 
 # Commits a new file with this subject, and prints the commit's hash.
-change() {
+add_file() {
   echo "$1" > "$1"
   git add "$1"
-  git commit -q -s -m "$2"
-  git rev-parse HEAD
+  change "$2" -s
 }
 
-change base "Start the project" > /dev/null
+add_file base "Start the project" > /dev/null
 git branch stable-1
 git branch stable-2
-leak=$(change leak "parser: fix a memory leak")
-old_crash=$(change crash "lexer: fix a crash")
+leak=$(add_file leak "parser: fix a memory leak")
+old_crash=$(add_file crash "lexer: fix a crash")
 
 git checkout -q stable-2
 git cherry-pick "$leak" > /dev/null
 git commit -q --amend -m "[2.x] Fix the parser's memory leaks"
 git cherry-pick -x "$old_crash" > /dev/null
 git checkout -q stable-1
-change version "Release 1.0.1" > /dev/null
+add_file version "Release 1.0.1" > /dev/null
 git cherry-pick -x stable-2~1 stable-2 > /dev/null
 
 git checkout -q main
@@ -37,7 +29,7 @@ git commit -q --amend -m "lexer: fix a crash on empty input"
 crash=$(git rev-parse HEAD)
 echo "$old_crash $crash" > ../rewrites.map
 
-for branch in main stable-2 stable-1; do git log --source --no-merges "$branch"; done > ../history.log
+export_log 'main stable-2 stable-1'
 cd ..
 
 # The questions are about the release, the leak and the rewritten crash.

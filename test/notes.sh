@@ -1,28 +1,8 @@
 #!/bin/sh
 # Makes README.md's round trip in a real repository, whose messages try to escape from the script.
 set -eu
-command -v git > /dev/null || { echo "git isn't installed" > "$SKIP_FILE"; exit 0; }
+. "$(dirname "$0")/repository.sh"
 
-export GIT_CONFIG_GLOBAL=/dev/null GIT_CONFIG_NOSYSTEM=1
-git init -q repo
-cd repo
-git checkout -q -b main
-git config user.name Ann
-git config user.email ann@example.com
-
-# Makes a commit with this message, which is a format for printf, and prints its hash.
-change() {
-  printf "$1" | git commit -q --allow-empty --allow-empty-message --cleanup=verbatim -F - 2> /dev/null
-  git rev-parse HEAD
-}
-
-export_log() {
-  for branch in main stable; do
-    git log --source --no-merges --notes=picks "$branch"
-  done > ../history.log
-}
-
-repair() { "$PROGRAM" ../history.log --upstream main "$@" 2> ../err; }
 state() { git for-each-ref refs/heads refs/tags; git notes list; ls -A . ..; }
 
 change 'Start the project' > /dev/null
@@ -40,7 +20,7 @@ skipped=$(change 'Not sure')
 git notes add -m "Another kind of note" "$backport"
 
 answers='1\no\no\no\ns\ny\n'
-export_log
+export_log 'main stable'
 printf "$answers" | repair --out ../first.log > ../out
 printf "$answers" | repair --notes --out ../repaired.sh > ../out
 cmp ../out ../repaired.sh
@@ -54,7 +34,7 @@ test "$(git notes --ref=picks show "$confirmed" | tail -1)" = "(confirmed)"
 test "$(git notes --ref=picks show "$release")" = "(original)"
 
 # The next run has the same blocks and nothing to set, and only asks what was skipped.
-export_log
+export_log 'main stable'
 printf 's\ny\n' | repair --out ../second.log > ../out
 cmp ../first.log ../second.log
 test "$(printf 's\nn\n' | repair --notes)" = "set -e"
@@ -62,6 +42,6 @@ grep -q "^\[1/1\] $(echo "$skipped" | cut -c 1-12)" ../err
 
 # A note that's taken back is asked about again.
 git notes --ref=picks remove "$release" 2> /dev/null
-export_log
+export_log 'main stable'
 printf 'q\ny\n' | repair --out ../second.log > ../out
 grep -q "^\[1/2\] $(echo "$release" | cut -c 1-12)" ../err

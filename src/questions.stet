@@ -16,6 +16,14 @@ pub type Fault =
 
 pub data Question { commit: Size, fault: Fault }
 
+// Returns the root that the chain and the map already give, for the faults that have one.
+pub fn resolved_root(history: History, question: Question) -> Size? {
+  match question.fault {
+    :rewritten(_) | :chained => history.trusted_root(history.chains.ends()[question.commit])
+    :cycle(_) | :missing | :lost(_) => none
+  }
+}
+
 // Returns, for each commit in the log, whether it's taken to be a backport if it has no trailer.
 pub fn find_backports(history: History) -> List<Bool> {
   if history.upstream is not none {

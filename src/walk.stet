@@ -1,9 +1,10 @@
 // Puts each question to the maintainer, and words what happens.
+import ./candidates { Candidate }
 import ./dialog { Dialog, say }
 import ./hashes { Hash }
 import ./history { History }
 import ./questions { Question }
-import ./session { Candidate, Session }
+import ./session { Session }
 import ./subjects
 
 fn describe(history: History, number: Size) -> Text {
@@ -94,7 +95,7 @@ fn ask(edit session: Session, edit maintainer: Dialog, question: Question) -> Bo
   )
   say(explain(session.history, question))
   candidates = session.candidates(question)
-  if session.resolved_root(question) is not none {
+  if questions.resolved_root(session.history, question) is not none {
     say("If you skip it, it resolves to the first choice.")
   } else if candidates.is_empty() {
     say("No original has a similar subject.")

@@ -62,23 +62,41 @@ pub fn merge(log: [Commit], names: Names, upstream: Text?) -> Listing {
   claim are_shown(names, log, result.commits, result.needing_notes)
   claim every listed in log { result.hashes.has(names.current(listed.hash)) }
 
-  noted = find_notes(log)
   var listing = Listing {}
-  for at, listed in log {
-    invariant listing.hashes.size == listing.commits.size
-    invariant are_numbered(listing.commits, listing.hashes)
-    invariant are_current(names, listing.commits) and come_from(names, log, listing.commits)
-    invariant are_shown(names, log, listing.commits, listing.needing_notes)
-    invariant every i in 0..at { listing.hashes.has(names.current(log[i].hash)) }
-
-    // A note belongs to a hash, so it counts even if another branch was exported without notes.
-    listing.add(log[noted.get(listed.hash) else at], listed.branch, names, upstream)
+  for listed in log { listing.branches.add(listed.branch) }
+  for _, choice in choose_entries(log, names, upstream) {
+    listing.add(log[choice.message], log[choice.branch].branch, names)
   }
 
   listing
 }
 
-// Returns the position of an entry that shows a note, for each hash that has one.
+// The positions in the log of the entries that give a commit its message, with any note, and its
+// branch.
+data Choice { message: Size, branch: Size }
+
+// Returns the choice for each commit, by its newest hash and in the order that they first appear.
+// A commit's first entry is chosen unless one of the rules here prefers a later one.
+fn choose_entries(log: [Commit], names: Names, upstream: Text?) -> Map<Hash, Choice> {
+  noted = find_notes(log)
+  var choices = Map<Hash, Choice>()
+  for at, listed in log {
+    // A note belongs to a hash, so it counts even if another branch was exported without notes.
+    message = noted.get(listed.hash) else at
+    newest = names.current(listed.hash)
+    edit choice = choices.get_or_insert(newest, Choice { message, branch: at })
+
+    // A rewrite may have changed the message, so an entry under the newest hash wins.
+    if listed.hash == newest { choice.message = message }
+
+    // A commit that a stable branch shares with upstream is an original, whichever is listed first.
+    if is_on_branch(listed, upstream) { choice.branch = at }
+  }
+
+  choices
+}
+
+// Returns the position of the last entry that shows a note, for each hash that has one.
 fn find_notes(log: [Commit]) -> Map<Hash, Size> {
   claim every hash, at in result { at < log.size and log[at].hash == hash }
 
@@ -90,26 +108,15 @@ fn find_notes(log: [Commit]) -> Map<Hash, Size> {
   noted
 }
 
-fn Listing.add(edit self, listed: Commit, branch: Text?, names: Names, upstream: Text?) {
-  @branches.add(branch)
+fn Listing.add(edit self, listed: Commit, branch: Text?, names: Names) {
+  number = @commits.size
   commit = Commit { ..names.update(listed), branch }
-  known = @hashes.position(commit.hash)
-  number = known else @commits.size
-  if known is none {
-    @hashes.add(commit.hash)
-    @commits.push(commit)
-  }
-
-  if is_on_branch(commit, upstream) { @commits[number].branch = commit.branch }
-  if known is not none and commit.hash != listed.hash { return }
-
-  @commits[number] = Commit { ..commit, branch: @commits[number].branch }
-  @needing_notes.swap_remove(number)
   is_note_left_behind = listed.note is not none and commit.hash != listed.hash
   if is_note_left_behind or commit.trailers != listed.trailers { @needing_notes.add(number) }
-
-  @old_sources.swap_remove(number)
   if listed.picks().last() is some(named) and names.is_rewritten(named) {
     @old_sources[number] = named
   }
+
+  @hashes.add(commit.hash)
+  @commits.push(commit)
 }

@@ -1,5 +1,5 @@
-// Asks the maintainer questions, on standard error, so that standard output has only the trailers.
-// A terminal gets menus and a line editor, and anything else gets plain lines.
+// Asks the maintainer questions, on standard error, so that standard output has only the corrected
+// log or the script. A terminal gets menus and a line editor, and anything else gets plain lines.
 import io
 import printf
 import screen_io
@@ -12,13 +12,6 @@ pub type Reply = candidate(Size) | typed(Text) | own | skip | skip_rest
 
 // Prints a line. Other people wrote the subjects, so control characters are kept from the terminal.
 pub fn say(line: Str) { io.print_error(printf.replace_control_chars(line)) }
-
-// Returns a line for standard output, where tabs are the only control characters that stay.
-pub fn printable(line: Str) -> Text {
-  claim every byte in result.bytes { byte >= ' ' or byte == '\t' }
-
-  line.split('\t').map(printf.replace_control_chars).join("\t")
-}
 
 // The editor keeps the hashes that were typed in this run.
 pub type Dialog { editor: prompt.Input }

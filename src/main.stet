@@ -14,15 +14,17 @@ import ./dialog
 import ./git_log
 import ./hashes { Hash }
 import ./history { History }
+import ./printing
 import ./rewrites { Rewrites }
 import ./script
 import ./session { Session }
 import ./walk
 
-// The only file that's written has the corrected trailers, which were printed and agreed to.
+// The only file that's written has the corrected log or the script, as it was printed and agreed
+// to.
 claim never uses files except [files.read, io.save]
 claim before io.save(_, _) { last dialog.confirm returned true }
-claim before io.save(_, contents) { print_log(contents) returned _ }
+claim before io.save(_, contents) { print_output(contents) returned _ }
 
 claim before io.save(_, contents) {
   (last git_log.format returned log and log == contents)
@@ -86,9 +88,9 @@ fn read_map(file: cli.File) -> Rewrites {
 }
 
 // Other people wrote the messages, so their control characters are kept from the terminal.
-fn print_log(log: [u8]) {
+fn print_output(output: [u8]) {
   io.with_stdout(add => {
-    for line in log.utf8_lossy().lines() { add(dialog.printable(line) + "\n") }
+    for line in output.utf8_lossy().lines() { add(printing.printable(line) + "\n") }
   }) catch e {
     fail Failure.write_failed("the output is incomplete: {e}")
   }
@@ -133,7 +135,7 @@ fn misplacement(out: Path, out_name: Str) -> system.FsError? {
 
 // Returns the corrected log or the script, and the lines to check. The commits are freed before
 // it's printed.
-fn correct(history: History, as_notes: Bool) -> (List<u8>, Set<(Size, Hash)>) {
+fn make_output(history: History, as_notes: Bool) -> (List<u8>, Set<(Size, Hash)>) {
   commits = history.corrected()
   output = if as_notes {
     script.format(commits, history.notes_to_set(commits))
@@ -144,7 +146,7 @@ fn correct(history: History, as_notes: Bool) -> (List<u8>, Set<(Size, Hash)>) {
   (output, history.lines_to_check(commits))
 }
 
-// Returns true if the trailers were written.
+// Returns true if the output was written.
 fn run(options: Options) -> Bool {
   // Anyone may have put a link in this folder. A save to "./{name}" doesn't follow one.
   default_name = if options.notes { "repaired.sh" } else { "repaired.log" }
@@ -154,8 +156,8 @@ fn run(options: Options) -> Bool {
   check_output(out, out_name, options)
   walk.ask_all(edit session)
 
-  (corrected, checks) = correct(session.history, options.notes)
-  print_log(corrected)
+  (output, checks) = make_output(session.history, options.notes)
+  print_output(output)
   walk.report_unresolved(session.history)
   walk.report_checks(session.history, checks)
   question = if io.exists(out) {
@@ -165,7 +167,7 @@ fn run(options: Options) -> Bool {
   }
 
   if not dialog.confirm(question) { return false }
-  io.save(out, corrected) catch e { fail Failure.write_failed("{out_name}: {e.reason}") }
+  io.save(out, output) catch e { fail Failure.write_failed("{out_name}: {e.reason}") }
   dialog.say("Wrote {out_name}.")
   true
 }

@@ -1,8 +1,8 @@
 // The shell script that puts the repairs into the repository as notes.
 import ./commits { Commit }
-import ./dialog
 import ./hashes { Hash }
 import ./notes { Note }
+import ./printing
 
 // `wanted` has the note to set on each commit, or none to leave it alone.
 pub fn format(commits: [Commit], wanted: [Note?]) -> List<u8> {
@@ -33,5 +33,5 @@ fn comment(commit: Commit) -> Text {
   claim result.is_empty() or result.starts_with(" # ")
   claim every byte in result.bytes { byte >= ' ' or byte == '\t' }
 
-  if commit.has_subject { " # {dialog.printable(commit.subject)}" } else { "" }
+  if commit.has_subject { " # {printing.printable(commit.subject)}" } else { "" }
 }

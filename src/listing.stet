@@ -62,10 +62,13 @@ pub fn merge(log: [Commit], names: Names, upstream: Text?) -> Listing {
   claim are_shown(names, log, result.commits, result.needing_notes)
   claim every listed in log { result.hashes.has(names.current(listed.hash)) }
 
-  var listing = Listing {}
+  (hashes, choices) = choose_entries(log, names, upstream)
+  var listing = Listing { hashes }
   for listed in log { listing.branches.add(listed.branch) }
-  for _, choice in choose_entries(log, names, upstream) {
-    listing.add(log[choice.message], log[choice.branch].branch, names)
+  for number, choice in choices {
+    listed = log[choice.message]
+    updated = names.update(listed, listing.hashes.key_at(number))
+    listing.add(Commit { ..updated, branch: log[choice.branch].branch }, listed, names)
   }
 
   listing
@@ -75,25 +78,29 @@ pub fn merge(log: [Commit], names: Names, upstream: Text?) -> Listing {
 // branch.
 data Choice { message: Size, branch: Size }
 
-// Returns the choice for each commit, by its newest hash and in the order that they first appear.
+// Returns the commits' newest hashes in the order that they first appear, and the choice for each.
 // A commit's first entry is chosen unless one of the rules here prefers a later one.
-fn choose_entries(log: [Commit], names: Names, upstream: Text?) -> Map<Hash, Choice> {
+fn choose_entries(log: [Commit], names: Names, upstream: Text?) -> (Set<Hash>, List<Choice>) {
   noted = find_notes(log)
-  var choices = Map<Hash, Choice>()
+  var hashes = Set<Hash>(), choices = List<Choice>()
   for at, listed in log {
     // A note belongs to a hash, so it counts even if another branch was exported without notes.
     message = noted.get(listed.hash) else at
     newest = names.current(listed.hash)
-    edit choice = choices.get_or_insert(newest, Choice { message, branch: at })
+    number = hashes.position(newest) else {
+      hashes.add(newest)
+      choices.push(Choice { message, branch: at })
+      continue
+    }
 
     // A rewrite may have changed the message, so an entry under the newest hash wins.
-    if listed.hash == newest { choice.message = message }
+    if listed.hash == newest { choices[number].message = message }
 
     // A commit that a stable branch shares with upstream is an original, whichever is listed first.
-    if is_on_branch(listed, upstream) { choice.branch = at }
+    if is_on_branch(listed, upstream) { choices[number].branch = at }
   }
 
-  choices
+  (hashes, choices)
 }
 
 // Returns the position of the last entry that shows a note, for each hash that has one.
@@ -108,15 +115,14 @@ fn find_notes(log: [Commit]) -> Map<Hash, Size> {
   noted
 }
 
-fn Listing.add(edit self, listed: Commit, branch: Text?, names: Names) {
+// Adds the next commit, and records how it differs from the entry that it was `listed` as.
+fn Listing.add(edit self, take commit: Commit, listed: Commit, names: Names) {
   number = @commits.size
-  commit = Commit { ..names.update(listed), branch }
   is_note_left_behind = listed.note is not none and commit.hash != listed.hash
   if is_note_left_behind or commit.trailers != listed.trailers { @needing_notes.add(number) }
   if listed.picks().last() is some(named) and names.is_rewritten(named) {
     @old_sources[number] = named
   }
 
-  @hashes.add(commit.hash)
   @commits.push(commit)
 }

@@ -134,13 +134,15 @@ pub spec fn Names.are_current(self, trailers: [Trailer]) -> Bool {
   }
 }
 
-// Returns the commit with each of its hashes replaced by the current one.
-pub fn Names.update(self, commit: Commit) -> Commit {
+// Returns the commit with each of its hashes replaced by the current one. The caller passes the
+// commit's own, since looking it up again in a large map would be slow.
+pub fn Names.update(self, commit: Commit, newest: Hash) -> Commit {
+  proved require newest == @current(commit.hash)
   claim @is_update(commit, result)
   claim @is_current(result.hash) and @are_current(result.trailers)
 
   picks_before_note = commit.picks_before_note.map(hash => @current(hash))
-  var updated = Commit { ..commit, hash: @current(commit.hash), picks_before_note }
+  var updated = Commit { ..commit, hash: newest, picks_before_note }
   for edit trailer in updated.trailers {
     if trailer is :pick(hash) { trailer = :pick(@current(hash)) }
   }

@@ -66,6 +66,10 @@ pub fn merge(log: [Commit], names: Names, upstream: Text?) -> Listing {
   var listing = Listing { hashes }
   for listed in log { listing.branches.add(listed.branch) }
   for number, choice in choices {
+    invariant listing.commits.size == number and are_numbered(listing.commits, listing.hashes)
+    invariant are_current(names, listing.commits) and come_from(names, log, listing.commits)
+    invariant are_shown(names, log, listing.commits, listing.needing_notes)
+
     listed = log[choice.message]
     updated = names.update(listed, listing.hashes.key_at(number))
     listing.add(Commit { ..updated, branch: log[choice.branch].branch }, listed, names)
@@ -78,12 +82,25 @@ pub fn merge(log: [Commit], names: Names, upstream: Text?) -> Listing {
 // branch.
 data Choice { message: Size, branch: Size }
 
+// Each commit's message is from one of its own entries.
+spec fn are_chosen(names: Names, log: [Commit], hashes: Set<Hash>, choices: [Choice]) -> Bool {
+  hashes.size == choices.size and every i, choice in choices {
+    choice.message < log.size and hashes.position(names.current(log[choice.message].hash)) == i
+  }
+}
+
 // Returns the commits' newest hashes in the order that they first appear, and the choice for each.
 // A commit's first entry is chosen unless one of the rules here prefers a later one.
 fn choose_entries(log: [Commit], names: Names, upstream: Text?) -> (Set<Hash>, List<Choice>) {
+  claim are_chosen(names, log, result.0, result.1)
+  claim every listed in log { result.0.has(names.current(listed.hash)) }
+
   noted = find_notes(log)
   var hashes = Set<Hash>(), choices = List<Choice>()
   for at, listed in log {
+    invariant are_chosen(names, log, hashes, choices)
+    invariant every i in 0..at { hashes.has(names.current(log[i].hash)) }
+
     // A note belongs to a hash, so it counts even if another branch was exported without notes.
     message = noted.get(listed.hash) else at
     newest = names.current(listed.hash)

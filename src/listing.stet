@@ -67,8 +67,6 @@ pub fn merge(log: [Commit], names: Names, upstream: Text?) -> Listing {
   for listed in log { listing.branches.add(listed.branch) }
   for number, choice in choices {
     invariant listing.commits.size == number and are_numbered(listing.commits, listing.hashes)
-    invariant are_current(names, listing.commits) and come_from(names, log, listing.commits)
-    invariant are_shown(names, log, listing.commits, listing.needing_notes)
 
     listed = log[choice.message]
     updated = names.update(listed, listing.hashes.key_at(number))

@@ -43,6 +43,8 @@ proof fn kept_apart(history: History, is_backport: [Bool], cycles: [Question], o
     }
   } by {
     chains.one_step(history.exported.links, all[j].commit, all[i].commit)
+
+    // A later question's chain is too short to hold an earlier one's commit.
     fault_is_alone(history, is_backport, all[j].commit, all[i].commit)
   }
 }

@@ -1,5 +1,5 @@
-// A slow model of a session, written from NOTES.md. It keeps hashes as text, walks each chain anew,
-// and shares no code with the program.
+// A slow model of a session, written from README.md and NOTES.md. It keeps hashes as text, walks
+// each chain anew, and shares no code with the program.
 import ./samples { exported, full, noted, with_headers, written }
 
 // The first five are in the log. "dddd" is ambiguous, and the map rewrites `stale` to `a`.

@@ -26,7 +26,7 @@ fn expect_decisions_kept(first: Session, skipped: [Text], next: Session) {
   for question in next.questions { expect skipped.has(next.history.hash(question.commit)) }
   ends = first.history.chains.ends()
   for i, original in first.originals() {
-    // An unknown abbreviation comes to stand for a hash that I typed, as NOTES.md says.
+    // An unknown abbreviation comes to stand for a hash that I typed, as README.md says.
     if ends[i] is :root(root) and first.history.hash(root) is "f000" | "9000" {
       typed = full(first.history.hash(root))
       if first.originals().has(typed) {
